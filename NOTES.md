@@ -1,0 +1,17 @@
+# Notes
+
+## Open questions about the spec
+- **Can an object have two links of one name?** The spec has a sequence of names lead to one kind or to nothing, so we take it that it can't. Two links of one name to different objects are refused, and neither is picked. Name the items of a list apart, as `disk.0` and `disk.1`.
+- **Which path is "the" path that distinguishes two objects?** There are usually many. We return one of the shortest.
+
+## Rules that must always hold
+1. Objects in one class are interchangeable: every sequence of link names leads to matching kinds, or is missing from both.
+2. Interchangeable objects are never put in different classes.
+3. Any two objects in different classes get a path, and following it really shows a difference.
+4. No object is lost or listed twice: each is in one class, and each class is one stretch of one array.
+5. A split costs work in proportion to the marked members, however large their class is.
+6. Only the smaller half of a split is followed up, so millions of objects take seconds, whatever shape their links have.
+
+## Other rules
+- Giving the very same link twice is the same as giving it once.
+- Kinds and link names are compared byte for byte, and may be empty.
