@@ -111,3 +111,12 @@ internal fn Graph.target(self, from: Object, name: LinkName) -> Object? {
   link = try links.get(links.partition_point(each => each.name < name))
   if link.name == name { link.to } else { none }
 }
+
+internal fn Graph.kind_count(self) -> Size { @kind_names.count() }
+
+internal fn Graph.link_name_count(self) -> Size { @link_names.count() }
+
+// For each object, the links that lead to it.
+internal fn Graph.incoming(self) -> Rows<Link> {
+  rows.group(@outgoing.values, @object_count(), link => link.to, (_, link) => link)
+}
