@@ -5,22 +5,28 @@
 pub module
 
 import ./partition { Partition }
+import ./src/difference
+import ./src/history { History }
 import ./src/hopcroft
 import ./src/objects
 
 pub type AmbiguousLink = objects.AmbiguousLink
 pub type Builder = objects.Builder
 pub type Class = partition.Class
+pub type Difference = difference.Difference
 pub type Full = objects.Full
 pub type Graph = objects.Graph
 pub type Object = objects.Object
 
 // A graph's objects, in classes that are numbered from 0. Two objects share a class exactly when
 // every sequence of link names leads to matching kinds or is missing from both.
-pub type Classes { pub readonly graph: Graph, partition: Partition }
+pub type Classes { pub readonly graph: Graph, partition: Partition, history: History }
 
 // Takes O(n + m log n) time and O(n + m) memory for n objects and m links.
-pub fn refine(take graph: Graph) -> Classes { Classes { partition: hopcroft.refine(graph), graph } }
+pub fn refine(take graph: Graph) -> Classes {
+  (partition, history) = hopcroft.refine(graph)
+  Classes { graph, partition, history }
+}
 
 pub fn Classes.count(self) -> Size { @partition.class_count() }
 
@@ -41,4 +47,13 @@ pub fn Classes.are_interchangeable(self, left: Object, right: Object) -> Bool {
   require left < @graph.object_count(), right < @graph.object_count()
 
   @class_of(left) == @class_of(right)
+}
+
+// Returns a shortest path of link names that tells two objects apart, or none if they're
+// interchangeable. It takes logarithmic time for each link of the path.
+pub fn Classes.difference(self, left: Object, right: Object) -> Difference? {
+  require left < @graph.object_count(), right < @graph.object_count()
+
+  if @are_interchangeable(left, right) { return none }
+  difference.find(@graph, @partition, @history, left, right)
 }

@@ -9,11 +9,13 @@
 // The textbook method skips one of the first classes too. Here that place is taken by "missing",
 // which is where an absent link leads, so every kind has to be a splitter.
 import /partition { Partition, Stretch }
+import ./history { History }
 import ./objects { Graph, Link }
 import ./rows
 
-pub fn refine(graph: Graph) -> Partition {
+pub fn refine(graph: Graph) -> (Partition, History) {
   var partition = by_kind(graph)
+  var history = History(partition.class_count())
   incoming = graph.incoming()
   var splitters = List<Stretch>(), links = List<Link>(), used = 0
 
@@ -34,13 +36,13 @@ pub fn refine(graph: Graph) -> Partition {
       for at, link in links {
         partition.mark(link.from)
         if links.get(at + 1)?.name != link.name {
-          partition.split((_, _) => {})
+          partition.split((kept, made) => history.record(kept, made, link.name))
         }
       }
     }
   }
 
-  partition
+  (partition, history)
 }
 
 fn by_kind(graph: Graph) -> Partition {

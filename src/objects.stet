@@ -116,6 +116,8 @@ internal fn Graph.kind_count(self) -> Size { @kind_names.count() }
 
 internal fn Graph.link_name_count(self) -> Size { @link_names.count() }
 
+internal fn Graph.link_name(self, name: LinkName) -> Str { @link_names.text(name) }
+
 // For each object, the links that lead to it.
 internal fn Graph.incoming(self) -> Rows<Link> {
   rows.group(@outgoing.values, @object_count(), link => link.to, (_, link) => link)

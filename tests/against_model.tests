@@ -20,6 +20,14 @@ fn check(world: [PlainObject]) {
     for right in 0..world.size {
       distance = model.distance_to_difference(world, left, right)
       expect classes.are_interchangeable(u32(left), u32(right)) == (distance is none)
+
+      difference = classes.difference(u32(left), u32(right))
+      expect difference?.path.size == distance
+      if difference is some(found) {
+        expect found.left_kind == model.kind_at(world, left, found.path)
+        expect found.right_kind == model.kind_at(world, right, found.path)
+        expect found.left_kind != found.right_kind
+      }
     }
   }
 }

@@ -13,6 +13,12 @@ pub fn to_graph(world: [PlainObject]) -> Graph {
   builder.build()
 }
 
+pub fn kind_at(world: [PlainObject], from: Int, path: [Text]) -> Text? {
+  var object = from
+  for name in path { object = try world[object].links.get(name) }
+  world[object].kind
+}
+
 // The length of the shortest path that tells two objects apart, or none if no path does. It tries
 // every sequence of names on both at once, shortest first, until it reaches no new pair of objects.
 pub fn distance_to_difference(world: [PlainObject], left: Int, right: Int) -> Int? {
