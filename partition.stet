@@ -77,6 +77,15 @@ pub fn Partition.mark(edit self, item: Item) {
   @places[item].position = front
 }
 
+// Hints that an item will be marked, so that its place is loaded into the cache.
+internal fn Partition.prefetch_item(self, item: Item) { @places.prefetch(item) }
+
+// Loads what else marking an item will read. This follows `prefetch_item` by some steps.
+internal fn Partition.prefetch_class_of(self, item: Item) {
+  @classes.prefetch(@places[item].class)
+  @items.prefetch(@places[item].position)
+}
+
 // Parts the marked members of each class from its others, and clears the marks. The smaller half
 // becomes a new class, or the marked half if they're equal, and the other keeps the old number.
 // Calls on_split(kept, made) for each class that was cut in two.

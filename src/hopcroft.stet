@@ -8,41 +8,87 @@
 //
 // The textbook method skips one of the first classes too. Here that place is taken by "missing",
 // which is where an absent link leads, so every kind has to be a splitter.
-import /partition { Partition, Stretch }
+import /partition { Class, Partition }
+import ./batch { Arrival, Batch }
 import ./history { History }
-import ./objects { Graph, Link }
-import ./rows
+import ./objects { Graph, LinkEnd, Object }
+import ./rows { Rows }
 
-pub fn refine(graph: Graph) -> (Partition, History) {
-  var partition = by_kind(graph)
-  var history = History(partition.class_count())
-  incoming = graph.incoming()
-  var splitters = List<Stretch>(), links = List<Link>(), used = 0
+// A batch of this many links stays in the processor's cache.
+const default_batch_size = 4096
 
-  // A round's splitters are the classes that the last round made, as they were when it ended. That
-  // way, round k parts just the objects whose nearest difference is k links away.
-  while used < partition.class_count() {
-    splitters.clear()
-    for class in used..partition.class_count() { splitters.push(partition.stretch(u32(class))) }
-    used = partition.class_count()
+// How many steps ahead of its use something is prefetched.
+const lookahead = 12
 
-    for splitter in splitters {
-      links.clear()
-      for object in partition.items[splitter.start..splitter.end] {
-        links.extend(incoming.row(object))
-      }
+data Member { object: Object, splitter: Class }
 
-      links.sort_by_int(link => link.name)
-      for at, link in links {
-        partition.mark(link.from)
-        if links.get(at + 1)?.name != link.name {
-          partition.split((kept, made) => history.record(kept, made, link.name))
-        }
-      }
-    }
+type Refiner {
+  partition: Partition,
+  history: History,
+  incoming: read Rows<LinkEnd>,
+  batch: Batch,
+  batch_size: Size,
+}
+
+pub fn refine(graph: Graph, batch_size: Size = default_batch_size) -> (Partition, History) {
+  var refiner = Refiner {
+    partition: by_kind(graph),
+    history: History(graph.kind_count()),
+    incoming: graph.incoming,
+    batch: Batch(graph.link_name_count()),
+    batch_size,
   }
 
-  (partition, history)
+  refiner.run()
+  (refiner.partition, refiner.history)
+}
+
+// A round's splitters are the classes that the last round made, as they were when it ended. That
+// way, round k parts just the objects whose nearest difference is k links away, which is what makes
+// the reported paths shortest.
+fn Refiner.run(edit self) {
+  var members = List<Member>(), used = 0
+  while used < @partition.class_count() < @partition.items.size {
+    members.clear()
+    for splitter in u32(used)..u32(@partition.class_count()) {
+      for object in @partition.members(splitter) { members.push(Member { object, splitter }) }
+    }
+
+    used = @partition.class_count()
+    @run_round(members)
+  }
+}
+
+// Each splitter's members are together in the list.
+fn Refiner.run_round(edit self, members: [Member]) {
+  for at, Member { object, splitter } in members {
+    if members.get(at + 2 * lookahead) is some(later) { @incoming.prefetch_start(later.object) }
+    if members.get(at + lookahead) is some(soon) { @incoming.prefetch_values(soon.object) }
+    for link in @incoming.row(object) {
+      @batch.add(Arrival { from: link.object, name: link.name, splitter })
+    }
+
+    // A batch can't end inside a splitter, since half of one would part interchangeable objects.
+    is_last = at + 1 == members.size
+    if is_last or (@batch.count() >= @batch_size and members[at + 1].splitter != splitter) {
+      split_by(@batch.drain_by_name(), edit @partition, edit @history)
+    }
+  }
+}
+
+// Splits once for each run of arrivals that have the same name and splitter.
+fn split_by(arrivals: [Arrival], edit partition: Partition, edit history: History) {
+  for at, Arrival { from, name, splitter } in arrivals {
+    if arrivals.get(at + 2 * lookahead) is some(later) { partition.prefetch_item(later.from) }
+    if arrivals.get(at + lookahead) is some(soon) { partition.prefetch_class_of(soon.from) }
+    partition.mark(from)
+
+    if arrivals.get(at + 1) is some(next) and next.name == name and next.splitter == splitter {
+      continue
+    }
+
+    partition.split((kept, made) => history.record(kept, made, name))
+  }
 }
 
 fn by_kind(graph: Graph) -> Partition {

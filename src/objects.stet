@@ -25,7 +25,14 @@ AmbiguousLink is Shown {
   }
 }
 
-pub data Link { from: Object, name: LinkName, to: Object }
+data Link { from: Object, name: LinkName, to: Object }
+
+// A link as one of its objects sees it: its name, and the object at its other end.
+pub data LinkEnd { name: LinkName, object: Object }
+
+fn Link.head(self) -> LinkEnd { LinkEnd { name: @name, object: @to } }
+
+fn Link.tail(self) -> LinkEnd { LinkEnd { name: @name, object: @from } }
 
 pub type Builder { kind_names: Names, link_names: Names, kinds: List<Kind>, links: List<Link> }
 
@@ -51,23 +58,24 @@ pub fn Builder.link(edit self, from: Object, name: Str, to: Object) fails Full {
 
 pub fn Builder.build(take self) -> Graph fails AmbiguousLink {
   Builder { kind_names, link_names, kinds, links } = take self
-  var outgoing = rows.group(links, kinds.size, link => link.from, (_, link) => link)
+  var outgoing = rows.group(links, kinds.size, link => link.from, (_, link) => link.head())
   for object in 0..kinds.size {
     edit row = outgoing.row(object)
     row.sort_by_int(link => link.name)
-    if find_conflict(row) is some(link) {
-      fail AmbiguousLink { from: link.from, name: link_names.text(link.name) }
+    if find_conflict(row) is some(name) {
+      fail AmbiguousLink { from: u32(object), name: link_names.text(name) }
     }
   }
 
-  Graph { kind_names, link_names, kinds, outgoing }
+  incoming = rows.group(links, kinds.size, link => link.to, (_, link) => link.tail())
+  Graph { kind_names, link_names, kinds, outgoing, incoming }
 }
 
 // The links are one object's, sorted by name.
-fn find_conflict(links: [Link]) -> Link? {
+fn find_conflict(links: [LinkEnd]) -> LinkName? {
   for at in 1..links.size {
-    if links[at - 1].name == links[at].name and links[at - 1].to != links[at].to {
-      return links[at]
+    if links[at - 1].name == links[at].name and links[at - 1].object != links[at].object {
+      return links[at].name
     }
   }
 
@@ -79,7 +87,8 @@ pub type Graph {
   kind_names: Names,
   link_names: Names,
   internal readonly kinds: List<Kind>,
-  outgoing: Rows<Link>,  // Each object's links, sorted by name.
+  outgoing: Rows<LinkEnd>,                    // The links from each object, sorted by name.
+  internal readonly incoming: Rows<LinkEnd>,  // The links to each object.
 }
 
 pub fn Graph.object_count(self) -> Size { @kinds.size }
@@ -109,7 +118,7 @@ pub fn Graph.kind_at(self, from: Object, path: [Text]) -> Str? {
 internal fn Graph.target(self, from: Object, name: LinkName) -> Object? {
   links = @outgoing.row(from)
   link = try links.get(links.partition_point(each => each.name < name))
-  if link.name == name { link.to } else { none }
+  if link.name == name { link.object } else { none }
 }
 
 internal fn Graph.kind_count(self) -> Size { @kind_names.count() }
@@ -117,8 +126,3 @@ internal fn Graph.kind_count(self) -> Size { @kind_names.count() }
 internal fn Graph.link_name_count(self) -> Size { @link_names.count() }
 
 internal fn Graph.link_name(self, name: LinkName) -> Str { @link_names.text(name) }
-
-// For each object, the links that lead to it.
-internal fn Graph.incoming(self) -> Rows<Link> {
-  rows.group(@outgoing.values, @object_count(), link => link.to, (_, link) => link)
-}

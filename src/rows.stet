@@ -1,7 +1,7 @@
 // Many short lists, stored end to end in one array.
 
 // Row r is values[starts[r]..starts[r + 1]].
-pub type Rows<T: Plain> { pub readonly starts: List<u32>, pub readonly values: List<T> }
+pub type Rows<T: Plain> { starts: List<u32>, values: List<T> }
 
 // Puts a value for each input into the row that row_of gives, by a stable counting sort.
 pub fn group<Input: Plain, T: Plain>(
@@ -29,3 +29,8 @@ pub fn group<Input: Plain, T: Plain>(
 }
 
 pub fn Rows.row(self, row: Size) -> edit [T] { @values[@starts[row]..@starts[row + 1]] }
+
+// Reading a row takes two loads, and the second depends on the first. These hint at them in turn.
+pub fn Rows.prefetch_start(self, row: Size) { @starts.prefetch(row) }
+
+pub fn Rows.prefetch_values(self, row: Size) { @values.prefetch(@starts[row]) }

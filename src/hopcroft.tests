@@ -1,0 +1,22 @@
+import /tests/model
+import /tests/worlds
+import ./difference
+
+// A small world never fills a batch of the usual size.
+test "where a batch ends changes no class and no path's length" (seed: u32) {
+  world = worlds.interwoven_world(seed)
+  graph = model.to_graph(world)
+  for batch_size in [0, 1, 7] {
+    (partition, history) = refine(graph, batch_size)
+    for left in 0..u32(world.size) {
+      for right in 0..left {
+        distance = model.distance_to_difference(world, left, right)
+        if partition.class_of(left) == partition.class_of(right) {
+          expect distance is none
+        } else {
+          expect difference.find(graph, partition, history, left, right).path.size == distance
+        }
+      }
+    }
+  }
+}

@@ -1,0 +1,53 @@
+// Small sets of objects for tests to run on.
+import random
+import ./model { PlainObject }
+
+// Reads a world from the digits of a number, with two kinds and the links "a" and "b".
+pub fn numbered_world(size: Int, number: Int) -> List<PlainObject> {
+  var world = List<PlainObject>(), digits = number
+  for _ in 0..size {
+    var object = PlainObject { kind: "{digits % 2}" }
+    digits /= 2
+    for name in ["a", "b"] {
+      to = digits % (size + 1)
+      digits /= size + 1
+      if to < size { object.links[name] = to }
+    }
+
+    world.push(object)
+  }
+
+  world
+}
+
+pub fn random_world(edit rng: random.Rng, size: Int) -> List<PlainObject> {
+  kind_count = 1 + rng.below(3)
+  name_count = 1 + rng.below(4)
+  tenths_missing = rng.below(4)
+  List.filled_by(size, _ => {
+    var object = PlainObject { kind: "kind {rng.below(kind_count)}" }
+    for name in 0..name_count {
+      if rng.below(10) >= tenths_missing { object.links["link {name}"] = rng.below(size) }
+    }
+
+    object
+  })
+}
+
+// A random world's objects mostly differ at once. These have large classes and distant differences.
+pub fn interwoven_world(seed: u32) -> List<PlainObject> {
+  var rng = random.new(seed)
+  size = 1 + rng.below(8)
+  copies = 2 + rng.below(4)
+  var world = random_world(edit rng, size).repeat(copies)
+  for edit object in world {
+    for name in object.links.keys() { object.links[name] += size * rng.below(copies) }
+  }
+
+  for _ in 0..rng.below(3) {
+    edit object = world[rng.below(size * copies)]
+    if rng.below(2) == 0 { object.kind = "odd" } else { object.links.swap_remove("link 0") }
+  }
+
+  world
+}
