@@ -25,9 +25,45 @@ pub type Partition {
   classes: List<Bounds>,
   touched: List<Class>,  // The classes that have a marked member.
 }
+  claim @places.size == @items.size
+
+  // The array is a permutation, and `places` is its inverse.
+  claim every position, item in @items {
+    item < @places.size and @places[item].position == position
+  }
+  claim every item, place in @places {
+    place.position < @items.size and @items[place.position] == item
+  }
+
+  // A class's stretch holds all of its members, and nothing else.
+  claim every bounds in @classes {
+    bounds.start <= bounds.unmarked <= bounds.end <= @items.size and bounds.start < bounds.end
+  }
+  claim every place in @places {
+    place.class < @classes.size and @classes[place.class].holds(place.position)
+  }
+  claim every class, bounds in @classes {
+    every place in @places {
+      if bounds.holds(place.position) { place.class == class }
+    }
+  }
+
+  // `touched` lists each class that has a mark, once.
+  claim every class in @touched { class < @classes.size and @classes[class].marked_count() > 0 }
+  claim every class, bounds in @classes {
+    if bounds.marked_count() > 0 {
+      any listed in @touched { listed == class }
+    }
+  }
+  claim every j in 0..@touched.size {
+    every i in 0..j { @touched[i] != @touched[j] }
+  }
 
 // Puts all the items in class 0. With no items there's no class.
 pub fn Partition.new(size: u32) -> Partition {
+  claim result.items.size == size
+  claim every item in 0..size { result.class_of(item) == 0 and not result.is_marked(item) }
+
   Partition {
     items: List.filled_by(size, item => u32(item)),
     places: List.filled_by(size, item => Place { class: 0, position: u32(item) }),
@@ -56,12 +92,23 @@ pub fn Partition.stretch(self, class: Class) -> Stretch {
 pub fn Partition.members(self, class: Class) -> [Item] {
   require class < @class_count()
 
+  claim every item in result { @class_of(item) == class }
+  claim every item in @items {
+    if @class_of(item) == class { result.has(item) }
+  }
+
   @items[@classes[class].start..@classes[class].end]
 }
 
 // Marks an item for the next split, in constant time. Marking it again does nothing.
 pub fn Partition.mark(edit self, item: Item) {
   require item < @items.size
+
+  claim @items.size == old @items.size
+  claim every other in 0..@items.size {
+    @places[other].class == (old @places)[other].class
+      and @is_marked(other) == (other == item or (old self).is_marked(other))
+  }
 
   Place { class, position } = @places[item]
   edit bounds = @classes[class]
@@ -90,13 +137,23 @@ internal fn Partition.prefetch_class_of(self, item: Item) {
 // becomes a new class, or the marked half if they're equal, and the other keeps the old number.
 // Calls on_split(kept, made) for each class that was cut in two.
 pub fn Partition.split(edit self, on_split: fn(Class, Class)) {
+  claim @items.size == old @items.size
+  claim every item in 0..@items.size { not @is_marked(item) }
+  claim every a in 0..@items.size {
+    every b in 0..@items.size { @are_together(a, b) == (old self).stay_together(a, b) }
+  }
+
   while @touched.last() is some(class) {
+    invariant @splits_like(old self)
+
     if @split_last_touched() is some(made) { on_split(class, made) }
   }
 }
 
 // Returns the new class, or none if every member was marked.
 fn Partition.split_last_touched(edit self) -> Class? {
+  claim @splits_like(old self)
+
   class = try @touched.pop()
   Bounds { start, unmarked: cut, end } = @classes[class]
   if cut == end {
@@ -110,6 +167,63 @@ fn Partition.split_last_touched(edit self) -> Class? {
   made = u32(@classes.size)
   @classes[class] = larger
   @classes.push(smaller)
-  for position in smaller.start..smaller.end { @places[@items[position]].class = made }
+  relabel(edit @places, @items, smaller, made)
   made
+}
+
+fn relabel(edit places: [Place], items: [Item], bounds: Bounds, class: Class) {
+  proved require bounds.start <= bounds.end <= items.size
+  proved require every position, item in items {
+    item < places.size and places[item].position == position
+  }
+
+  proved require every item, place in places {
+    place.position < items.size and items[place.position] == item
+  }
+
+  claim every item, was in old places {
+    places[item].position == was.position
+      and places[item].class == if bounds.holds(was.position) { class } else { was.class }
+  }
+
+  for position in bounds.start..bounds.end {
+    invariant every item, was in old places {
+      places[item].position == was.position
+        and places[item].class
+          == if bounds.start <= was.position < position { class } else { was.class }
+    }
+
+    places[items[position]].class = class
+  }
+}
+
+// The claims above are written in these terms.
+
+spec fn Bounds.holds(self, position: Int) -> Bool { @start <= position < @end }
+
+spec fn Bounds.marked_count(self) -> Int { Int(@unmarked) - @start }
+
+pub spec fn Partition.is_marked(self, item: Int) -> Bool {
+  require 0 <= item < @items.size
+
+  @places[item].position < @classes[@places[item].class].unmarked
+}
+
+pub spec fn Partition.are_together(self, a: Int, b: Int) -> Bool {
+  require 0 <= a < @items.size, 0 <= b < @items.size
+
+  @places[a].class == @places[b].class
+}
+
+// Whether two items should share a class after the next split.
+pub spec fn Partition.stay_together(self, a: Int, b: Int) -> Bool {
+  require 0 <= a < @items.size, 0 <= b < @items.size
+
+  @are_together(a, b) and @is_marked(a) == @is_marked(b)
+}
+
+spec fn Partition.splits_like(self, other: Partition) -> Bool {
+  @items.size == other.items.size and every a in 0..@items.size {
+    every b in 0..@items.size { @stay_together(a, b) == other.stay_together(a, b) }
+  }
 }
