@@ -1,5 +1,5 @@
 // Turns the history of the splits into a path of link names that tells two objects apart.
-import /partition { Partition }
+import ../partition { Partition }
 import ./history { History }
 import ./objects { Graph, Object }
 

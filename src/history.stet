@@ -1,5 +1,5 @@
 // Remembers how each class came about, which is enough to explain any two objects' difference.
-import /partition { Class }
+import ../partition { Class }
 import ./objects { LinkName }
 
 // A class was cut from `parent` because their members' links of this name led to different classes,

@@ -8,7 +8,7 @@
 //
 // The textbook method skips one of the first classes too. Here that place is taken by "missing",
 // which is where an absent link leads, so every kind has to be a splitter.
-import /partition { Class, Partition }
+import ../partition { Class, Partition }
 import ./batch { Arrival, Batch }
 import ./history { History }
 import ./objects { Graph, LinkEnd, Object }

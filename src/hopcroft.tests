@@ -1,5 +1,5 @@
-import /tests/model
-import /tests/worlds
+import ../tests/model
+import ../tests/worlds
 import ./difference
 
 // A small world never fills a batch of the usual size.
