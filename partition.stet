@@ -5,6 +5,8 @@
 
 pub module
 
+import cost
+
 pub type Item = u32
 
 // Classes are numbered from 0, in the order in which they were made.
@@ -61,7 +63,7 @@ pub type Partition {
 
 // Puts all the items in class 0. With no items there's no class.
 pub fn Partition.new(size: u32) -> Partition {
-  claim result.items.size == size
+  claim result.items.size == size and result.marked_count() == 0
   claim every item in 0..size { result.class_of(item) == 0 and not result.is_marked(item) }
 
   Partition {
@@ -104,6 +106,8 @@ pub fn Partition.members(self, class: Class) -> [Item] {
 pub fn Partition.mark(edit self, item: Item) {
   require item < @items.size
 
+  claim cost.steps() <= 2
+  claim @marked_count() == (old self).marked_count() + Int(not (old self).is_marked(item))
   claim @items.size == old @items.size
   claim every other in 0..@items.size {
     @places[other].class == (old @places)[other].class
@@ -135,9 +139,11 @@ internal fn Partition.prefetch_class_of(self, item: Item) {
 
 // Parts the marked members of each class from its others, and clears the marks. The smaller half
 // becomes a new class, or the marked half if they're equal, and the other keeps the old number.
-// Calls on_split(kept, made) for each class that was cut in two.
+// Calls on_split(kept, made) for each class that was cut in two. Apart from those calls, it takes
+// time in proportion to the marked items.
 pub fn Partition.split(edit self, on_split: fn(Class, Class)) {
-  claim @items.size == old @items.size
+  claim cost.steps() <= 4 * (old self).marked_count() + 1
+  claim @items.size == old @items.size and @marked_count() == 0
   claim every item in 0..@items.size { not @is_marked(item) }
   claim every a in 0..@items.size {
     every b in 0..@items.size { @are_together(a, b) == (old self).stay_together(a, b) }
@@ -145,6 +151,7 @@ pub fn Partition.split(edit self, on_split: fn(Class, Class)) {
 
   while @touched.last() is some(class) {
     invariant @splits_like(old self)
+    invariant cost.steps() <= 4 * ((old self).marked_count() - @marked_count())
 
     if @split_last_touched() is some(made) { on_split(class, made) }
   }
@@ -153,6 +160,13 @@ pub fn Partition.split(edit self, on_split: fn(Class, Class)) {
 // Returns the new class, or none if every member was marked.
 fn Partition.split_last_touched(edit self) -> Class? {
   claim @splits_like(old self)
+  claim cost.steps() <= (old self).marked_count() - @marked_count() + 2
+  claim if old @touched.size > 0 { @marked_count() < (old self).marked_count() }
+  claim if result is some(made) {
+    made == old @classes.size
+      and (old @touched).last() is some(kept)
+      and @classes[made].member_count() <= @classes[kept].member_count()
+  }
 
   class = try @touched.pop()
   Bounds { start, unmarked: cut, end } = @classes[class]
@@ -181,6 +195,7 @@ fn relabel(edit places: [Place], items: [Item], bounds: Bounds, class: Class) {
     place.position < items.size and items[place.position] == item
   }
 
+  claim cost.steps() <= bounds.member_count() + 1
   claim every item, was in old places {
     places[item].position == was.position
       and places[item].class == if bounds.holds(was.position) { class } else { was.class }
@@ -201,7 +216,11 @@ fn relabel(edit places: [Place], items: [Item], bounds: Bounds, class: Class) {
 
 spec fn Bounds.holds(self, position: Int) -> Bool { @start <= position < @end }
 
+spec fn Bounds.member_count(self) -> Int { Int(@end) - @start }
+
 spec fn Bounds.marked_count(self) -> Int { Int(@unmarked) - @start }
+
+pub spec fn Partition.marked_count(self) -> Int { @classes.sum(bounds => bounds.marked_count()) }
 
 pub spec fn Partition.is_marked(self, item: Int) -> Bool {
   require 0 <= item < @items.size
