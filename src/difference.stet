@@ -14,6 +14,13 @@ Difference is Shown {
   }
 }
 
+// Whether the path really leads from these objects to the two kinds, and they really differ.
+pub spec fn Difference.shows(self, graph: Graph, left: Object, right: Object) -> Bool {
+  @left_kind == graph.kind_or_none(graph.reached(left, @path))
+    and @right_kind == graph.kind_or_none(graph.reached(right, @path))
+    and @left_kind != @right_kind
+}
+
 // Walks from two objects of different classes until it sees them differ. The link that parted them
 // is missing from one, or leads to two that were parted a round earlier. So the walk ends, and no
 // other path is shorter.
@@ -24,8 +31,12 @@ pub fn find(
   left: Object,
   right: Object,
 ) -> Difference {
+  claim result.shows(graph, left, right)
+
   var path = List<Text>(), at_left: Object? = left, at_right: Object? = right
   while at_left is some(a) and at_right is some(b) and graph.kinds[a] == graph.kinds[b] {
+    invariant at_left == graph.reached(left, path) and at_right == graph.reached(right, path)
+
     name = history.parting_link(partition.class_of(a), partition.class_of(b))
     path.push(graph.link_name(name))
     at_left = graph.target(a, name)
@@ -35,7 +46,9 @@ pub fn find(
     }
   }
 
-  Difference { path, left_kind: kind_of(graph, at_left), right_kind: kind_of(graph, at_right) }
+  Difference {
+    path,
+    left_kind: graph.kind_or_none(at_left),
+    right_kind: graph.kind_or_none(at_right),
+  }
 }
-
-fn kind_of(graph: Graph, object: Object?) -> Text? { graph.kind(try object) }

@@ -110,10 +110,26 @@ pub fn Graph.follow(self, from: Object, name: Str) -> Object? {
 pub fn Graph.kind_at(self, from: Object, path: [Text]) -> Str? {
   require from < @object_count()
 
-  var object = from
-  for name in path { object = try @follow(object, name) }
-  @kind(object)
+  claim result == @kind_or_none(@reached(from, path))
+
+  var object: Object? = from
+  for done, name in path {
+    invariant object == @reached(from, path[..done])
+
+    if object is some(current) { object = @follow(current, name) }
+  }
+
+  @kind_or_none(object)
 }
+
+// The object that a sequence of link names leads to.
+pub spec fn Graph.reached(self, from: Object, path: [Text]) -> Object? {
+  name = path.last() else return from
+  previous = try @reached(from, path[..path.size - 1])
+  if previous < @object_count() { @follow(previous, name) } else { none }
+}
+
+internal fn Graph.kind_or_none(self, object: Object?) -> Str? { @kind(try object) }
 
 internal fn Graph.target(self, from: Object, name: LinkName) -> Object? {
   links = @outgoing.row(from)
