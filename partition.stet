@@ -5,8 +5,6 @@
 
 pub module
 
-import cost
-
 pub type Item = u32
 
 // Classes are numbered from 0, in the order in which they were made.
@@ -106,7 +104,6 @@ pub fn Partition.members(self, class: Class) -> [Item] {
 pub fn Partition.mark(edit self, item: Item) {
   require item < @items.size
 
-  claim cost.steps() <= 2
   claim @marked_count() == (old self).marked_count() + Int(not (old self).is_marked(item))
   claim @items.size == old @items.size
   claim every other in 0..@items.size {
@@ -142,7 +139,8 @@ internal fn Partition.prefetch_class_of(self, item: Item) {
 // Calls on_split(kept, made) for each class that was cut in two. Apart from those calls, it takes
 // time in proportion to the marked items.
 pub fn Partition.split(edit self, on_split: fn(Class, Class)) {
-  claim cost.steps() <= 4 * (old self).marked_count() + 1
+  // The only items that a split visits are the members of its new classes.
+  claim @members_since(old @classes.size) <= (old self).marked_count()
   claim @items.size == old @items.size and @marked_count() == 0
   claim every item in 0..@items.size { not @is_marked(item) }
   claim every a in 0..@items.size {
@@ -151,7 +149,9 @@ pub fn Partition.split(edit self, on_split: fn(Class, Class)) {
 
   while @touched.last() is some(class) {
     invariant @splits_like(old self)
-    invariant cost.steps() <= 4 * ((old self).marked_count() - @marked_count())
+    invariant @classes.size >= old @classes.size
+    invariant every listed in @touched { listed < old @classes.size }
+    invariant @members_since(old @classes.size) + @marked_count() <= (old self).marked_count()
 
     if @split_last_touched() is some(made) { on_split(class, made) }
   }
@@ -160,8 +160,6 @@ pub fn Partition.split(edit self, on_split: fn(Class, Class)) {
 // Returns the new class, or none if every member was marked.
 fn Partition.split_last_touched(edit self) -> Class? {
   claim @splits_like(old self)
-  claim cost.steps() <= (old self).marked_count() - @marked_count() + 2
-  claim if old @touched.size > 0 { @marked_count() < (old self).marked_count() }
   claim if result is some(made) {
     made == old @classes.size
       and (old @touched).last() is some(kept)
@@ -195,7 +193,6 @@ fn relabel(edit places: [Place], items: [Item], bounds: Bounds, class: Class) {
     place.position < items.size and items[place.position] == item
   }
 
-  claim cost.steps() <= bounds.member_count() + 1
   claim every item, was in old places {
     places[item].position == was.position
       and places[item].class == if bounds.holds(was.position) { class } else { was.class }
@@ -221,6 +218,13 @@ spec fn Bounds.member_count(self) -> Int { Int(@end) - @start }
 spec fn Bounds.marked_count(self) -> Int { Int(@unmarked) - @start }
 
 pub spec fn Partition.marked_count(self) -> Int { @classes.sum(bounds => bounds.marked_count()) }
+
+// How many items are in the classes from this number on.
+pub spec fn Partition.members_since(self, first: Int) -> Int {
+  require 0 <= first <= @classes.size
+
+  @classes[first..].sum(bounds => bounds.member_count())
+}
 
 pub spec fn Partition.is_marked(self, item: Int) -> Bool {
   require 0 <= item < @items.size

@@ -2,6 +2,7 @@
 // prints the times. A method that's quadratic on any of these shapes would take hours.
 import random
 import refinery { Builder, Classes }
+import refinery/partition { Partition }
 
 const size = 5_000_000
 const site_size = 1_000
@@ -132,7 +133,22 @@ fn run<E>(title: Str, fill: fn(edit Trial) fails E) {
   Console.print("{title}: {times}, {classes.count()} classes, a path of {longest} links")
 }
 
+// Splits one item at a time from a huge class, which is only quick if its other members cost
+// nothing.
+fn peel() {
+  start = Clock.monotonic()
+  var groups = Partition(size)
+  for item in 0..u32(size) {
+    groups.mark(item)
+    groups.split((_, _) => {})
+  }
+
+  if groups.class_count() != size { fail WrongAnswer { problem: "an item wasn't split off" } }
+  Console.print("peel: {size} splits in {(Clock.monotonic() - start).ms()} ms")
+}
+
 fn main() {
+  peel()
   run("sites", sites)
   run("tangle", tangle)
   run("chain", chain)
