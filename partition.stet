@@ -82,14 +82,14 @@ pub fn Partition.class_of(self, item: Item) -> Class {
 
 // Where a class is in `items`. Later marks and splits only reorder those positions, so the stretch
 // goes on holding the members that the class has now.
-pub fn Partition.stretch(self, class: Class) -> Stretch {
+pub fn Partition.stretch(self, class: Size) -> Stretch {
   require class < @class_count()
 
   Stretch { start: @classes[class].start, end: @classes[class].end }
 }
 
 // A class's items, in no particular order.
-pub fn Partition.members(self, class: Class) -> [Item] {
+pub fn Partition.members(self, class: Size) -> [Item] {
   require class < @class_count()
 
   claim every item in result { @class_of(item) == class }

@@ -40,7 +40,7 @@ pub fn Classes.class_of(self, object: Object) -> Class {
 pub fn Classes.members(self, class: Size) -> [Object] {
   require class < @count()
 
-  @partition.members(u32(class))
+  @partition.members(class)
 }
 
 pub fn Classes.are_interchangeable(self, left: Object, right: Object) -> Bool {
