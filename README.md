@@ -80,7 +80,7 @@ These hold of every call that returns.
 
 ## What's only tested
 - That the classes are exactly the interchangeable objects, that a path is always found, and that it's a shortest one. These are compared with a plain model, for every pair of objects, in generated worlds and in every world of up to three objects, two kinds and two link names. The classes of the five large shapes are checked too.
-- That a Graph has just the kinds and links that its Builder was given, and that an ambiguous link is refused.
+- That a Graph has just the kinds and links that its Builder was given, that `follow` finds the right link, and that an ambiguous link is refused. The proof about paths takes each step by `follow`.
 - Running times. The large shapes, and five million splits of one item from a huge class, would take hours if a split's work grew with its class or the larger half were followed up.
 
 Indexes and arithmetic that aren't proved safe are checked at run time. No test is large enough to reach `Full`.
