@@ -1,14 +1,76 @@
 // Numbers each distinct text, so that the rest of the package stores and compares four bytes.
+import hint
 
-pub type Names { seen: Map<Text, ()> }
+// A text's size and the bytes at its two ends, which are all of it if it's short.
+data Outline { head: u64, tail: u64, size: Int }
 
-pub fn Names.new() -> Names { Names { seen: Map() } }
+const longest_exact_outline = 16
+
+data Entry { outline: Outline, number: u32 }
+
+const vacant = Entry { outline: Outline { head: 0, tail: 0, size: -1 }, number: 0 }
+
+// The cache is kept sparse, so that nearly every name is in the first entry that's tried.
+const entries_per_name = 8
+const smallest_cache = 16
+const largest_cache = 1 << 15
+const max_probes = 3
+
+// A caller gives a few names millions of times, so there's a quicker table in front of the Map. A
+// name that finds no room there is just looked up in the Map each time.
+pub type Names { seen: Map<Text, ()>, cache: List<Entry> }
+
+pub fn Names.new() -> Names {
+  Names { seen: Map(), cache: List.filled(smallest_cache, vacant) }
+}
 
 pub fn Names.count(self) -> Size { @seen.size }
 
 // Returns the name's number, giving it the next one if it's new.
-pub fn Names.intern(edit self, name: Str) -> u32 { u32(@seen.position_or_insert(name, ())) }
+pub inline fn Names.intern(edit self, name: Str) -> u32 {
+  outline = Outline(name)
+  entry = @cache[outline.hash() & (@cache.size - 1)]
+  if @is_entry_of(entry, outline, name) { entry.number } else { @intern_slowly(name) }
+}
 
 pub fn Names.number(self, name: Str) -> u32? { u32(try @seen.position(name)) }
 
 pub fn Names.text(self, number: u32) -> Str { @seen.key_at(number) }
+
+fn Names.intern_slowly(edit self, name: Str) -> u32 {
+  hint.no_inline()
+  if @cache.size < min(@count() * entries_per_name, largest_cache) {
+    @cache = List.filled(2 * @cache.size, vacant)
+  }
+
+  outline = Outline(name)
+  for probe in 0..max_probes {
+    at = (outline.hash() + probe) & (@cache.size - 1)
+    if @cache[at] == vacant { @cache[at] = Entry { outline, number: @intern_in_map(name) } }
+    if @is_entry_of(@cache[at], outline, name) { return @cache[at].number }
+  }
+
+  @intern_in_map(name)
+}
+
+fn Names.intern_in_map(edit self, name: Str) -> u32 { u32(@seen.position_or_insert(name, ())) }
+
+inline fn Names.is_entry_of(self, entry: Entry, outline: Outline, name: Str) -> Bool {
+  entry.outline == outline and (name.size <= longest_exact_outline or @text(entry.number) == name)
+}
+
+inline fn Outline.new(bytes: [u8]) -> Outline {
+  size = bytes.size
+  if size >= 8 {
+    Outline { head: bytes.load_le64(0), tail: bytes.load_le64(size - 8), size }
+  } else if size >= 4 {
+    Outline { head: bytes.load_le32(0), tail: bytes.load_le32(size - 4), size }
+  } else {
+    Outline { head: bytes.load_le64_padded(), tail: 0, size }
+  }
+}
+
+inline fn Outline.hash(self) -> Int {
+  (a, b) = (@head ^ 0x9e37_79b9_7f4a_7c15, @tail ^ 0xc2b2_ae3d_27d4_eb4f)
+  Int((a.mul_high(b) ^ (a *% b)) >> 32)
+}
