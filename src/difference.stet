@@ -34,7 +34,9 @@ pub fn find(
   claim result.shows(graph, left, right)
 
   var path = List<Text>(), at_left: Object? = left, at_right: Object? = right
-  while at_left is some(a) and at_right is some(b) and graph.kinds[a] == graph.kinds[b] {
+  while at_left is some(a)
+      and at_right is some(b)
+      and graph.layouts.kind_of(a) == graph.layouts.kind_of(b) {
     invariant at_left == graph.reached(left, path) and at_right == graph.reached(right, path)
 
     name = history.parting_link(partition.class_of(a), partition.class_of(b))

@@ -11,8 +11,9 @@
 import ../partition { Class, Partition }
 import ./batch { Arrival, Batch }
 import ./history { History }
-import ./objects { Graph, LinkEnd, Object }
-import ./rows { Rows }
+import ./incoming { Incoming }
+import ./objects { Graph, Object }
+import ./rows
 
 // A batch of this many links stays in the processor's cache.
 const default_batch_size = 4096
@@ -25,7 +26,7 @@ data Member { object: Object, splitter: Class }
 type Refiner {
   partition: Partition,
   history: History,
-  incoming: read Rows<LinkEnd>,
+  incoming: Incoming,
   batch: Batch,
   batch_size: Size,
 }
@@ -34,7 +35,7 @@ pub fn refine(graph: Graph, batch_size: Size = default_batch_size) -> (Partition
   var refiner = Refiner {
     partition: by_kind(graph),
     history: History(graph.kind_count()),
-    incoming: graph.incoming,
+    incoming: Incoming(graph.layouts),
     batch: Batch(graph.link_name_count()),
     batch_size,
   }
@@ -63,8 +64,8 @@ fn Refiner.run(edit self) {
 fn Refiner.run_round(edit self, members: [Member]) {
   for at, Member { object, splitter } in members {
     if members.get(at + 2 * lookahead) is some(later) { @incoming.prefetch_start(later.object) }
-    if members.get(at + lookahead) is some(soon) { @incoming.prefetch_values(soon.object) }
-    for link in @incoming.row(object) {
+    if members.get(at + lookahead) is some(soon) { @incoming.prefetch_links(soon.object) }
+    for link in @incoming.links(object) {
       @batch.add(Arrival { from: link.object, name: link.name, splitter })
     }
 
@@ -93,7 +94,8 @@ fn split_by(arrivals: [Arrival], edit partition: Partition, edit history: Histor
 
 fn by_kind(graph: Graph) -> Partition {
   var partition = Partition(u32(graph.object_count()))
-  members = rows.group(graph.kinds, graph.kind_count(), kind => kind, (object, _) => u32(object))
+  kinds = List.filled_by(graph.object_count(), object => graph.layouts.kind_of(u32(object)))
+  members = rows.group(kinds, graph.kind_count(), kind => kind, (object, _) => u32(object))
   for kind in 0..graph.kind_count() {
     for object in members.row(kind) { partition.mark(object) }
     partition.split((_, _) => {})

@@ -1,6 +1,7 @@
 // Objects that have a kind and named links, and a builder that collects them.
+import ./layouts { Layout, Layouts, Shape }
 import ./names { Names }
-import ./rows { Rows }
+import ./packing { Conflict, Link, block_size }
 
 // Objects are numbered from 0, in the order in which they were added.
 pub type Object = u32
@@ -25,78 +26,103 @@ AmbiguousLink is Shown {
   }
 }
 
-data Link { from: Object, name: LinkName, to: Object }
-
 // A link as one of its objects sees it: its name, and the object at its other end.
 pub data LinkEnd { name: LinkName, object: Object }
 
-fn Link.head(self) -> LinkEnd { LinkEnd { name: @name, object: @to } }
+// How many blocks are packed at once. That's enough to share among the cores.
+const max_wave = 32
 
-fn Link.tail(self) -> LinkEnd { LinkEnd { name: @name, object: @from } }
-
-pub type Builder { kind_names: Names, link_names: Names, kinds: List<Kind>, links: List<Link> }
-
-pub fn Builder.new() -> Builder {
-  Builder { kind_names: Names(), link_names: Names(), kinds: [], links: [] }
+// Links wait in a list for their object's block. A caller usually finishes one site before the
+// next, so a block is packed soon after the links have moved on from it, and its list is used
+// again. Any links that come for it later wait until `build`.
+pub type Builder {
+  graph: Graph = Graph { kind_names: Names(), link_names: Names(), layouts: Layouts() },
+  unlinked: List<Layout> = [],  // For each kind, the layout of an object that has no links.
+  link_count: Size = 0,
+  waiting: List<List<Link>> = [],
+  spare_lists: List<List<Link>> = [],
+  packed_blocks: Size = 0,
+  next_wave_at: Size = 2,  // A link from this block or a later one sets off the next wave.
+  conflict: Conflict? = none,
 }
 
-pub fn Builder.object_count(self) -> Size { @kinds.size }
+pub fn Builder.new() -> Builder { Builder {} }
 
-pub fn Builder.add(edit self, kind: Str) -> Object fails Full {
-  if @kinds.size >= u32.max_value() { fail :objects }
-  @kinds.push(@kind_names.intern(kind))
-  u32(@kinds.size - 1)
+pub fn Builder.object_count(self) -> Size { @graph.object_count() }
+
+pub inline fn Builder.add(edit self, kind: Str) -> Object fails Full {
+  object = @object_count()
+  if object >= u32.max_value() { fail :objects }
+  number = @graph.kind_names.intern(kind)
+  if number >= @unlinked.size { @add_kind(number) }
+  if object % block_size == 0 { @add_block() }
+  @graph.layouts.of_object.push(@unlinked[number])
+  u32(object)
 }
+
+fn Builder.add_kind(edit self, kind: Kind) {
+  edit layouts = @graph.layouts
+  shape = layouts.intern(Shape { kind, slots: [] })
+  @unlinked.push(layouts.reuse_or_add(shape, []))
+}
+
+fn Builder.add_block(edit self) { @waiting.push(@spare_lists.pop() else []) }
 
 // Links two objects that have been added. Links may come in any order, and may form cycles.
-pub fn Builder.link(edit self, from: Object, name: Str, to: Object) fails Full {
+pub inline fn Builder.link(edit self, from: Object, name: Str, to: Object) fails Full {
   require from < @object_count(), to < @object_count()
 
-  if @links.size >= u32.max_value() { fail :links }
-  @links.push(Link { from, name: @link_names.intern(name), to })
+  if @link_count >= u32.max_value() { fail :links }
+  @link_count += 1
+  block = from / block_size
+  link = Link { from, name: @graph.link_names.intern(name), to }
+  @waiting[block].push(link)
+  if block >= @next_wave_at { @pack_next_wave() }
+}
+
+// The first waves are small, since they're mostly new layouts, which only one core can add. A wave
+// stops a block short of the newest link, so as not to cut through the site that's being added.
+fn Builder.pack_next_wave(edit self) {
+  end = @next_wave_at - 1
+  @spare_lists = @pack(@packed_blocks, end)
+  @packed_blocks = end
+  @next_wave_at += min(end, max_wave)
+
+  // If the objects were all added first, the next wave's blocks are already there.
+  for edit list in @waiting[end..].first_items(max_wave + 2) {
+    if list.is_empty() and @spare_lists.pop() is some(spare) { list = spare }
+  }
+}
+
+// Packs the links that wait in the blocks start..end, and returns their emptied lists.
+fn Builder.pack(edit self, start: Size, end: Size) -> List<List<Link>> {
+  var lists = List.filled_by(end - start, at => @waiting[start + at].take())
+  if packing.pack(edit @graph.layouts, start, lists) is some(found) {
+    @conflict = min(found, @conflict else found)
+  }
+
+  for edit list in lists { list.clear() }
+  lists
 }
 
 pub fn Builder.build(take self) -> Graph fails AmbiguousLink {
-  Builder { kind_names, link_names, kinds, links } = take self
-  var outgoing = rows.group(links, kinds.size, link => link.from, (_, link) => link.head())
-  for object in 0..kinds.size {
-    edit row = outgoing.row(object)
-    row.sort_by_int(link => link.name)
-    if find_conflict(row) is some(name) {
-      fail AmbiguousLink { from: u32(object), name: link_names.text(name) }
-    }
+  for start in 0..@waiting.size by max_wave {
+    _ = @pack(start, min(start + max_wave, @waiting.size))
   }
 
-  incoming = rows.group(links, kinds.size, link => link.to, (_, link) => link.tail())
-  Graph { kind_names, link_names, kinds, outgoing, incoming }
-}
-
-// The links are one object's, sorted by name.
-fn find_conflict(links: [LinkEnd]) -> LinkName? {
-  for at in 1..links.size {
-    if links[at - 1].name == links[at].name and links[at - 1].object != links[at].object {
-      return links[at].name
-    }
-  }
-
-  none
+  if @conflict is some((from, name)) { fail AmbiguousLink { from, name: @graph.link_name(name) } }
+  @graph
 }
 
 // A finished set of objects, in which each link name leads from an object to at most one other.
-pub type Graph {
-  kind_names: Names,
-  link_names: Names,
-  internal readonly kinds: List<Kind>,
-  outgoing: Rows<LinkEnd>,                    // The links from each object, sorted by name.
-  internal readonly incoming: Rows<LinkEnd>,  // The links to each object.
-}
+pub type Graph { kind_names: Names, link_names: Names, internal readonly layouts: Layouts }
 
-pub fn Graph.object_count(self) -> Size { @kinds.size }
+pub fn Graph.object_count(self) -> Size { @layouts.of_object.size }
 
 pub fn Graph.kind(self, object: Object) -> Str {
   require object < @object_count()
 
-  @kind_names.text(@kinds[object])
+  @kind_names.text(@layouts.kind_of(object))
 }
 
 // Where an object's link leads, or none if it has no link of that name.
@@ -132,9 +158,7 @@ pub spec fn Graph.reached(self, from: Object, path: [Text]) -> Object? {
 internal fn Graph.kind_or_none(self, object: Object?) -> Str? { @kind(try object) }
 
 internal fn Graph.target(self, from: Object, name: LinkName) -> Object? {
-  links = @outgoing.row(from)
-  link = try links.get(links.partition_point(each => each.name < name))
-  if link.name == name { link.object } else { none }
+  @layouts.target(from, name)
 }
 
 internal fn Graph.kind_count(self) -> Size { @kind_names.count() }

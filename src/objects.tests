@@ -1,3 +1,5 @@
+import random
+
 test "a path can go round a cycle, or be missing" {
   var builder = Builder()
   server = builder.add("server")
@@ -61,4 +63,66 @@ test "a graph has just the links that it was given" (links: List<GivenLink>) {
       expect graph.follow(u32(from), name.name) == given?.to
     }
   }
+}
+
+const site_size = 50
+
+// Copies of one site, in enough blocks for several waves, with a few kinds and targets changed.
+fn copied_sites(edit rng: random.Rng) -> (List<Text>, List<(Object, Text, Object)>) {
+  size = 5 * block_size + rng.below(block_size)
+  var kinds = List<Text>(), links = List<(Object, Text, Object)>()
+  for from in 0..size {
+    role = from % site_size
+    kinds.push(if rng.below(500) == 0 { "odd" } else { "kind {role % 3}" })
+    for name in reverse 0..role % 4 {
+      usual = if name == 1 { role } else { (from - role + (role * 7 + name) % site_size) % size }
+      to = if rng.below(500) == 0 { rng.below(size) } else { usual }
+      links.push((u32(from), "link {name}", u32(to)))
+    }
+  }
+
+  (kinds, links)
+}
+
+type Order = by_object | by_name | backward | shuffled | twice
+
+test "a large graph has just the links that it was given, whatever their order" {
+  var rng = random.new(1)
+  (kinds, links) = copied_sites(edit rng)
+  var given = copy links
+  match each(Order.all) {
+    :by_object => {}
+    :by_name => given.sort_by(link => link.1[..])
+    :backward => given.reverse()
+    :shuffled => rng.shuffle(edit given)
+    :twice => given.extend(links)
+  }
+
+  var builder = Builder()
+  for kind in kinds { _ = builder.add(kind) }
+  for (from, name, to) in given { builder.link(from, name, to) }
+  graph = builder.build()
+
+  var found = List<(Object, Text, Object)>()
+  for from in 0..u32(kinds.size) {
+    expect graph.kind(from) == kinds[from]
+    for name in ["link 2", "link 1", "link 0"] {
+      if graph.follow(from, name) is some(to) { found.push((from, name, to)) }
+    }
+  }
+
+  expect found == links
+}
+
+test "the lowest ambiguous object is reported, even if its first link was packed long before" {
+  var builder = Builder()
+  for _ in 0..5 * block_size {
+    node = builder.add("node")
+    builder.link(node, "next", node)
+    if node == 3_000 { builder.link(node, "next", 0) }
+  }
+
+  expect (copy builder).build() fails AmbiguousLink { from: 3_000, name: "next" }
+  builder.link(7, "next", 0)
+  expect builder.build() fails AmbiguousLink { from: 7, name: "next" }
 }

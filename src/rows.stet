@@ -29,8 +29,3 @@ pub fn group<Input: Plain, T: Plain>(
 }
 
 pub fn Rows.row(self, row: Size) -> edit [T] { @values[@starts[row]..@starts[row + 1]] }
-
-// Reading a row takes two loads, and the second depends on the first. These hint at them in turn.
-pub fn Rows.prefetch_start(self, row: Size) { @starts.prefetch(row) }
-
-pub fn Rows.prefetch_values(self, row: Size) { @values.prefetch(@starts[row]) }

@@ -1,0 +1,155 @@
+// Turns the links that a Builder was given into layouts, for a block of objects at a time.
+//
+// A block's links fit in the processor's cache while they're sorted. Blocks are matched with the
+// known layouts on all cores, and then one core adds the layouts that are new.
+import parallel
+import ./layouts { Layout, Layouts, Shape, ShapeNumber, Slot, Target }
+import ./objects { LinkEnd, LinkName, Object }
+import ./rows
+
+pub const block_size = 2_048
+
+pub data Link { from: Object, name: LinkName, to: Object }
+
+// An object, and the name that leads from it to two others.
+pub type Conflict = (Object, LinkName)
+
+// An object for which no layout was found. `previous` is the last one before it that has links.
+data Misfit { object: Object, previous: Object, shape: ShapeNumber? }
+
+// What one core works out for a block.
+type Draft {
+  first: Object,
+  layouts: List<Layout>,  // One for each object. A misfit still has its old one.
+  misfits: List<Misfit> = [],
+  targets: List<Target> = [],    // Those of all the misfits, end to end.
+  new_shapes: List<Shape> = [],  // One for each misfit whose shape has no number.
+  conflict: Conflict? = none,
+}
+
+// Adds links to those that their objects already have. There's a list of them for each block, from
+// `first_block` on. Returns the lowest conflict, if there's any.
+pub fn pack(edit layouts: Layouts, first_block: Size, blocks: [List<Link>]) -> Conflict? {
+  drafts = parallel.filled_by(blocks.size, at => Draft(layouts, first_block + at, blocks[at]))
+  for draft in drafts { draft.apply(edit layouts) }
+  drafts.filter_map(draft => draft.conflict).min()
+}
+
+fn Draft.new(known: Layouts, block: Size, links: [Link]) -> Draft {
+  first = u32(block * block_size)
+  if links.is_empty() { return Draft { first, layouts: [] } }
+
+  before = known.of_object.chunk_up_to(block, block_size)
+  var draft = Draft { first, layouts: copy before }
+  var outgoing = rows.group(
+    links,
+    before.size,
+    link => link.from - first,
+    (_, link) => { LinkEnd { name: link.name, object: link.to } },
+  )
+
+  var scratch = Scratch {}, previous = first, guess: Size = 0
+  for at in 0..before.size {
+    edit given = outgoing.row(at)
+    if given.is_empty() { continue }
+    sort_by_name(edit given)
+
+    // A copy of a site needs the same layouts as the original, and in the same order.
+    object = u32(first + at)
+    if known.links(before[at]).0.is_empty() and known.fits(guess, object, given) {
+      draft.layouts[at] = u32(guess)
+    } else if draft.search(known, object, previous, given, edit scratch) is some(found) {
+      draft.layouts[at] = found
+      guess = found
+    }
+
+    previous = object
+    guess += 1
+  }
+
+  draft
+}
+
+type Scratch { links: List<LinkEnd> = [], shape: Shape = Shape { kind: 0, slots: [] } }
+
+// Looks for a layout by the object's shape, and lists the object as a misfit if there's none.
+fn Draft.search(
+  edit self,
+  known: Layouts,
+  object: Object,
+  previous: Object,
+  given: [LinkEnd],
+  edit scratch: Scratch,
+) -> Layout? {
+  edit links = scratch.links
+  links.clear()
+  links.extend(given)
+  known.each_link(object, link => links.push(link))
+  if links.size > given.size { sort_by_name(edit links) }
+  if @conflict is none and find_conflict(links) is some(name) { @conflict = (object, name) }
+  links.dedup_by(link => link.name)
+
+  edit shape = scratch.shape
+  shape.kind = known.kind_of(object)
+  shape.slots.clear()
+  for LinkEnd { name, object: to } in links {
+    shape.slots.push(Slot { name, kind: known.kind_of(to), is_near: layouts.is_near(object, to) })
+  }
+
+  number = known.find_shape(shape)
+  if number is some(found) and known.fits(known.first_of_shape(found), object, links) {
+    return known.first_of_shape(found)
+  }
+
+  @misfits.push(Misfit { object, previous, shape: number })
+  for at, slot in shape.slots { @targets.push(slot.encode(object, links[at].object)) }
+  if number is none { @new_shapes.push(shape) }
+  none
+}
+
+fn Draft.apply(self, edit layouts: Layouts) {
+  layouts.of_object[@first..@first + @layouts.size].copy_from(@layouts)
+  var targets = @targets[..], new_shapes = @new_shapes[..]
+  for misfit in @misfits {
+    shape = misfit.shape else {
+      number = layouts.intern(new_shapes[0])
+      new_shapes = new_shapes[1..]
+      number
+    }
+
+    count = layouts.shape(shape).slots.size
+    guess = Int(layouts.of_object[misfit.previous]) + 1
+    layouts.of_object[misfit.object] = layouts.reuse_or_add(shape, targets[..count], guess)
+    targets = targets[count..]
+  }
+}
+
+// Most objects have few links, and for those this is quicker than a call of the library's sort.
+inline fn sort_by_name(edit links: [LinkEnd]) {
+  if links.size > 16 {
+    links.sort_by_int(link => link.name)
+    return
+  }
+
+  for next in 1..links.size {
+    link = links[next]
+    var at = next
+    while at > 0 and links[at - 1].name > link.name {
+      links[at] = links[at - 1]
+      at -= 1
+    }
+
+    links[at] = link
+  }
+}
+
+// The links are one object's, sorted by name.
+fn find_conflict(links: [LinkEnd]) -> LinkName? {
+  for at in 1..links.size {
+    if links[at - 1].name == links[at].name and links[at - 1].object != links[at].object {
+      return links[at].name
+    }
+  }
+
+  none
+}
