@@ -5,6 +5,8 @@
 
 pub module
 
+import parallel
+
 pub type Item = u32
 
 // Classes are numbered from 0, in the order in which they were made.
@@ -70,6 +72,55 @@ pub fn Partition.new(size: u32) -> Partition {
     classes: if size == 0 { [] } else { [Bounds { start: 0, unmarked: 0, end: size }] },
     touched: [],
   }
+}
+
+// A partition of other items into classes that have the same numbers as these, and are in the same
+// order in the array. `class_of` has to give each class at least one item.
+internal fn Partition.refilled(self, size: u32, class_of: pure fn(Item) -> Class) -> Partition {
+  class_count = @class_count()
+
+  // Each share of the items counts its own members of each class, if there's room for that.
+  share_size = max(Int(size).ceil_div(8), max(4 * class_count, min_share_size))
+  var places = List.filled(size, Place { class: 0, position: 0 })
+  var counts = List.filled_by(Int(size).ceil_div(share_size), _ => List.filled(class_count, u32(0)))
+  parallel.each_index(counts.size, share => {
+    edit own_counts = counts[share][..]
+    for at, edit place in places.chunk_up_to(share, share_size) {
+      class = class_of(u32(share * share_size + at))
+      place = Place { class, position: own_counts[class] }
+      own_counts[class] += 1
+    }
+  })
+
+  // Each count becomes the position of the share's first member of the class.
+  var classes = copy @classes, end: u32 = 0, position: u32 = 0
+  while position < @items.size {
+    class = @class_of(@items[position])
+    position = @classes[class].end
+    start = end
+    for edit own_counts in counts { end += replace(edit own_counts[class], end) }
+    classes[class] = Bounds { start, unmarked: start, end }
+  }
+
+  places.parallel_chunks(share_size, (first, edit share) => {
+    starts = counts[first / share_size]
+    for edit place in share { place.position += starts[place.class] }
+  })
+
+  Partition { items: invert(places), places, classes, touched: [] }
+}
+
+const min_share_size = 1 << 16
+
+fn invert(places: [Place]) -> List<Item> {
+  var items = List.filled(places.size, u32(0))
+  items.parallel_chunks(max(places.size.ceil_div(4), min_share_size), (first, edit share) => {
+    for item, place in places {
+      if edit share.get(place.position - first) is some(slot) { slot = u32(item) }
+    }
+  })
+
+  items
 }
 
 pub fn Partition.class_count(self) -> Size { @classes.size }
@@ -155,6 +206,17 @@ pub fn Partition.split(edit self, on_split: fn(Class, Class)) {
 
     if @split_last_touched() is some(made) { on_split(class, made) }
   }
+}
+
+// What a split did to one class. It isn't cut if every member was marked.
+internal data Split { kept: Class, is_cut: Bool, are_marked_kept: Bool }
+
+// Does the work of `split` for one class, or returns none if no class has a mark.
+internal inline fn Partition.split_next(edit self) -> Split? {
+  kept = try @touched.last()
+  start = @classes[kept].start
+  is_cut = @split_last_touched() is not none
+  Split { kept, is_cut, are_marked_kept: @classes[kept].start == start }
 }
 
 // Returns the new class, or none if every member was marked.

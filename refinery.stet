@@ -50,13 +50,15 @@ pub fn Classes.are_interchangeable(self, left: Object, right: Object) -> Bool {
 }
 
 // Returns a shortest path of link names that tells two objects apart, or none if they're
-// interchangeable. It takes logarithmic time for each link of the path.
+// interchangeable. It takes logarithmic time, and then constant time for each link of the path.
 pub fn Classes.difference(self, left: Object, right: Object) -> Difference? {
   require left < @graph.object_count(), right < @graph.object_count()
 
   claim (result is none) == (@class_of(left) == @class_of(right))
-  claim if result is some(found) { found.shows(@graph, left, right) }
+  tested claim if result is some(found) { found.shows(@graph, left, right) }
 
   if @are_interchangeable(left, right) { return none }
-  difference.find(@graph, @partition, @history, left, right)
+  origins = @history.origins
+  contrast = @history.parting(origins[@class_of(left)], origins[@class_of(right)])
+  difference.describe(@graph, @history, contrast)
 }

@@ -1,33 +1,94 @@
 // Remembers how each class came about, which is enough to explain any two objects' difference.
+//
+// Each time a class is cut, one path of link names leads all the members of a piece to one kind,
+// and each piece to a different one. The history keeps that path and those kinds, so an explanation
+// needn't read the graph. Cuts share them, and a class only takes eight bytes of its own.
 import ../partition { Class }
-import ./objects { LinkName }
+import ./objects { Kind, LinkName }
 
-// A class was cut from `parent` because their members' links of this name led to different classes,
-// or were missing on one side.
-data Origin { parent: Class, name: LinkName }
+// What a path leads to, which is a Kind or `missing`. No kind has that number, as no object does.
+pub type End = u32
 
-// The first classes are the kinds. Each class after those has an origin.
-pub type History { kind_count: Size, origins: List<Origin> }
+pub const missing: End = u32.max_value()
 
-pub fn History.new(kind_count: Size) -> History { History { kind_count, origins: [] } }
+// Paths are numbered in the order in which they cut, so a longer path has a higher number.
+pub type PathNumber = u32
 
-pub fn History.record(edit self, kept: Class, made: Class, name: LinkName) {
-  require kept < made, made == @kind_count + @origins.size
+pub const empty_path: PathNumber = 0
 
-  @origins.push(Origin { parent: kept, name })
+// A path that isn't empty.
+pub data Step { name: LinkName, rest: PathNumber }
+
+// A path that leads some objects to `end`, and some others to `other_end`.
+pub data Contrast { path: PathNumber, end: End, other_end: End }
+
+fn Contrast.flipped(self) -> Contrast { Contrast { path: @path, end: @other_end, other_end: @end } }
+
+// The class that another was cut from, and the number of the contrast between the two. No two
+// classes have the same origin.
+pub data Origin { parent: Class, contrast: u32 }
+
+// Class 0 wasn't cut from any other, so the first item of each list only holds a place.
+pub type History {
+  steps: List<Step> = [Step { name: 0, rest: empty_path }],
+  contrasts: List<Contrast> = [Contrast { path: empty_path, end: missing, other_end: missing }],
+  pub readonly origins: List<Origin> = [Origin { parent: u32.max_value(), contrast: 0 }],
 }
 
-// The link name of the split that first parted the members of two different classes of one kind.
-//
-// It undoes the later class's split until the two are one. A class starts at no more than half its
-// parent's size, so that takes at most 2 log2(n) steps.
-pub fn History.parting_link(self, a: Class, b: Class) -> LinkName {
-  require a != b
+pub fn History.new() -> History { History {} }
 
-  var earlier = min(a, b), later = max(a, b)
-  loop {
-    Origin { parent, name } = @origins[later - @kind_count]
-    if parent == earlier { return name }
-    (earlier, later) = (min(parent, earlier), max(parent, earlier))
+pub fn History.add_path(edit self, step: Step) -> PathNumber {
+  @steps.push(step)
+  u32(@steps.size - 1)
+}
+
+// Records the next class. The contrast's `end` is for its members, and `other_end` for its
+// parent's.
+pub fn History.add_class(edit self, parent: Class, contrast: Contrast) {
+  require parent < @origins.size
+
+  if @contrasts.last() != contrast { @contrasts.push(contrast) }
+  @origins.push(Origin { parent, contrast: u32(@contrasts.size - 1) })
+}
+
+pub fn History.contrast(self, number: u32) -> Contrast { @contrasts[number] }
+
+pub inline fn History.each_name(self, path: PathNumber, visit: fn(LinkName)) {
+  var rest = path
+  while rest != empty_path {
+    visit(@steps[rest].name)
+    rest = @steps[rest].rest
+  }
+}
+
+// The contrast that first parted the members of two different classes.
+//
+// It undoes the later class's cut until the two are one. A class starts at no more than half its
+// parent's size, so that takes O(log n) steps.
+pub fn History.parting(self, left: Origin, right: Origin) -> Contrast {
+  require left != right
+
+  var a = left, b = right
+  while a.parent != b.parent {
+    if a.contrast >= b.contrast {
+      if @origins[a.parent] == b { return @contrasts[a.contrast] }
+      a = @origins[a.parent]
+    } else {
+      if @origins[b.parent] == a { return @contrasts[b.contrast].flipped() }
+      b = @origins[b.parent]
+    }
+  }
+
+  between_siblings(@contrasts[a.contrast], @contrasts[b.contrast])
+}
+
+// Takes the contrast of each of two classes with the parent that they share.
+fn between_siblings(a: Contrast, b: Contrast) -> Contrast {
+  if a.path == b.path {
+    Contrast { ..a, other_end: b.end }
+  } else if a.path < b.path {
+    a
+  } else {
+    b.flipped()
   }
 }

@@ -1,10 +1,24 @@
-test "two classes were parted by the first split between their ancestors" {
-  var history = History(1)
-  history.record(0, 1, 10)
-  history.record(0, 2, 20)
-  history.record(1, 3, 30)
-  history.record(2, 4, 40)
-  expect history.parting_link(3, 1) == 30
-  expect history.parting_link(0, 4) == 20
-  expect history.parting_link(3, 4) == 10 and history.parting_link(4, 3) == 10
+test "two classes were parted by the first cut between their ancestors" {
+  var history = History()
+  first = history.add_path(Step { name: 7, rest: empty_path })
+  second = history.add_path(Step { name: 8, rest: first })
+  history.add_class(0, Contrast { path: first, end: 11, other_end: 10 })
+  history.add_class(0, Contrast { path: first, end: 12, other_end: 10 })
+  history.add_class(0, Contrast { path: second, end: 21, other_end: 20 })
+  history.add_class(1, Contrast { path: second, end: 21, other_end: 20 })
+
+  (left, right, wanted) = each(
+    (4, 1, Contrast { path: second, end: 21, other_end: 20 }),
+    (4, 0, Contrast { path: first, end: 11, other_end: 10 }),
+    (4, 2, Contrast { path: first, end: 11, other_end: 12 }),
+    (4, 3, Contrast { path: first, end: 11, other_end: 10 }),
+    (3, 0, Contrast { path: second, end: 21, other_end: 20 }),
+  )
+
+  expect history.parting(history.origins[left], history.origins[right]) == wanted
+  expect history.parting(history.origins[right], history.origins[left]) == wanted.flipped()
+
+  var names = List<LinkName>()
+  history.each_name(second, name => names.push(name))
+  expect names == [8, 7]
 }

@@ -14,7 +14,13 @@ test "where a batch ends changes no class and no path's length" (seed: u32) {
         if partition.class_of(left) == partition.class_of(right) {
           expect distance is none
         } else {
-          expect difference.find(graph, partition, history, left, right).path.size == distance
+          (a, b) = (partition.class_of(left), partition.class_of(right))
+          contrast = history.parting(history.origins[a], history.origins[b])
+          found = difference.describe(graph, history, contrast)
+          expect found.path.size == distance
+          expect found.left_kind == model.kind_at(world, left, found.path)
+          expect found.right_kind == model.kind_at(world, right, found.path)
+          expect found.left_kind != found.right_kind
         }
       }
     }

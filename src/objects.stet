@@ -129,7 +129,7 @@ pub fn Graph.kind(self, object: Object) -> Str {
 pub fn Graph.follow(self, from: Object, name: Str) -> Object? {
   require from < @object_count()
 
-  @target(from, try @link_names.number(name))
+  @layouts.target(from, try @link_names.number(name))
 }
 
 // The kind that a sequence of link names leads to, or none if a link on the way is missing.
@@ -157,12 +157,10 @@ pub spec fn Graph.reached(self, from: Object, path: [Text]) -> Object? {
 
 internal fn Graph.kind_or_none(self, object: Object?) -> Str? { @kind(try object) }
 
-internal fn Graph.target(self, from: Object, name: LinkName) -> Object? {
-  @layouts.target(from, name)
-}
-
 internal fn Graph.kind_count(self) -> Size { @kind_names.count() }
 
 internal fn Graph.link_name_count(self) -> Size { @link_names.count() }
 
 internal fn Graph.link_name(self, name: LinkName) -> Str { @link_names.text(name) }
+
+internal fn Graph.kind_name(self, kind: Kind) -> Str { @kind_names.text(kind) }
