@@ -131,6 +131,11 @@ pub fn Partition.class_of(self, item: Item) -> Class {
   @places[item].class
 }
 
+internal fn Partition.is_alone(self, item: Item) -> Bool {
+  bounds = @classes[@places[item].class]
+  bounds.end - bounds.start == 1
+}
+
 // Where a class is in `items`. Later marks and splits only reorder those positions, so the stretch
 // goes on holding the members that the class has now.
 pub fn Partition.stretch(self, class: Size) -> Stretch {

@@ -6,9 +6,6 @@ import ./history { History, PathNumber, Step }
 import ./incoming { Incoming }
 import ./objects { Graph, Object }
 
-// The links to this many objects stay in the processor's cache.
-pub const default_batch_size = 2_048
-
 // How many steps ahead of its use something is prefetched.
 const lookahead = 12
 

@@ -61,34 +61,47 @@ pub inline fn History.each_name(self, path: PathNumber, visit: fn(LinkName)) {
   }
 }
 
+// The class that a class's members were in when there were only `limit` classes.
+pub inline fn History.ancestor_before(self, class: Class, limit: Class) -> Class {
+  var ancestor = class
+  while ancestor >= limit { ancestor = @origins[ancestor].parent }
+  ancestor
+}
+
 // The contrast that first parted the members of two different classes.
+pub fn History.parting(self, left: Origin, right: Origin) -> Contrast {
+  var earliest = @contrasts[0]
+  @each_cut_since_parting(left, right, contrast => { earliest = contrast })
+  earliest
+}
+
+// Visits the cuts that have moved left's members to a new class since they were parted from
+// right's, the latest first, and then the cut that parted them. Each `end` is that of left's
+// members.
 //
 // It undoes the later class's cut until the two are one. A class starts at no more than half its
 // parent's size, so that takes O(log n) steps.
-pub fn History.parting(self, left: Origin, right: Origin) -> Contrast {
+pub inline fn History.each_cut_since_parting(
+  self,
+  left: Origin,
+  right: Origin,
+  visit: fn(Contrast),
+) {
   require left != right
 
   var a = left, b = right
-  while a.parent != b.parent {
+  while a != b {
+    if a.parent == b.parent and @contrasts[a.contrast].path == @contrasts[b.contrast].path {
+      visit(Contrast { ..@contrasts[a.contrast], other_end: @contrasts[b.contrast].end })
+      return
+    }
+
     if a.contrast >= b.contrast {
-      if @origins[a.parent] == b { return @contrasts[a.contrast] }
+      visit(@contrasts[a.contrast])
       a = @origins[a.parent]
     } else {
-      if @origins[b.parent] == a { return @contrasts[b.contrast].flipped() }
+      if @origins[b.parent] == a { visit(@contrasts[b.contrast].flipped()) }
       b = @origins[b.parent]
     }
-  }
-
-  between_siblings(@contrasts[a.contrast], @contrasts[b.contrast])
-}
-
-// Takes the contrast of each of two classes with the parent that they share.
-fn between_siblings(a: Contrast, b: Contrast) -> Contrast {
-  if a.path == b.path {
-    Contrast { ..a, other_end: b.end }
-  } else if a.path < b.path {
-    a
-  } else {
-    b.flipped()
   }
 }

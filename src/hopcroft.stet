@@ -11,17 +11,54 @@
 // A round's splitters are the classes that the last round made. That way, round k parts just the
 // objects whose nearest difference is k links away, which is what makes the paths shortest.
 import ../partition { Partition }
-import ./follower { Follower, default_batch_size }
+import ./cutter { Cutter }
+import ./follower { Follower }
 import ./history { History }
 import ./objects { Graph }
+import ./scanner
 import ./start
 
-pub fn refine(graph: Graph, batch_size: Size = default_batch_size) -> (Partition, History) {
-  var cutter = start.by_shape(graph), follower = Follower(graph, batch_size)
-  var first_splitter = graph.kind_count()
-  while first_splitter < cutter.partition.class_count() < graph.object_count() {
-    follower.run_round(edit cutter, replace(edit first_splitter, cutter.partition.class_count()))
+// How the rounds are run. This changes the speed, but no class and no path's length.
+pub data Tuning {
+  // A scan reads the whole graph, and making the Follower's index takes about as long as this many
+  // scans. Most graphs are finished sooner, and never need it.
+  max_scans: Size = 12,
+
+  // A scan keeps a list for each contrast, so it's slow if there are too many of those.
+  min_objects_per_contrast: Size = 128,
+
+  // The links to this many objects stay in the processor's cache.
+  batch_size: Size = 2_048,
+}
+
+pub fn refine(graph: Graph, tuning: Tuning = Tuning {}) -> (Partition, History) {
+  var cutter = start.by_shape(graph), first = graph.kind_count(), scans = 0
+  while has_splitters(cutter.partition, first) and tuning.prefers_scan(cutter, first, scans) {
+    scanner.run_round(
+      graph.layouts,
+      edit cutter,
+      replace(edit first, cutter.partition.class_count()),
+    )
+    scans += 1
+  }
+
+  if has_splitters(cutter.partition, first) {
+    var follower = Follower(graph, tuning.batch_size)
+    while has_splitters(cutter.partition, first) {
+      follower.run_round(edit cutter, replace(edit first, cutter.partition.class_count()))
+    }
   }
 
   (cutter.partition, cutter.history)
+}
+
+// Whether there are classes from `first` on, and anything left for them to split.
+fn has_splitters(partition: Partition, first: Size) -> Bool {
+  first < partition.class_count() < partition.items.size
+}
+
+fn Tuning.prefers_scan(self, cutter: Cutter, first: Size, scans: Size) -> Bool {
+  origins = cutter.history.origins
+  contrast_count = Int(origins[origins.size - 1].contrast) - origins[first].contrast + 1
+  scans < @max_scans and contrast_count * @min_objects_per_contrast <= cutter.partition.items.size
 }

@@ -2,12 +2,13 @@ import ../tests/model
 import ../tests/worlds
 import ./difference
 
-// A small world never fills a batch of the usual size.
-test "where a batch ends changes no class and no path's length" (seed: u32) {
+// A small world never fills a batch of the usual size, and isn't usually scanned.
+test "where a batch or the scans end changes no class and no path's length" (seed: u32) {
   world = worlds.interwoven_world(seed)
   graph = model.to_graph(world)
-  for batch_size in [0, 1, 7] {
-    (partition, history) = refine(graph, batch_size)
+  for (batch_size, max_scans) in [(0, 0), (1, 0), (7, 0), (7, 1), (2_048, 2), (2_048, 99)] {
+    (partition, history) =
+      refine(graph, Tuning { max_scans, min_objects_per_contrast: 0, batch_size })
     for left in 0..u32(world.size) {
       for right in 0..left {
         distance = model.distance_to_difference(world, left, right)
