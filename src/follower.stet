@@ -4,7 +4,7 @@ import ./batch { Arrival, Batch }
 import ./cutter { Cutter }
 import ./history { History, PathNumber, Step }
 import ./incoming { Incoming }
-import ./objects { Graph, Object }
+import ./objects { Object }
 
 // How many steps ahead of its use something is prefetched.
 const lookahead = 12
@@ -21,8 +21,8 @@ pub type Follower {
   members: List<Member> = [],
 }
 
-pub fn Follower.new(graph: Graph, batch_size: Size) -> Follower {
-  Follower { incoming: Incoming(graph.layouts), batch: Batch(graph.link_name_count()), batch_size }
+pub fn Follower.new(take incoming: Incoming, name_count: Size, batch_size: Size) -> Follower {
+  Follower { incoming, batch: Batch(name_count), batch_size }
 }
 
 // The splitters are the classes from `first` on.

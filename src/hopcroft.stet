@@ -14,6 +14,8 @@ import ../partition { Partition }
 import ./cutter { Cutter }
 import ./follower { Follower }
 import ./history { History }
+import ./incoming { Incoming }
+import ./live { LiveLinks }
 import ./objects { Graph }
 import ./scanner
 import ./start
@@ -33,17 +35,14 @@ pub data Tuning {
 
 pub fn refine(graph: Graph, tuning: Tuning = Tuning {}) -> (Partition, History) {
   var cutter = start.by_shape(graph), first = graph.kind_count(), scans = 0
+  links = LiveLinks(graph)
   while has_splitters(cutter.partition, first) and tuning.prefers_scan(cutter, first, scans) {
-    scanner.run_round(
-      graph.layouts,
-      edit cutter,
-      replace(edit first, cutter.partition.class_count()),
-    )
+    scanner.run_round(links, edit cutter, replace(edit first, cutter.partition.class_count()))
     scans += 1
   }
 
   if has_splitters(cutter.partition, first) {
-    var follower = Follower(graph, tuning.batch_size)
+    var follower = Follower(Incoming(links), graph.link_name_count(), tuning.batch_size)
     while has_splitters(cutter.partition, first) {
       follower.run_round(edit cutter, replace(edit first, cutter.partition.class_count()))
     }

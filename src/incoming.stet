@@ -1,15 +1,15 @@
-// An index of the links that lead to each object.
-import ./layouts { Layouts }
+// An index of the live links that lead to each object.
+import ./live { LiveLinks }
 import ./objects { LinkEnd, Object }
 
 // The links to an object are ends[starts[object]..starts[object + 1]].
 pub type Incoming { starts: List<u32>, ends: List<LinkEnd> }
 
-pub fn Incoming.new(layouts: Layouts) -> Incoming {
-  count = u32(layouts.of_object.size)
+pub fn Incoming.new(links: LiveLinks) -> Incoming {
+  count = u32(links.object_count())
   var starts = List.filled(Int(count) + 1, u32(0))
   for from in 0..count {
-    layouts.each_link(from, link => { starts[link.object] += 1 })
+    for link in links.from(from) { starts[link.leads_to(from)] += 1 }
   }
 
   for object in 1..starts.size { starts[object] += starts[object - 1] }
@@ -17,11 +17,11 @@ pub fn Incoming.new(layouts: Layouts) -> Incoming {
   // Each entry is now where its object's links end. Filling backward brings it down to their start.
   var ends = List.filled(starts[count], LinkEnd { name: 0, object: 0 })
   for from in reverse 0..count {
-    layouts.each_link(from, link => {
-      edit start = starts[link.object]
+    for link in links.from(from) {
+      edit start = starts[link.leads_to(from)]
       start -= 1
       ends[start] = LinkEnd { name: link.name, object: from }
-    })
+    }
   }
 
   Incoming { starts, ends }

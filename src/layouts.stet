@@ -18,16 +18,16 @@ pub data Shape { kind: Kind, slots: List<Slot> }
 
 const max_near_distance = 8_192
 
-pub fn is_near(from: Object, to: Object) -> Bool { (Int(to) - from).abs() <= max_near_distance }
+pub fn are_near(from: Object, to: Object) -> Bool { (Int(to) - from).abs() <= max_near_distance }
 
 // A link's target as a layout has it. A distance backward wraps around.
 pub type Target = u32
 
-pub fn Slot.encode(self, from: Object, to: Object) -> Target { to -% @origin(from) }
+pub fn encode(from: Object, to: Object, is_near: Bool) -> Target { to -% (from * u32(is_near)) }
 
-pub fn Slot.decode(self, from: Object, target: Target) -> Object { target +% @origin(from) }
-
-fn Slot.origin(self, from: Object) -> Object { from * u32(@is_near) }
+pub fn decode(from: Object, target: Target, is_near: Bool) -> Object {
+  target +% (from * u32(is_near))
+}
 
 pub type Layouts {
   pub of_object: List<Layout> = [],
@@ -68,7 +68,7 @@ pub inline fn Layouts.links(self, layout: Layout) -> ([Slot], [Target]) {
 pub inline fn Layouts.each_link(self, from: Object, visit: fn(LinkEnd)) {
   (slots, targets) = @links(@of_object[from])
   for at, slot in slots {
-    visit(LinkEnd { name: slot.name, object: slot.decode(from, targets[at]) })
+    visit(LinkEnd { name: slot.name, object: decode(from, targets[at], slot.is_near) })
   }
 }
 
@@ -76,7 +76,7 @@ pub fn Layouts.target(self, from: Object, name: LinkName) -> Object? {
   (slots, targets) = @links(@of_object[from])
   at = slots.partition_point(slot => slot.name < name)
   slot = try slots.get(at)
-  if slot.name == name { slot.decode(from, targets[at]) } else { none }
+  if slot.name == name { decode(from, targets[at], slot.is_near) } else { none }
 }
 
 // Whether there's such a layout, and it would give an object just its kind and these links.
@@ -86,7 +86,9 @@ pub inline fn Layouts.fits(self, layout: Size, from: Object, links: [LinkEnd]) -
   if slots.size != links.size { return false }
   for at, slot in slots {
     LinkEnd { name, object: to } = links[at]
-    if slot.name != name or slot.decode(from, targets[at]) != to or slot.kind != @kind_of(to) {
+    if slot.name != name
+        or decode(from, targets[at], slot.is_near) != to
+        or slot.kind != @kind_of(to) {
       return false
     }
   }

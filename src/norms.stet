@@ -5,68 +5,65 @@
 import arrays
 import parallel
 import ../partition { Class }
-import ./cutter { Cutter }
-import ./layouts { Layouts }
-import ./scanner { Splitters }
+import ./scanner { Round }
 
 const min_class_size = 4
-const classes_per_share = 1_024
+const classes_per_share = 2_048
 
-// The norms of one share of the classes. A start of 0 means that the class has none.
-type Share { starts: List<u32> = [], usual: List<Class> = [] }
+// Looking up norms slows a scan, so they're only used if at least one object in this many has one.
+const max_rarity = 64
+
+// The norms of one share of the classes.
+type Share {
+  // For each class, 1 more than its position in `usual`, or 0 if it has none.
+  starts: List<u32> = [],
+  usual: List<Class> = [],
+  object_count: Size = 0,
+}
 
 pub type Norms { shares: List<Share> }
 
-pub fn Norms.new(layouts: Layouts, cutter: Cutter, splitters: Splitters) -> Norms {
-  count = cutter.partition.class_count()
+pub fn find(round: Round) -> Norms? {
+  count = round.partition.class_count()
   shares = parallel.filled_by(count.ceil_div(classes_per_share), number => {
     var share = Share {}
     first = number * classes_per_share
     for class in first..min(first + classes_per_share, count) {
-      members = cutter.partition.members(class)
-      if members.size >= min_class_size {
-        share.sample(class - first, members, layouts, cutter, splitters)
-      }
+      stretch = round.partition.stretch(class)
+      if stretch.end - stretch.start >= min_class_size { share.sample(round, class) }
     }
 
     share
   })
 
-  Norms { shares }
+  covered = shares.sum(share => share.object_count)
+  if covered * max_rarity >= round.links.object_count() { Norms { shares } } else { none }
 }
 
-// The list begins with the usual class for each of the members' links, in the order of their names.
+// The list begins with the usual class for each of a member's live links.
 pub inline fn Norms.of(self, class: Class) -> [Class]? {
   share = @shares[class / classes_per_share]
   start = try share.starts.get(class % classes_per_share)
   if start == 0 { none } else { share.usual[start - 1..] }
 }
 
-fn Share.sample(
-  edit self,
-  at: Size,
-  members: [u32],
-  layouts: Layouts,
-  cutter: Cutter,
-  splitters: Splitters,
-) {
-  start = @usual.size
+fn Share.sample(edit self, round: Round, class: Size) {
+  members = round.partition.members(class)
   samples = [members[0], members[members.size / 2], members[members.size - 1]]
-  for link in 0..layouts.links(layouts.of_object[members[0]]).0.size {
-    [a, b, c] = arrays.map(samples, object => {
-      (slots, targets) = layouts.links(layouts.of_object[object])
-      class_now = cutter.partition.class_of(slots[link].decode(object, targets[link]))
-      cutter.history.ancestor_before(class_now, splitters.end)
-    })
+  start = @usual.size
+  for at in 0..round.links.from(members[0]).size {
+    [a, b, c] = arrays.map(samples, object => round.reached(object, round.links.from(object)[at]))
 
     // With no majority, the oldest class is likeliest to be large.
     @usual.push(if a == b or a == c { a } else if b == c { b } else { min(a, min(b, c)) })
   }
 
-  if @usual[start..].all(class => class < splitters.first) {
+  if @usual[start..].all(reached => reached < round.first) {
     @usual.truncate(start)
-  } else {
-    @starts.grow_to(at + 1, 0)
-    @starts[at] = u32(start + 1)
+    return
   }
+
+  @starts.grow_to(class % classes_per_share, 0)
+  @starts.push(u32(start + 1))
+  @object_count += members.size
 }

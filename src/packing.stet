@@ -93,7 +93,7 @@ fn Draft.search(
   shape.kind = known.kind_of(object)
   shape.slots.clear()
   for LinkEnd { name, object: to } in links {
-    shape.slots.push(Slot { name, kind: known.kind_of(to), is_near: layouts.is_near(object, to) })
+    shape.slots.push(Slot { name, kind: known.kind_of(to), is_near: layouts.are_near(object, to) })
   }
 
   number = known.find_shape(shape)
@@ -102,7 +102,10 @@ fn Draft.search(
   }
 
   @misfits.push(Misfit { object, previous, shape: number })
-  for at, slot in shape.slots { @targets.push(slot.encode(object, links[at].object)) }
+  for at, slot in shape.slots {
+    @targets.push(layouts.encode(object, links[at].object, slot.is_near))
+  }
+
   if number is none { @new_shapes.push(shape) }
   none
 }

@@ -8,8 +8,8 @@ import parallel
 import ../partition { Class, Partition }
 import ./cutter { Cutter }
 import ./history { Contrast, History, Step }
-import ./layouts { Layouts }
-import ./norms { Norms }
+import ./live { LiveLink, LiveLinks }
+import ./norms
 import ./objects { LinkName, Object }
 
 // The objects are divided into this many shares, unless that would make them tiny.
@@ -17,7 +17,7 @@ const share_count = 32
 const min_share_size = 4_096
 
 // How many steps ahead of its use something is prefetched.
-const lookahead = 12
+const lookahead = 16
 
 // The link of this name, and then the contrast's path, lead the marked objects to its `end`.
 data Reason { name: LinkName, contrast: Contrast }
@@ -29,54 +29,73 @@ type Findings {
   has_unlisted: Bool = false,  // Whether an object has odd links besides the one that's listed.
 }
 
-type Scan {
-  layouts: read Layouts,
+// What a scan reads. The splitters are the classes first..end, as they were when the round began.
+pub data Round {
+  links: read LiveLinks,
   partition: read Partition,
   history: read History,
-  norms: Norms,
-  splitters: Splitters,
-  is_first_link_only: Bool,
+  first: Class,
+  end: Class,
 }
 
-// The classes first..end, as they were when the round began.
-pub data Splitters { first: Class, end: Class }
-
-// Objects that are unlike the rest of their class are often unlike it in many links, and like each
-// other. So each is marked for just one link at first, and is then compared with its new class.
-pub fn run_round(layouts: Layouts, edit cutter: Cutter, first: Size) {
-  splitters = Splitters { first: u32(first), end: u32(cutter.partition.class_count()) }
-  findings = Scan(layouts, cutter, splitters, true).run(layouts.of_object.size, at => u32(at))
-  split_by(findings, edit cutter)
-  if not findings.any(share => share.has_unlisted) { return }
-
-  marked = parallel.map(findings, share => share.marked_objects(cutter.partition)).flatten()
-  rest = Scan(layouts, cutter, splitters, false).run(marked.size, at => marked[at])
-  split_by(rest, edit cutter)
-}
-
-fn Scan.new(
-  layouts: Layouts,
-  cutter: Cutter,
-  splitters: Splitters,
-  is_first_link_only: Bool,
-) -> Scan {
-  Scan {
-    layouts,
+fn Round.new(links: LiveLinks, cutter: Cutter, first: Size, end: Size) -> Round {
+  Round {
+    links,
     partition: cutter.partition,
     history: cutter.history,
-    norms: Norms(layouts, cutter, splitters),
-    splitters,
-    is_first_link_only,
+    first: u32(first),
+    end: u32(end),
   }
 }
 
-fn Scan.run(self, count: Size, object_at: pure fn(Int) -> Object) -> List<Findings> {
+// The class that a link led to when the round began.
+pub inline fn Round.reached(self, from: Object, link: LiveLink) -> Class {
+  @history.ancestor_before(@partition.class_of(link.leads_to(from)), @end)
+}
+
+// The splitters are the classes from `first` on.
+//
+// Objects that are unlike the rest of their class are often unlike it in many links, and like each
+// other. So each is marked for just one link at first, and is then compared with its new class.
+pub fn run_round(links: LiveLinks, edit cutter: Cutter, first: Size) {
+  end = cutter.partition.class_count()
+  findings = Round(links, cutter, first, end).scan(links.object_count(), at => u32(at), :first_link)
+  has_unlisted = findings.any(share => share.has_unlisted)
+  var marked = split_by(findings, edit cutter)
+  if not has_unlisted { return }
+
+  marked = parallel.filter(marked, object => not cutter.partition.is_alone(object))
+  marked.sort_by_int(object => object)
+  marked.dedup()
+  rest = Round(links, cutter, first, end).scan(marked.size, at => marked[at], :every_link)
+  _ = split_by(rest, edit cutter)
+}
+
+// Which of an object's odd links it's marked for.
+type Extent = first_link | every_link
+
+fn Round.scan(
+  self,
+  count: Size,
+  object_at: pure fn(Int) -> Object,
+  extent: Extent,
+) -> List<Findings> {
+  all_norms = norms.find(self)
   share_size = max(count.ceil_div(share_count), min_share_size)
   parallel.filled_by(count.ceil_div(share_size), share => {
     var findings = Findings {}
-    for at in share * share_size..min((share + 1) * share_size, count) {
-      object = object_at(at)
-      if @may_be_odd(object) { @examine(object, edit findings) }
+    (start, end) = (share * share_size, min((share + 1) * share_size, count))
+    if all_norms is some(known) {
+      for at in start..end {
+        object = object_at(at)
+        norm = known.of(@partition.class_of(object))
+        if @may_be_odd(object, norm) { @examine(object, norm, extent, edit findings) }
+      }
+    } else {
+      for at in start..end {
+        object = object_at(at)
+        if @may_be_odd(object, none) { @examine(object, none, extent, edit findings) }
+      }
     }
 
     findings
@@ -84,41 +103,39 @@ fn Scan.run(self, count: Size, object_at: pure fn(Int) -> Object) -> List<Findin
 }
 
 // A quick test that clears most objects.
-inline fn Scan.may_be_odd(self, object: Object) -> Bool {
-  norm = @norms.of(@partition.class_of(object))
-  (slots, targets) = @layouts.links(@layouts.of_object[object])
-  for at, slot in slots {
-    reached = @partition.class_of(slot.decode(object, targets[at]))
-    if (if norm is some(usual) { reached != usual[at] } else { reached >= @splitters.first }) {
-      return not @partition.is_alone(object)
-    }
+inline fn Round.may_be_odd(self, object: Object, norm: [Class]?) -> Bool {
+  for at, link in @links.from(object) {
+    class = @partition.class_of(link.leads_to(object))
+    is_unusual = if norm is some(usual) { class != usual[at] } else { class >= @first }
+    if is_unusual { return not @partition.is_alone(object) }
   }
 
   false
 }
 
 // A link is odd if it leads to another class than is usual for the object's class.
-fn Scan.examine(self, object: Object, edit findings: Findings) {
+fn Round.examine(self, object: Object, norm: [Class]?, extent: Extent, edit findings: Findings) {
   hint.no_inline()
-  norm = @norms.of(@partition.class_of(object))
-  (slots, targets) = @layouts.links(@layouts.of_object[object])
   var is_marked = false
-  for at, slot in slots {
-    class_now = @partition.class_of(slot.decode(object, targets[at]))
-    reached = @history.ancestor_before(class_now, @splitters.end)
-    usual = norm?.get(at) else @history.ancestor_before(reached, @splitters.first)
+  for at, link in @links.from(object) {
+    reached = @reached(object, link)
+    usual = if norm is some(classes) {
+      classes[at]
+    } else {
+      @history.ancestor_before(reached, @first)
+    }
+
     if reached == usual { continue }
-    if is_marked and @is_first_link_only {
+    if is_marked and extent is :first_link {
       findings.has_unlisted = true
       return
     }
 
     is_marked = true
-    @history.each_cut_since_parting(
-      @history.origins[reached],
-      @history.origins[usual],
-      contrast => { findings.add(Reason { name: slot.name, contrast }, object) },
-    )
+    origins = @history.origins
+    @history.each_cut_since_parting(origins[reached], origins[usual], contrast => {
+      findings.add(Reason { name: link.name, contrast }, object)
+    })
   }
 }
 
@@ -130,25 +147,31 @@ fn Findings.add(edit self, reason: Reason, object: Object) {
   @marks.value_at(@latest).push(object)
 }
 
-// Leaves out those that can't be split any further.
-fn Findings.marked_objects(self, partition: Partition) -> List<Object> {
-  var marked = List<Object>()
-  for _, objects in @marks {
-    for object in objects {
-      if not partition.is_alone(object) { marked.push(object) }
-    }
-  }
-
-  marked.sort_by_int(object => object)
-  marked.dedup()
-  marked
-}
-
+// The objects that one share has marked for one reason.
 data Run { reason: Reason, objects: [Object] }
 
-// Splits once for each reason. The names go in order, so an object that's only marked for its first
-// odd link has left its class before the later names cut that.
-fn split_by(findings: [Findings], edit cutter: Cutter) {
+// Splits once for each reason, and returns all the marks. The names go in order, so an object
+// that's only marked for its first odd link has left its class before the later names cut that.
+fn split_by(findings: [Findings], edit cutter: Cutter) -> List<Object> {
+  runs = sorted_runs(findings)
+  var marks = List<Object>(), done: Size = 0
+  marks.reserve_exact(runs.sum(run => run.objects.size))
+  for run in runs { marks.extend(run.objects) }
+
+  for at, Run { reason, objects } in runs {
+    mark_first(edit cutter.partition, marks[done..], objects.size)
+    done += objects.size
+    next = runs.get(at + 1)?.reason
+    if next == reason { continue }
+
+    cutter.split(reason.contrast.end, reason.contrast.other_end)
+    if next?.step() != reason.step() { cutter.finish_path(reason.step()) }
+  }
+
+  marks
+}
+
+fn sorted_runs(findings: [Findings]) -> List<Run> {
   var runs = List<Run>()
   for share in findings {
     for reason, objects in share.marks { runs.push(Run { reason, objects }) }
@@ -159,20 +182,15 @@ fn split_by(findings: [Findings], edit cutter: Cutter) {
     (name, contrast.path, contrast.end, contrast.other_end)
   })
 
-  for at, Run { reason, objects } in runs {
-    mark_all(objects, edit cutter.partition)
-    next = runs.get(at + 1)?.reason
-    if next == reason { continue }
-
-    cutter.split(reason.contrast.end, reason.contrast.other_end)
-    if next?.step() != reason.step() { cutter.finish_path(reason.step()) }
-  }
+  runs
 }
 
 fn Reason.step(self) -> Step { Step { name: @name, rest: @contrast.path } }
 
-fn mark_all(objects: [Object], edit partition: Partition) {
-  for at, object in objects {
+// Marks the first `count` objects, and prefetches for those that follow.
+fn mark_first(edit partition: Partition, objects: [Object], count: Size) {
+  hint.no_inline()
+  for at, object in objects[..count] {
     if objects.get(at + 2 * lookahead) is some(later) { partition.prefetch_item(later) }
     if objects.get(at + lookahead) is some(soon) { partition.prefetch_class_of(soon) }
     partition.mark(object)
