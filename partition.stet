@@ -276,6 +276,30 @@ fn relabel(edit places: [Place], items: [Item], bounds: Bounds, class: Class) {
   }
 }
 
+// A partition that won't be split again. It needs no positions, so each item has a note in their
+// place, which is read in the same cache miss as its class.
+internal type Finished { items: List<Item>, places: List<Place>, classes: List<Bounds> }
+
+internal fn Partition.finish(take self, note_of: pure fn(Class) -> u32) -> Finished {
+  Partition { items, places: placed, classes, .. } = take self
+  var places = placed
+  places.parallel_chunks(min_share_size, (_, edit share) => {
+    for edit place in share { place.position = note_of(place.class) }
+  })
+
+  Finished { items, places, classes }
+}
+
+internal fn Finished.class_count(self) -> Size { @classes.size }
+
+internal fn Finished.class_of(self, item: Item) -> Class { @places[item].class }
+
+internal fn Finished.note_of(self, item: Item) -> u32 { @places[item].position }
+
+internal fn Finished.members(self, class: Size) -> [Item] {
+  @items[@classes[class].start..@classes[class].end]
+}
+
 // The claims above are written in these terms.
 
 spec fn Bounds.holds(self, position: Int) -> Bool { @start <= position < @end }

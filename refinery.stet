@@ -4,9 +4,9 @@
 
 pub module
 
-import ./partition { Partition }
+import ./partition { Finished }
 import ./src/difference
-import ./src/history { History }
+import ./src/history { History, Origin }
 import ./src/hopcroft
 import ./src/objects
 
@@ -20,12 +20,16 @@ pub type Object = objects.Object
 
 // A graph's objects, in classes that are numbered from 0. Two objects share a class exactly when
 // every sequence of link names leads to matching kinds or is missing from both.
-pub type Classes { pub readonly graph: Graph, partition: Partition, history: History }
+pub type Classes {
+  pub readonly graph: Graph,
+  partition: Finished,  // Each object's note is the parent of its class.
+  history: History,
+}
 
 // Takes O(n + m log n) time and O(n + m) memory for n objects and m links.
 pub fn refine(take graph: Graph) -> Classes {
   (partition, history) = hopcroft.refine(graph)
-  Classes { graph, partition, history }
+  Classes { graph, partition: partition.finish(class => history.parent(class)), history }
 }
 
 pub fn Classes.count(self) -> Size { @partition.class_count() }
@@ -58,7 +62,9 @@ pub fn Classes.difference(self, left: Object, right: Object) -> Difference? {
   tested claim if result is some(found) { found.shows(@graph, left, right) }
 
   if @are_interchangeable(left, right) { return none }
-  origins = @history.origins
-  contrast = @history.parting(origins[@class_of(left)], origins[@class_of(right)])
-  difference.describe(@graph, @history, contrast)
+  difference.describe(@graph, @history, @history.parting(@origin(left), @origin(right)))
+}
+
+fn Classes.origin(self, object: Object) -> Origin {
+  Origin { class: @partition.class_of(object), parent: @partition.note_of(object) }
 }

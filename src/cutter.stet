@@ -19,7 +19,7 @@ pub type Cutter {
 }
 
 pub fn Cutter.new(take partition: Partition, take history: History) -> Cutter {
-  require max(partition.class_count(), 1) == history.origins.size
+  require max(partition.class_count(), 1) == history.class_count()
 
   Cutter { partition, history }
 }
@@ -27,7 +27,7 @@ pub fn Cutter.new(take partition: Partition, take history: History) -> Cutter {
 // The path leads the marked items to `end`. In their classes, it leads the items that it will never
 // mark to `unmarked_end`.
 pub fn Cutter.split(edit self, end: End, unmarked_end: End) {
-  first_piece = @history.origins.size
+  first_piece = @history.class_count()
   while @partition.split_next() is some(split) {
     class = split.kept
     if split.is_cut {

@@ -31,7 +31,7 @@ pub fn Follower.run_round(edit self, edit cutter: Cutter, first: Size) {
   end = cutter.partition.class_count()
   for splitter in first..end {
     stretch = @stretches[splitter - first]
-    contrast = cutter.history.origins[splitter].contrast
+    contrast = cutter.history.contrast_number(splitter)
     for object in cutter.partition.items[stretch.start..stretch.end] {
       @members.push(Member { object, contrast })
     }
@@ -46,8 +46,7 @@ pub fn Follower.run_round(edit self, edit cutter: Cutter, first: Size) {
 }
 
 fn share_path(history: History, a: Size, b: Size) -> Bool {
-  history.contrast(history.origins[a].contrast).path
-    == history.contrast(history.origins[b].contrast).path
+  history.contrast_of(a).path == history.contrast_of(b).path
 }
 
 // Finds each splitter as its own path left it, which includes what later paths have cut from it.
@@ -56,7 +55,7 @@ fn Follower.find_stretches(edit self, cutter: Cutter, first: Size) {
   @stretches.clear()
   for splitter in first..end { @stretches.push(cutter.partition.stretch(splitter)) }
   for splitter in reverse first..end {
-    parent = cutter.history.origins[splitter].parent
+    parent = cutter.history.parent(splitter)
     if parent < first { continue }
     piece = @stretches[splitter - first]
     edit whole = @stretches[parent - first]

@@ -2,7 +2,7 @@
 //
 // Each time a class is cut, one path of link names leads all the members of a piece to one kind,
 // and each piece to a different one. The history keeps that path and those kinds, so an explanation
-// needn't read the graph. Cuts share them, and a class only takes eight bytes of its own.
+// needn't read the graph. Cuts share them, and a class only takes about four bytes of its own.
 import ../partition { Class }
 import ./objects { Kind, LinkName }
 
@@ -24,15 +24,19 @@ pub data Contrast { path: PathNumber, end: End, other_end: End }
 
 fn Contrast.flipped(self) -> Contrast { Contrast { path: @path, end: @other_end, other_end: @end } }
 
-// The class that another was cut from, and the number of the contrast between the two. No two
-// classes have the same origin.
-pub data Origin { parent: Class, contrast: u32 }
+// A class, and the one that it was cut from.
+pub data Origin { class: Class, parent: Class }
+
+// Numbers the contrasts of 64 classes in a row. A class's bit is set if its contrast isn't that of
+// the class before it.
+data Numbering { before: u32, changes: u64 }
 
 // Class 0 wasn't cut from any other, so the first item of each list only holds a place.
 pub type History {
   steps: List<Step> = [Step { name: 0, rest: empty_path }],
   contrasts: List<Contrast> = [Contrast { path: empty_path, end: missing, other_end: missing }],
-  pub readonly origins: List<Origin> = [Origin { parent: u32.max_value(), contrast: 0 }],
+  numberings: List<Numbering> = [Numbering { before: 0, changes: 0 }],
+  parents: List<Class> = [u32.max_value()],
 }
 
 pub fn History.new() -> History { History {} }
@@ -45,13 +49,38 @@ pub fn History.add_path(edit self, step: Step) -> PathNumber {
 // Records the next class. The contrast's `end` is for its members, and `other_end` for its
 // parent's.
 pub fn History.add_class(edit self, parent: Class, contrast: Contrast) {
-  require parent < @origins.size
+  require parent < @class_count()
 
-  if @contrasts.last() != contrast { @contrasts.push(contrast) }
-  @origins.push(Origin { parent, contrast: u32(@contrasts.size - 1) })
+  bit = @class_count() % 64
+  if bit == 0 {
+    @numberings.push(Numbering { before: u32(@contrasts.size - 1), changes: 0 })
+  }
+
+  if @contrasts.last() != contrast {
+    @contrasts.push(contrast)
+    @numberings[@class_count() / 64].changes |= u64(1) << bit
+  }
+
+  @parents.push(parent)
+}
+
+// This counts class 0 even if there are no objects.
+pub fn History.class_count(self) -> Size { @parents.size }
+
+pub fn History.parent(self, class: Size) -> Class { @parents[class] }
+
+pub fn History.origin(self, class: Class) -> Origin { Origin { class, parent: @parents[class] } }
+
+// Classes that are made one after another, with the same contrast, have the same number.
+pub fn History.contrast_number(self, class: Size) -> u32 {
+  Numbering { before, changes } = @numberings[class / 64]
+  u32(before + (changes <<% (63 - class % 64)).count_ones())
 }
 
 pub fn History.contrast(self, number: u32) -> Contrast { @contrasts[number] }
+
+// The contrast between a class and its parent.
+pub fn History.contrast_of(self, class: Size) -> Contrast { @contrasts[@contrast_number(class)] }
 
 pub inline fn History.each_name(self, path: PathNumber, visit: fn(LinkName)) {
   var rest = path
@@ -64,12 +93,14 @@ pub inline fn History.each_name(self, path: PathNumber, visit: fn(LinkName)) {
 // The class that a class's members were in when there were only `limit` classes.
 pub inline fn History.ancestor_before(self, class: Class, limit: Class) -> Class {
   var ancestor = class
-  while ancestor >= limit { ancestor = @origins[ancestor].parent }
+  while ancestor >= limit { ancestor = @parents[ancestor] }
   ancestor
 }
 
 // The contrast that first parted the members of two different classes.
 pub fn History.parting(self, left: Origin, right: Origin) -> Contrast {
+  require left.class != right.class
+
   var earliest = @contrasts[0]
   @each_cut_since_parting(left, right, contrast => { earliest = contrast })
   earliest
@@ -87,21 +118,19 @@ pub inline fn History.each_cut_since_parting(
   right: Origin,
   visit: fn(Contrast),
 ) {
-  require left != right
-
   var a = left, b = right
-  while a != b {
-    if a.parent == b.parent and @contrasts[a.contrast].path == @contrasts[b.contrast].path {
-      visit(Contrast { ..@contrasts[a.contrast], other_end: @contrasts[b.contrast].end })
+  while a.class != b.class {
+    if a.parent == b.parent and @contrast_of(a.class).path == @contrast_of(b.class).path {
+      visit(Contrast { ..@contrast_of(a.class), other_end: @contrast_of(b.class).end })
       return
     }
 
-    if a.contrast >= b.contrast {
-      visit(@contrasts[a.contrast])
-      a = @origins[a.parent]
+    if a.class > b.class {
+      visit(@contrast_of(a.class))
+      a = @origin(a.parent)
     } else {
-      if @origins[b.parent] == a { visit(@contrasts[b.contrast].flipped()) }
-      b = @origins[b.parent]
+      if b.parent == a.class { visit(@contrast_of(b.class).flipped()) }
+      b = @origin(b.parent)
     }
   }
 }

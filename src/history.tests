@@ -15,10 +15,21 @@ test "two classes were parted by the first cut between their ancestors" {
     (3, 0, Contrast { path: second, end: 21, other_end: 20 }),
   )
 
-  expect history.parting(history.origins[left], history.origins[right]) == wanted
-  expect history.parting(history.origins[right], history.origins[left]) == wanted.flipped()
+  expect history.parting(history.origin(u32(left)), history.origin(u32(right))) == wanted
+  expect history.parting(history.origin(u32(right)), history.origin(u32(left))) == wanted.flipped()
 
   var names = List<LinkName>()
   history.each_name(second, name => names.push(name))
   expect names == [8, 7]
+}
+
+test "each class keeps its own contrast, however many in a row share one" (runs: List<u8>) {
+  var history = History(), given = List<Contrast>()
+  for end, size in runs {
+    contrast = Contrast { path: empty_path, end: u32(end), other_end: missing }
+    for _ in 0..size { history.add_class(0, contrast) }
+    given.grow_by(size, contrast)
+  }
+
+  expect List.filled_by(given.size, at => history.contrast_of(at + 1)) == given
 }

@@ -57,7 +57,8 @@ fn has_splitters(partition: Partition, first: Size) -> Bool {
 }
 
 fn Tuning.prefers_scan(self, cutter: Cutter, first: Size, scans: Size) -> Bool {
-  origins = cutter.history.origins
-  contrast_count = Int(origins[origins.size - 1].contrast) - origins[first].contrast + 1
+  history = cutter.history
+  newest = history.contrast_number(history.class_count() - 1)
+  contrast_count = Int(newest) - history.contrast_number(first) + 1
   scans < @max_scans and contrast_count * @min_objects_per_contrast <= cutter.partition.items.size
 }

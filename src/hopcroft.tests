@@ -16,7 +16,7 @@ test "where a batch or the scans end changes no class and no path's length" (see
           expect distance is none
         } else {
           (a, b) = (partition.class_of(left), partition.class_of(right))
-          contrast = history.parting(history.origins[a], history.origins[b])
+          contrast = history.parting(history.origin(a), history.origin(b))
           found = difference.describe(graph, history, contrast)
           expect found.path.size == distance
           expect found.left_kind == model.kind_at(world, left, found.path)

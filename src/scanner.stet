@@ -132,8 +132,7 @@ fn Round.examine(self, object: Object, norm: [Class]?, extent: Extent, edit find
     }
 
     is_marked = true
-    origins = @history.origins
-    @history.each_cut_since_parting(origins[reached], origins[usual], contrast => {
+    @history.each_cut_since_parting(@history.origin(reached), @history.origin(usual), contrast => {
       findings.add(Reason { name: link.name, contrast }, object)
     })
   }
