@@ -36,6 +36,7 @@ pub type Layouts {
   kinds: List<Kind> = [],
   shape_numbers: List<ShapeNumber> = [],
   target_starts: List<Size> = [],
+  successors: List<Layout> = [],
 
   targets: List<Target> = [],
   shapes: Map<Shape, Layout> = Map(),  // Each shape has the first layout that was made with it.
@@ -56,6 +57,10 @@ pub fn Layouts.first_of_shape(self, number: ShapeNumber) -> Layout { @shapes.val
 pub fn Layouts.kind_of(self, object: Object) -> Kind { @kinds[@of_object[object]] }
 
 pub fn Layouts.shape_of(self, object: Object) -> ShapeNumber { @shape_numbers[@of_object[object]] }
+
+// The layout that was last seen to come after this one. It's a good guess at the next object's,
+// since a copy of a site needs the same layouts as the original, in the same order.
+pub fn Layouts.successor(self, layout: Layout) -> edit Layout { @successors[layout] }
 
 // A layout's slots, and the target of each.
 pub inline fn Layouts.links(self, layout: Layout) -> ([Slot], [Target]) {
@@ -79,10 +84,10 @@ pub fn Layouts.target(self, from: Object, name: LinkName) -> Object? {
   if slot.name == name { decode(from, targets[at], slot.is_near) } else { none }
 }
 
-// Whether there's such a layout, and it would give an object just its kind and these links.
-pub inline fn Layouts.fits(self, layout: Size, from: Object, links: [LinkEnd]) -> Bool {
-  if layout >= @count() or @kinds[layout] != @kind_of(from) { return false }
-  (slots, targets) = @links(u32(layout))
+// Whether a layout would give an object just its kind and these links.
+pub inline fn Layouts.fits(self, layout: Layout, from: Object, links: [LinkEnd]) -> Bool {
+  if @kinds[layout] != @kind_of(from) { return false }
+  (slots, targets) = @links(layout)
   if slots.size != links.size { return false }
   for at, slot in slots {
     LinkEnd { name, object: to } = links[at]
@@ -107,18 +112,19 @@ pub fn Layouts.reuse_or_add(
   edit self,
   shape: ShapeNumber,
   targets: [Target],
-  guess: Size = 0,
+  guess: Layout = 0,
 ) -> Layout {
-  if @has(guess, shape, targets) { return u32(guess) }
+  if @has(guess, shape, targets) { return guess }
   if @has(@first_of_shape(shape), shape, targets) { return @first_of_shape(shape) }
 
   @kinds.push(@shape(shape).kind)
   @shape_numbers.push(shape)
   @target_starts.push(@targets.size)
+  @successors.push(0)
   @targets.extend(targets)
   u32(@count() - 1)
 }
 
-fn Layouts.has(self, layout: Size, shape: ShapeNumber, targets: [Target]) -> Bool {
+fn Layouts.has(self, layout: Layout, shape: ShapeNumber, targets: [Target]) -> Bool {
   @shape_numbers.get(layout) == shape and @targets[@target_starts[layout]..].starts_with(targets)
 }

@@ -2,6 +2,7 @@
 //
 // A block's links fit in the processor's cache while they're sorted. Blocks are matched with the
 // known layouts on all cores, and then one core adds the layouts that are new.
+import hint
 import parallel
 import ./layouts { Layout, Layouts, Shape, ShapeNumber, Slot, Target }
 import ./objects { LinkEnd, LinkName, Object }
@@ -14,16 +15,19 @@ pub data Link { from: Object, name: LinkName, to: Object }
 // An object, and the name that leads from it to two others.
 pub type Conflict = (Object, LinkName)
 
-// An object for which no layout was found. `previous` is the last one before it that has links.
-data Misfit { object: Object, previous: Object, shape: ShapeNumber? }
+// How much of what an object needs was there already.
+type Found = layout(Layout) | shape(ShapeNumber) | neither
+
+// An object whose layout wasn't guessed. `previous` is the last one before it that has links.
+data Surprise { object: Object, previous: Object?, found: Found }
 
 // What one core works out for a block.
 type Draft {
   first: Object,
-  layouts: List<Layout>,  // One for each object. A misfit still has its old one.
-  misfits: List<Misfit> = [],
-  targets: List<Target> = [],    // Those of all the misfits, end to end.
-  new_shapes: List<Shape> = [],  // One for each misfit whose shape has no number.
+  layouts: List<Layout>,  // One for each object. A surprise still has its old one.
+  surprises: List<Surprise> = [],
+  new_targets: List<Target> = [],  // Those of each surprise that needs a layout, end to end.
+  new_shapes: List<Shape> = [],    // One for each surprise that needs a shape too.
   conflict: Conflict? = none,
 }
 
@@ -48,23 +52,23 @@ fn Draft.new(known: Layouts, block: Size, links: [Link]) -> Draft {
     (_, link) => { LinkEnd { name: link.name, object: link.to } },
   )
 
-  var scratch = Scratch {}, previous = first, guess: Size = 0
+  var scratch = Scratch {}, previous: Object? = none, guess: Layout = 0
   for at in 0..before.size {
     edit given = outgoing.row(at)
     if given.is_empty() { continue }
     sort_by_name(edit given)
 
-    // A copy of a site needs the same layouts as the original, and in the same order.
     object = u32(first + at)
     if known.links(before[at]).0.is_empty() and known.fits(guess, object, given) {
-      draft.layouts[at] = u32(guess)
-    } else if draft.search(known, object, previous, given, edit scratch) is some(found) {
-      draft.layouts[at] = found
-      guess = found
+      draft.layouts[at] = guess
+    } else {
+      found = draft.search(known, object, given, edit scratch)
+      draft.surprises.push(Surprise { object, previous, found })
+      if found is :layout(layout) { guess = layout }
     }
 
     previous = object
-    guess += 1
+    guess = known.successor(guess)
   }
 
   draft
@@ -72,15 +76,15 @@ fn Draft.new(known: Layouts, block: Size, links: [Link]) -> Draft {
 
 type Scratch { links: List<LinkEnd> = [], shape: Shape = Shape { kind: 0, slots: [] } }
 
-// Looks for a layout by the object's shape, and lists the object as a misfit if there's none.
+// Looks for a layout by the object's shape, and keeps what's needed to make one if there's none.
 fn Draft.search(
   edit self,
   known: Layouts,
   object: Object,
-  previous: Object,
   given: [LinkEnd],
   edit scratch: Scratch,
-) -> Layout? {
+) -> Found {
+  hint.no_inline()
   edit links = scratch.links
   links.clear()
   links.extend(given)
@@ -98,32 +102,35 @@ fn Draft.search(
 
   number = known.find_shape(shape)
   if number is some(found) and known.fits(known.first_of_shape(found), object, links) {
-    return known.first_of_shape(found)
+    return :layout(known.first_of_shape(found))
   }
 
-  @misfits.push(Misfit { object, previous, shape: number })
   for at, slot in shape.slots {
-    @targets.push(layouts.encode(object, links[at].object, slot.is_near))
+    @new_targets.push(layouts.encode(object, links[at].object, slot.is_near))
   }
 
-  if number is none { @new_shapes.push(shape) }
-  none
+  if number is some(found) { return :shape(found) }
+  @new_shapes.push(shape)
+  :neither
 }
 
 fn Draft.apply(self, edit layouts: Layouts) {
   layouts.of_object[@first..@first + @layouts.size].copy_from(@layouts)
-  var targets = @targets[..], new_shapes = @new_shapes[..]
-  for misfit in @misfits {
-    shape = misfit.shape else {
-      number = layouts.intern(new_shapes[0])
-      new_shapes = new_shapes[1..]
-      number
+  var targets = @new_targets[..], shapes = @new_shapes[..]
+  for Surprise { object, previous, found } in @surprises {
+    before = previous.map(earlier => layouts.of_object[earlier])
+    layout = if found is :layout(known) {
+      known
+    } else {
+      shape = if found is :shape(known) { known } else { layouts.intern(shapes[0]) }
+      if found is :neither { shapes = shapes[1..] }
+      own_targets = targets[..layouts.shape(shape).slots.size]
+      targets = targets[own_targets.size..]
+      layouts.reuse_or_add(shape, own_targets, layouts.successor(before else 0))
     }
 
-    count = layouts.shape(shape).slots.size
-    guess = Int(layouts.of_object[misfit.previous]) + 1
-    layouts.of_object[misfit.object] = layouts.reuse_or_add(shape, targets[..count], guess)
-    targets = targets[count..]
+    layouts.of_object[object] = layout
+    if before is some(earlier) { layouts.successor(earlier) = layout }
   }
 }
 
