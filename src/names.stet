@@ -71,6 +71,5 @@ inline fn Outline.new(bytes: [u8]) -> Outline {
 }
 
 inline fn Outline.hash(self) -> Int {
-  (a, b) = (@head ^ 0x9e37_79b9_7f4a_7c15, @tail ^ 0xc2b2_ae3d_27d4_eb4f)
-  Int((a.mul_high(b) ^ (a *% b)) >> 32)
+  Int(((@head +% @tail.rotate_left(29)) *% 0x9e37_79b9_7f4a_7c15) >> 49)
 }
