@@ -5,7 +5,7 @@
 
 pub module
 
-import parallel
+import ./src/arranging { Arrangement }
 
 pub type Item = u32
 
@@ -19,7 +19,7 @@ pub data Stretch { start: u32, end: u32 }
 data Bounds { start: u32, unmarked: u32, end: u32 }
 
 // Marking needs both of these, so they're side by side and cost one cache miss.
-data Place { class: Class, position: u32 }
+internal data Place { class: Class, position: u32 }
 
 pub type Partition {
   pub readonly items: List<Item>,
@@ -77,50 +77,11 @@ pub fn Partition.new(size: u32) -> Partition {
 // A partition of other items into classes that have the same numbers as these, and are in the same
 // order in the array. `class_of` has to give each class at least one item.
 internal fn Partition.refilled(self, size: u32, class_of: pure fn(Item) -> Class) -> Partition {
-  class_count = @class_count()
-
-  // Each share of the items counts its own members of each class, if there's room for that.
-  share_size = max(Int(size).ceil_div(8), max(4 * class_count, min_share_size))
-  var places = List.filled(size, Place { class: 0, position: 0 })
-  var counts = List.filled_by(Int(size).ceil_div(share_size), _ => List.filled(class_count, u32(0)))
-  parallel.each_index(counts.size, share => {
-    edit own_counts = counts[share][..]
-    for at, edit place in places.chunk_up_to(share, share_size) {
-      class = class_of(u32(share * share_size + at))
-      place = Place { class, position: own_counts[class] }
-      own_counts[class] += 1
-    }
-  })
-
-  // Each count becomes the position of the share's first member of the class.
-  var classes = copy @classes, end: u32 = 0, position: u32 = 0
-  while position < @items.size {
-    class = @class_of(@items[position])
-    position = @classes[class].end
-    start = end
-    for edit own_counts in counts { end += replace(edit own_counts[class], end) }
-    classes[class] = Bounds { start, unmarked: start, end }
-  }
-
-  places.parallel_chunks(share_size, (first, edit share) => {
-    starts = counts[first / share_size]
-    for edit place in share { place.position += starts[place.class] }
-  })
-
-  Partition { items: invert(places), places, classes, touched: [] }
-}
-
-const min_share_size = 1 << 16
-
-fn invert(places: [Place]) -> List<Item> {
-  var items = List.filled(places.size, u32(0))
-  items.parallel_chunks(max(places.size.ceil_div(4), min_share_size), (first, edit share) => {
-    for item, place in places {
-      if edit share.get(place.position - first) is some(slot) { slot = u32(item) }
-    }
-  })
-
-  items
+  var order = @items.map(item => @class_of(item))
+  order.dedup()
+  Arrangement { items, places, stretches } = arranging.arrange(size, order, class_of)
+  classes = stretches.map(each => Bounds { start: each.start, unmarked: each.start, end: each.end })
+  Partition { items, places, classes, touched: [] }
 }
 
 pub fn Partition.class_count(self) -> Size { @classes.size }
@@ -283,7 +244,7 @@ internal type Finished { items: List<Item>, places: List<Place>, classes: List<B
 internal fn Partition.finish(take self, note_of: pure fn(Class) -> u32) -> Finished {
   Partition { items, places: placed, classes, .. } = take self
   var places = placed
-  places.parallel_chunks(min_share_size, (_, edit share) => {
+  places.parallel_chunks(1 << 16, (_, edit share) => {
     for edit place in share { place.position = note_of(place.class) }
   })
 

@@ -1,7 +1,7 @@
 // Many short lists, stored end to end in one array.
 
 // Row r is values[starts[r]..starts[r + 1]].
-pub type Rows<T: Plain> { starts: List<u32>, values: List<T> }
+pub data Rows<T: Plain> { starts: List<u32>, values: List<T> }
 
 // Puts a value for each input into the row that row_of gives, by a stable counting sort.
 pub fn group<Input: Plain, T: Plain>(

@@ -2,6 +2,7 @@
 //
 // Those paths can't tell apart two objects of one shape, so it's the shapes that are marked and
 // split here. There are usually far fewer of them.
+import parallel
 import ../partition { Item, Partition }
 import ./cutter { Cutter }
 import ./history { History, Step, empty_path, missing }
@@ -27,12 +28,20 @@ pub fn by_shape(graph: Graph) -> Cutter {
 
 // An object leaves its shape when it gets more links, so some shapes end up with no object.
 fn shapes_in_use(layouts: Layouts) -> List<ShapeNumber> {
-  var is_used = List.filled(layouts.shape_count(), false)
-  for object in 0..u32(layouts.of_object.size) { is_used[layouts.shape_of(object)] = true }
+  count = layouts.of_object.size
+  share_size = max(count.ceil_div(8), 1 << 16)
+  seen = parallel.filled_by(count.ceil_div(share_size), share => {
+    var is_seen = List.filled(layouts.shape_count(), false)
+    for object in share * share_size..min((share + 1) * share_size, count) {
+      is_seen[layouts.shape_of(u32(object))] = true
+    }
+
+    is_seen
+  })
 
   var shapes = List<ShapeNumber>()
-  for shape in 0..u32(is_used.size) {
-    if is_used[shape] { shapes.push(shape) }
+  for shape in 0..u32(layouts.shape_count()) {
+    if seen.any(is_seen => is_seen[shape]) { shapes.push(shape) }
   }
 
   shapes
