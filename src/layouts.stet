@@ -56,6 +56,11 @@ pub fn Layouts.first_of_shape(self, number: ShapeNumber) -> Layout { @shapes.val
 
 pub fn Layouts.kind_of(self, object: Object) -> Kind { @kinds[@of_object[object]] }
 
+// Hints that the kinds at the ends of these links will be read.
+pub fn Layouts.prefetch_kinds(self, links: [LinkEnd]) {
+  for link in links { @kinds.prefetch(@of_object[link.object]) }
+}
+
 pub fn Layouts.shape_of(self, object: Object) -> ShapeNumber { @shape_numbers[@of_object[object]] }
 
 // The layout that was last seen to come after this one. It's a good guess at the next object's,

@@ -10,6 +10,9 @@ import ./rows
 
 pub const block_size = 2_048
 
+// A block with this many surprises is likely to have links that lead all over the graph.
+const many_surprises = 32
+
 pub data Link { from: Object, name: LinkName, to: Object }
 
 // An object, and the name that leads from it to two others.
@@ -65,6 +68,7 @@ fn Draft.new(known: Layouts, block: Size, links: [Link]) -> Draft {
       found = draft.search(known, object, given, edit scratch)
       draft.surprises.push(Surprise { object, previous, found })
       if found is :layout(layout) { guess = layout }
+      if draft.surprises.size == many_surprises { known.prefetch_kinds(outgoing.values) }
     }
 
     previous = object

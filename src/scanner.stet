@@ -60,15 +60,12 @@ pub inline fn Round.reached(self, from: Object, link: LiveLink) -> Class {
 pub fn run_round(links: LiveLinks, edit cutter: Cutter, first: Size) {
   end = cutter.partition.class_count()
   findings = Round(links, cutter, first, end).scan(links.object_count(), at => u32(at), :first_link)
-  has_unlisted = findings.any(share => share.has_unlisted)
-  var marked = split_by(findings, edit cutter)
-  if not has_unlisted { return }
+  split_by(findings, edit cutter)
+  if not findings.any(share => share.has_unlisted) { return }
 
-  marked = parallel.filter(marked, object => not cutter.partition.is_alone(object))
-  marked.sort_by_int(object => object)
-  marked.dedup()
+  marked = parallel.map(findings, share => share.marked_objects(cutter.partition)).flatten()
   rest = Round(links, cutter, first, end).scan(marked.size, at => marked[at], :every_link)
-  _ = split_by(rest, edit cutter)
+  split_by(rest, edit cutter)
 }
 
 // Which of an object's odd links it's marked for.
@@ -146,28 +143,38 @@ fn Findings.add(edit self, reason: Reason, object: Object) {
   @marks.value_at(@latest).push(object)
 }
 
+// Lists each once, and leaves out those that can't be split any further.
+fn Findings.marked_objects(self, partition: Partition) -> List<Object> {
+  var marked = List<Object>()
+  for _, objects in @marks {
+    for object in objects {
+      if not partition.is_alone(object) { marked.push(object) }
+    }
+  }
+
+  marked.sort_by_int(object => object)
+  marked.dedup()
+  marked
+}
+
 // The objects that one share has marked for one reason.
 data Run { reason: Reason, objects: [Object] }
 
-// Splits once for each reason, and returns all the marks. The names go in order, so an object
+// Splits once for each reason. The names go in order, so an object
 // that's only marked for its first odd link has left its class before the later names cut that.
-fn split_by(findings: [Findings], edit cutter: Cutter) -> List<Object> {
+fn split_by(findings: [Findings], edit cutter: Cutter) {
   runs = sorted_runs(findings)
-  var marks = List<Object>(), done: Size = 0
-  marks.reserve_exact(runs.sum(run => run.objects.size))
-  for run in runs { marks.extend(run.objects) }
-
   for at, Run { reason, objects } in runs {
-    mark_first(edit cutter.partition, marks[done..], objects.size)
-    done += objects.size
+    if runs.get(at + 2) is some(later) { later.objects.prefetch(0) }
+    if runs.get(at + 1) is some(soon) { prefetch_run(cutter.partition, soon.objects) }
+    mark_all(edit cutter.partition, objects)
+
     next = runs.get(at + 1)?.reason
     if next == reason { continue }
 
     cutter.split(reason.contrast.end, reason.contrast.other_end)
     if next?.step() != reason.step() { cutter.finish_path(reason.step()) }
   }
-
-  marks
 }
 
 fn sorted_runs(findings: [Findings]) -> List<Run> {
@@ -186,10 +193,14 @@ fn sorted_runs(findings: [Findings]) -> List<Run> {
 
 fn Reason.step(self) -> Step { Step { name: @name, rest: @contrast.path } }
 
-// Marks the first `count` objects, and prefetches for those that follow.
-fn mark_first(edit partition: Partition, objects: [Object], count: Size) {
+fn prefetch_run(partition: Partition, objects: [Object]) {
+  for object in objects.first_items(2 * lookahead) { partition.prefetch_item(object) }
+}
+
+fn mark_all(edit partition: Partition, objects: [Object]) {
   hint.no_inline()
-  for at, object in objects[..count] {
+  for at, object in objects {
+    objects.prefetch(at + 8 * lookahead)
     if objects.get(at + 2 * lookahead) is some(later) { partition.prefetch_item(later) }
     if objects.get(at + lookahead) is some(soon) { partition.prefetch_class_of(soon) }
     partition.mark(object)
