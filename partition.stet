@@ -74,12 +74,13 @@ pub fn Partition.new(size: u32) -> Partition {
   }
 }
 
-// A partition of other items into classes that have the same numbers as these, and are in the same
-// order in the array. `class_of` has to give each class at least one item.
-internal fn Partition.refilled(self, size: u32, class_of: pure fn(Item) -> Class) -> Partition {
-  var order = @items.map(item => @class_of(item))
-  order.dedup()
-  Arrangement { items, places, stretches } = arranging.arrange(size, order, class_of)
+// Puts each item in the class that `class_of` gives, which has to give each class at least one.
+internal fn Partition.grouped(
+  size: u32,
+  class_count: Size,
+  class_of: pure fn(Item) -> Class,
+) -> Partition {
+  Arrangement { items, places, stretches } = arranging.arrange(size, class_count, class_of)
   classes = stretches.map(each => Bounds { start: each.start, unmarked: each.start, end: each.end })
   Partition { items, places, classes, touched: [] }
 }

@@ -6,7 +6,7 @@ pub module
 
 import ./partition { Finished }
 import ./src/difference
-import ./src/history { History, Origin }
+import ./src/history { History }
 import ./src/hopcroft
 import ./src/objects
 
@@ -28,7 +28,7 @@ pub type Classes {
 
 // Takes O(n + m log n) time and O(n + m) memory for n objects and m links.
 pub fn refine(take graph: Graph) -> Classes {
-  (partition, history) = hopcroft.refine(graph)
+  (partition, history) = hopcroft.refine(graph, hopcroft.usual_tuning(graph.object_count()))
   Classes { graph, partition: partition.finish(class => history.parent(class)), history }
 }
 
@@ -54,7 +54,7 @@ pub fn Classes.are_interchangeable(self, left: Object, right: Object) -> Bool {
 }
 
 // Returns a shortest path of link names that tells two objects apart, or none if they're
-// interchangeable. It takes logarithmic time, and then constant time for each link of the path.
+// interchangeable. It takes at most logarithmic time for each link of the path.
 pub fn Classes.difference(self, left: Object, right: Object) -> Difference? {
   require left < @graph.object_count(), right < @graph.object_count()
 
@@ -62,9 +62,5 @@ pub fn Classes.difference(self, left: Object, right: Object) -> Difference? {
   tested claim if result is some(found) { found.shows(@graph, left, right) }
 
   if @are_interchangeable(left, right) { return none }
-  difference.describe(@graph, @history, @history.parting(@origin(left), @origin(right)))
-}
-
-fn Classes.origin(self, object: Object) -> Origin {
-  Origin { class: @partition.class_of(object), parent: @partition.note_of(object) }
+  difference.find(@graph, @partition, @history, left, right)
 }

@@ -1,14 +1,11 @@
 type SmallClass = u32 where it < 3
 
-test "the classes come in the given order, however the items are shared out" (
-  pattern: List<SmallClass>,
-) {
+test "the classes come in order, however the items are shared out" (pattern: List<SmallClass>) {
   classes = pattern.repeat(5)
-  order: List<Class> = [2, 0, 1]
-  made = arrange(u32(classes.size), order, item => classes[item], each(1, 17, default_share_size))
+  made = arrange(u32(classes.size), 3, item => classes[item], each(1, 17, default_share_size))
 
   all = List.filled_by(classes.size, item => u32(item))
-  expect made.items == order.flat_map(class => all.filter(item => classes[item] == class))
+  expect made.items == [0, 1, 2].flat_map(class => all.filter(item => classes[item] == class))
   for class, stretch in made.stretches {
     expect made.items[stretch.start..stretch.end] == all.filter(item => classes[item] == class)
   }

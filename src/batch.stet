@@ -2,10 +2,11 @@
 //
 // Most splitters are small. Handling many together gives the marking loop a long list to look ahead
 // in, so that its cache misses overlap.
+import ../partition { Class }
 import ./objects { LinkName, Object }
 
-// The link of this name from this object leads into a splitter that has this contrast.
-pub data Arrival { from: Object, name: LinkName, contrast: u32 }
+// The link of this name from this object leads into the splitter.
+pub data Arrival { from: Object, name: LinkName, splitter: Class }
 
 pub type Batch {
   arrivals: List<Arrival>,
@@ -34,7 +35,7 @@ pub fn Batch.drain_by_name(edit self) -> edit [Arrival] {
   var total: u32 = 0
   for name in @names { total += replace(edit @counts[name], total) }
 
-  @grouped.grow_to(total, Arrival { from: 0, name: 0, contrast: 0 })
+  @grouped.grow_to(total, Arrival { from: 0, name: 0, splitter: 0 })
   for arrival in @arrivals {
     edit position = @counts[arrival.name]
     @grouped[position] = arrival

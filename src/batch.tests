@@ -4,7 +4,7 @@ test "each drain groups what was added since the last, in order" (loads: List<Li
   var batch = Batch(4)
   for load in loads {
     arrivals =
-      List.filled_by(load.size, at => Arrival { from: u32(at), name: load[at], contrast: 0 })
+      List.filled_by(load.size, at => Arrival { from: u32(at), name: load[at], splitter: 0 })
     for arrival in arrivals { batch.add(arrival) }
     expect batch.count() == load.size
     expect batch.drain_by_name() == arrivals.group_by(arrival => arrival.name).values().flatten()

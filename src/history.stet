@@ -3,6 +3,7 @@
 // Each time a class is cut, one path of link names leads all the members of a piece to one kind,
 // and each piece to a different one. The history keeps that path and those kinds, so an explanation
 // needn't read the graph. Cuts share them, and a class only takes about four bytes of its own.
+// The Follower's cuts, which come last, only have the first link of their path.
 import ../partition { Class }
 import ./objects { Kind, LinkName }
 
@@ -37,6 +38,7 @@ pub type History {
   contrasts: List<Contrast> = [Contrast { path: empty_path, end: missing, other_end: missing }],
   numberings: List<Numbering> = [Numbering { before: 0, changes: 0 }],
   parents: List<Class> = [u32.max_value()],
+  link_names: List<LinkName> = [],  // One for each of the last classes, which have no contrast.
 }
 
 pub fn History.new() -> History { History {} }
@@ -49,7 +51,7 @@ pub fn History.add_path(edit self, step: Step) -> PathNumber {
 // Records the next class. The contrast's `end` is for its members, and `other_end` for its
 // parent's.
 pub fn History.add_class(edit self, parent: Class, contrast: Contrast) {
-  require parent < @class_count()
+  require parent < @class_count(), @contrasted_count() == @class_count()
 
   bit = @class_count() % 64
   if bit == 0 {
@@ -64,6 +66,18 @@ pub fn History.add_class(edit self, parent: Class, contrast: Contrast) {
   @parents.push(parent)
 }
 
+// Records the next class, where it's only known that its members' links of this name led to another
+// class than its parent's did.
+pub fn History.add_class_by_link(edit self, parent: Class, name: LinkName) {
+  require parent < @class_count()
+
+  @parents.push(parent)
+  @link_names.push(name)
+}
+
+// How many of the first classes have a contrast.
+pub fn History.contrasted_count(self) -> Int { @parents.size - @link_names.size }
+
 // This counts class 0 even if there are no objects.
 pub fn History.class_count(self) -> Size { @parents.size }
 
@@ -71,16 +85,11 @@ pub fn History.parent(self, class: Size) -> Class { @parents[class] }
 
 pub fn History.origin(self, class: Class) -> Origin { Origin { class, parent: @parents[class] } }
 
-// Classes that are made one after another, with the same contrast, have the same number.
-pub fn History.contrast_number(self, class: Size) -> u32 {
-  Numbering { before, changes } = @numberings[class / 64]
-  u32(before + (changes <<% (63 - class % 64)).count_ones())
-}
-
-pub fn History.contrast(self, number: u32) -> Contrast { @contrasts[number] }
-
 // The contrast between a class and its parent.
-pub fn History.contrast_of(self, class: Size) -> Contrast { @contrasts[@contrast_number(class)] }
+inline fn History.contrast_of(self, class: Size) -> Contrast {
+  Numbering { before, changes } = @numberings[class / 64]
+  @contrasts[before + (changes <<% (63 - class % 64)).count_ones()]
+}
 
 pub inline fn History.each_name(self, path: PathNumber, visit: fn(LinkName)) {
   var rest = path
@@ -97,13 +106,25 @@ pub inline fn History.ancestor_before(self, class: Class, limit: Class) -> Class
   ancestor
 }
 
-// The contrast that first parted the members of two different classes.
-pub fn History.parting(self, left: Origin, right: Origin) -> Contrast {
+// A `link` leads from two objects to two others, which were parted a round earlier.
+pub type Parting = contrast(Contrast) | link(LinkName)
+
+// What first parted the members of two different classes.
+pub inline fn History.parting(self, left: Origin, right: Origin) -> Parting {
   require left.class != right.class
 
+  var a = left, b = right
+  while max(a.class, b.class) >= @contrasted_count() {
+    if a.parent == b.class or b.parent == a.class {
+      return :link(@link_names[max(a.class, b.class) - @contrasted_count()])
+    }
+
+    if a.class > b.class { a = @origin(a.parent) } else { b = @origin(b.parent) }
+  }
+
   var earliest = @contrasts[0]
-  @each_cut_since_parting(left, right, contrast => { earliest = contrast })
-  earliest
+  @each_cut_since_parting(a, b, contrast => { earliest = contrast })
+  :contrast(earliest)
 }
 
 // Visits the cuts that have moved left's members to a new class since they were parted from
@@ -118,6 +139,8 @@ pub inline fn History.each_cut_since_parting(
   right: Origin,
   visit: fn(Contrast),
 ) {
+  require max(left.class, right.class) < @contrasted_count()
+
   var a = left, b = right
   while a.class != b.class {
     if a.parent == b.parent and @contrast_of(a.class).path == @contrast_of(b.class).path {

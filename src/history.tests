@@ -15,8 +15,9 @@ test "two classes were parted by the first cut between their ancestors" {
     (3, 0, Contrast { path: second, end: 21, other_end: 20 }),
   )
 
-  expect history.parting(history.origin(u32(left)), history.origin(u32(right))) == wanted
-  expect history.parting(history.origin(u32(right)), history.origin(u32(left))) == wanted.flipped()
+  expect history.parting(history.origin(u32(left)), history.origin(u32(right))) == :contrast(wanted)
+  expect history.parting(history.origin(u32(right)), history.origin(u32(left)))
+    == :contrast(wanted.flipped())
 
   var names = List<LinkName>()
   history.each_name(second, name => names.push(name))
@@ -32,4 +33,15 @@ test "each class keeps its own contrast, however many in a row share one" (runs:
   }
 
   expect List.filled_by(given.size, at => history.contrast_of(at + 1)) == given
+}
+
+test "a cut that has only a link's name is found in the same way" {
+  var history = History()
+  for (parent, name) in [(u32(0), u32(10)), (0, 20), (1, 30), (2, 40)] {
+    history.add_class_by_link(parent, name)
+  }
+
+  (left, right, wanted) = each((3, 1, 30), (0, 4, 20), (3, 4, 10), (4, 3, 10))
+  expect history.parting(history.origin(u32(left)), history.origin(u32(right)))
+    == :link(u32(wanted))
 }

@@ -5,60 +5,58 @@
 // smaller half. The larger half can be skipped, since a link that leads into the whole and not into
 // the smaller half must lead there. So each of n objects is in O(log n) splitters.
 //
-// Splitters are used in the order of the paths that made them. So if a path cut the splitter from
-// its parent, the link's name and then that path tell apart the objects that the splitter parts.
-//
 // A round's splitters are the classes that the last round made. That way, round k parts just the
 // objects whose nearest difference is k links away, which is what makes the paths shortest.
 import ../partition { Partition }
-import ./cutter { Cutter }
 import ./follower { Follower }
 import ./history { History }
 import ./incoming { Incoming }
 import ./live { LiveLinks }
 import ./objects { Graph }
-import ./scanner
+import ./scanner { OverBudget }
 import ./start
 
 // How the rounds are run. This changes the speed, but no class and no path's length.
-pub data Tuning {
-  // A scan reads the whole graph, and making the Follower's index takes about as long as this many
-  // scans. Most graphs are finished sooner, and never need it.
-  max_scans: Size = 12,
+pub data Tuning { max_scans: Size, scan_budget: Size, batch_size: Size }
 
-  // A scan keeps a list for each contrast, so it's slow if there are too many of those.
-  min_objects_per_contrast: Size = 128,
+pub fn usual_tuning(object_count: Size) -> Tuning {
+  Tuning {
+    // A scan reads the whole graph, and making the Follower's index takes about as long as a dozen
+    // of them. Most graphs are finished sooner, and never need it. A small graph gains nothing.
+    max_scans: if object_count < 4_096 { 0 } else { 12 },
+    scan_budget: 2 * object_count,
 
-  // The links to this many objects stay in the processor's cache.
-  batch_size: Size = 2_048,
+    // A batch of this many links stays in the processor's cache.
+    batch_size: 4_096,
+  }
 }
 
-pub fn refine(graph: Graph, tuning: Tuning = Tuning {}) -> (Partition, History) {
-  var cutter = start.by_shape(graph), first = graph.kind_count(), scans = 0
+pub fn refine(graph: Graph, tuning: Tuning) -> (Partition, History) {
+  var cutter = start.by_shape(graph), first = graph.kind_count()
+  var end = cutter.partition.class_count()
   links = LiveLinks(graph)
-  while has_splitters(cutter.partition, first) and tuning.prefers_scan(cutter, first, scans) {
-    scanner.run_round(links, edit cutter, replace(edit first, cutter.partition.class_count()))
-    scans += 1
-  }
-
-  if has_splitters(cutter.partition, first) {
-    var follower = Follower(Incoming(links), graph.link_name_count(), tuning.batch_size)
-    while has_splitters(cutter.partition, first) {
-      follower.run_round(edit cutter, replace(edit first, cutter.partition.class_count()))
+  for _ in 0..tuning.max_scans {
+    if is_finished(cutter.partition, first) { break }
+    _ = scanner.run_round(links, edit cutter, first, end, tuning.scan_budget) catch OverBudget(_) {
+      break
     }
+
+    (first, end) = (end, cutter.partition.class_count())
   }
 
-  (cutter.partition, cutter.history)
+  var partition = cutter.partition, history = cutter.history
+  if is_finished(partition, first) { return (partition, history) }
+
+  var follower = Follower(Incoming(links), graph.link_name_count(), tuning.batch_size)
+  while not is_finished(partition, first) {
+    follower.run_round(edit partition, edit history, first, end)
+    (first, end) = (end, partition.class_count())
+  }
+
+  (partition, history)
 }
 
-// Whether there are classes from `first` on, and anything left for them to split.
-fn has_splitters(partition: Partition, first: Size) -> Bool {
-  first < partition.class_count() < partition.items.size
-}
-
-fn Tuning.prefers_scan(self, cutter: Cutter, first: Size, scans: Size) -> Bool {
-  history = cutter.history
-  newest = history.contrast_number(history.class_count() - 1)
-  contrast_count = Int(newest) - history.contrast_number(first) + 1
-  scans < @max_scans and contrast_count * @min_objects_per_contrast <= cutter.partition.items.size
+// Whether there are no splitters left, or nothing for them to split.
+fn is_finished(partition: Partition, first_splitter: Size) -> Bool {
+  partition.class_count() == first_splitter or partition.class_count() == partition.items.size
 }

@@ -8,7 +8,7 @@ const lookahead = 8
 // The links to an object are ends[starts[object]..starts[object + 1]].
 pub type Incoming { starts: List<u32>, ends: List<LinkEnd> }
 
-pub fn Incoming.new(links: LiveLinks) -> Incoming {
+pub fn Incoming.new(take links: LiveLinks) -> Incoming {
   count = u32(links.object_count())
   var starts = List.filled(Int(count) + 1, u32(0))
   for from in 0..count {

@@ -1,6 +1,10 @@
 // Runs a round by reading every object's links in order, on all cores, to find those that lead into
 // a splitter. That needs no index, and is much quicker than following many links backward.
 //
+// A link is marked once for each cut that its target went through in the last round, and the splits
+// follow the order of those cuts. So the link's name, and then that cut's path, tell apart the
+// objects that a split parts.
+//
 // A splitter often has links from nearly all of a class. It's then the class's other members that
 // are marked, which gives the same split.
 import hint
@@ -13,8 +17,14 @@ import ./norms
 import ./objects { LinkName, Object }
 
 // The objects are divided into this many shares, unless that would make them tiny.
-const share_count = 32
+const max_shares = 32
 const min_share_size = 4_096
+
+// A share gives up once it has used this many times its part of the budget.
+const max_imbalance = 4
+
+// Keeping and sorting a list for one more reason costs about as much as this many marks.
+const marks_per_reason = 16
 
 // How many steps ahead of its use something is prefetched.
 const lookahead = 16
@@ -24,6 +34,8 @@ data Reason { name: LinkName, contrast: Contrast }
 
 // What one share of a scan has found.
 type Findings {
+  budget: Size,
+  mark_count: Size = 0,
   marks: Map<Reason, List<Object>> = Map(),
   latest: Size = 0,            // The position in `marks` of the reason that was last used.
   has_unlisted: Bool = false,  // Whether an object has odd links besides the one that's listed.
@@ -36,15 +48,17 @@ pub data Round {
   history: read History,
   first: Class,
   end: Class,
+  budget: Size,
 }
 
-fn Round.new(links: LiveLinks, cutter: Cutter, first: Size, end: Size) -> Round {
+fn Round.new(links: LiveLinks, cutter: Cutter, first: Size, end: Size, budget: Size) -> Round {
   Round {
     links,
     partition: cutter.partition,
     history: cutter.history,
     first: u32(first),
     end: u32(end),
+    budget,
   }
 }
 
@@ -53,18 +67,22 @@ pub inline fn Round.reached(self, from: Object, link: LiveLink) -> Class {
   @history.ancestor_before(@partition.class_of(link.leads_to(from)), @end)
 }
 
-// The splitters are the classes from `first` on.
+// The round needs too many marks. Any cuts that it has made are sound, but there may be more.
+pub data OverBudget {}
+
+// The splitters are the classes first..end. The budget is how many marks each scan may hold.
 //
 // Objects that are unlike the rest of their class are often unlike it in many links, and like each
 // other. So each is marked for just one link at first, and is then compared with its new class.
-pub fn run_round(links: LiveLinks, edit cutter: Cutter, first: Size) {
-  end = cutter.partition.class_count()
-  findings = Round(links, cutter, first, end).scan(links.object_count(), at => u32(at), :first_link)
+pub fn run_round(links: LiveLinks, edit cutter: Cutter, first: Size, end: Size, budget: Size)
+    fails OverBudget {
+  findings =
+    Round(links, cutter, first, end, budget).scan(links.object_count(), at => u32(at), :first_link)
   split_by(findings, edit cutter)
   if not findings.any(share => share.has_unlisted) { return }
 
   marked = parallel.map(findings, share => share.marked_objects(cutter.partition)).flatten()
-  rest = Round(links, cutter, first, end).scan(marked.size, at => marked[at], :every_link)
+  rest = Round(links, cutter, first, end, budget).scan(marked.size, at => marked[at], :every_link)
   split_by(rest, edit cutter)
 }
 
@@ -78,10 +96,13 @@ fn Round.scan(
   extent: Extent,
 ) -> List<Findings> {
   all_norms = norms.find(self)
-  share_size = max(count.ceil_div(share_count), min_share_size)
-  parallel.filled_by(count.ceil_div(share_size), share => {
-    var findings = Findings {}
+  share_size = max(count.ceil_div(max_shares), min_share_size)
+  share_count = count.ceil_div(share_size)
+  shares = parallel.filled_by(share_count, share => {
+    var findings = Findings { budget: max_imbalance * @budget / share_count }
     (start, end) = (share * share_size, min((share + 1) * share_size, count))
+
+    // Most rounds have no norms, and a loop of their own makes those much quicker.
     if all_norms is some(known) {
       for at in start..end {
         object = object_at(at)
@@ -97,6 +118,9 @@ fn Round.scan(
 
     findings
   })
+
+  if shares.sum(share => share.cost()) > @budget { fail OverBudget {} }
+  shares
 }
 
 // A quick test that clears most objects.
@@ -113,6 +137,8 @@ inline fn Round.may_be_odd(self, object: Object, norm: [Class]?) -> Bool {
 // A link is odd if it leads to another class than is usual for the object's class.
 fn Round.examine(self, object: Object, norm: [Class]?, extent: Extent, edit findings: Findings) {
   hint.no_inline()
+  if findings.cost() > findings.budget { fail OverBudget {} }
+
   var is_marked = false
   for at, link in @links.from(object) {
     reached = @reached(object, link)
@@ -141,7 +167,10 @@ fn Findings.add(edit self, reason: Reason, object: Object) {
   }
 
   @marks.value_at(@latest).push(object)
+  @mark_count += 1
 }
+
+fn Findings.cost(self) -> Int { @mark_count + marks_per_reason * @marks.size }
 
 // Lists each once, and leaves out those that can't be split any further.
 fn Findings.marked_objects(self, partition: Partition) -> List<Object> {

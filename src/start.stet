@@ -19,7 +19,7 @@ pub fn by_shape(graph: Graph) -> Cutter {
 
   var shape_classes = List.filled(layouts.shape_count(), u32(0))
   for item, shape in shapes { shape_classes[shape] = cutter.partition.class_of(u32(item)) }
-  objects = cutter.partition.refilled(u32(graph.object_count()), object => {
+  objects = Partition.grouped(u32(graph.object_count()), cutter.partition.class_count(), object => {
     shape_classes[layouts.shape_of(object)]
   })
 
