@@ -58,3 +58,35 @@ test "rings of two kinds" (pattern: u16, twice: Bool) {
     links: Map.of_pairs([("next", (at + 1) % size)]),
   }))
 }
+
+// This is too large to try every pair.
+fn check_large(world: [PlainObject]) {
+  classes = refinery.refine(model.to_graph(world))
+  levels = model.labels_by_distance(world)
+  labels = levels[levels.size - 1]
+  all = List.filled_by(world.size, object => u32(object))
+  expect List.filled_by(classes.count(), class => classes.members(class).sorted()).sorted()
+    == all.group_by(object => labels[object]).values()
+
+  // Each pair is alike up to some distance, since most random ones would differ at once.
+  var rng = random.new(1)
+  for level in levels {
+    alike = all.group_by(object => level[object])
+    for _ in 0..300 {
+      left = all[rng.below(all.size)]
+      right = rng.choice(alike[level[left]]) else panic("an object is like itself")
+      difference = classes.difference(left, right)
+      expect difference?.path.size == levels.find_where(each => each[left] != each[right])
+      if difference is some(found) {
+        expect found.left_kind == model.kind_at(world, left, found.path)
+        expect found.right_kind == model.kind_at(world, right, found.path)
+        expect found.left_kind != found.right_kind
+      }
+    }
+  }
+}
+
+test "thousands of objects in sites that are copied from templates" (seed: u32) {
+  set_time_limit(120s)
+  check_large(worlds.world_of_sites(seed))
+}

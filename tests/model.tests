@@ -39,3 +39,23 @@ pub fn distance_to_difference(world: [PlainObject], left: Int, right: Int) -> In
 
   nearest
 }
+
+// For each k from 0, a label for each object. Two objects have the same one exactly when no path of
+// up to k links tells them apart. The last list is the first that a longer path wouldn't change.
+pub fn labels_by_distance(world: [PlainObject]) -> List<List<Int>> {
+  var levels: List<List<Int>> = [numbered(world.map(object => copy object.kind))]
+  loop {
+    labels = levels[levels.size - 1]
+    next = numbered(world.map(object => {
+      (copy object.kind, object.links.map((name, to) => (copy name, labels[to])).sorted())
+    }))
+
+    if next == labels { return levels }
+    levels.push(next)
+  }
+}
+
+fn numbered<K: Key + Copy + Owned>(keys: [K]) -> List<Int> {
+  var seen = Map<K, ()>()
+  keys.map(key => seen.position_or_insert(key, ()))
+}

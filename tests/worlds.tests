@@ -51,3 +51,34 @@ pub fn interwoven_world(seed: u32) -> List<PlainObject> {
 
   world
 }
+
+// Sites that are copied from three templates, with links to some settings that they all share, and
+// some objects changed. It's large enough to be packed in several waves, and scanned in shares.
+pub fn world_of_sites(seed: u32) -> List<PlainObject> {
+  var rng = random.new(seed)
+  var world = List.filled_by(6, setting => PlainObject { kind: "setting {setting % 4}" })
+  site_size = 2 + rng.below(20)
+  templates = List.filled_by(3, _ => random_world(edit rng, site_size))
+  rarity_of_changes = 2 + rng.below(20)
+  while world.size < 6_500 {
+    first = world.size
+    for role, original in templates[rng.below(3)] {
+      var object = copy original
+      for name in object.links.keys() { object.links[name] += first }
+      if role % 3 == 0 { object.links["setting"] = role % 5 }
+      world.push(object)
+    }
+
+    while rng.below(rarity_of_changes) == 0 {
+      edit object = world[first + rng.below(site_size)]
+      match rng.below(4) {
+        0 => object.kind = "odd {rng.below(3)}"
+        1 => object.links["setting"] = rng.below(6)
+        2 => object.links["link 0"] = rng.below(first)
+        else => _ = object.links.swap_remove("link 0")
+      }
+    }
+  }
+
+  world
+}
