@@ -27,43 +27,52 @@ pub type Partition {
   classes: List<Bounds>,
   touched: List<Class>,  // The classes that have a marked member.
 }
-  claim @places.size == @items.size
 
-  // The array is a permutation, and `places` is its inverse.
-  claim every position, item in @items {
-    item < @places.size and @places[item].position == position
-  }
-  claim every item, place in @places {
-    place.position < @items.size and @items[place.position] == item
-  }
+// Every Partition that a caller can make is sound, and marks and splits keep it so.
+pub spec fn Partition.is_sound(self) -> Bool {
+  are_inverse(@places, @items) and @has_exact_stretches() and @lists_touched()
+}
 
-  // A class's stretch holds all of its members, and nothing else.
-  claim every bounds in @classes {
+// The array is a permutation, and `places` is its inverse.
+spec fn are_inverse(places: [Place], items: [Item]) -> Bool {
+  places.size == items.size
+    and every position, item in items { item < places.size and places[item].position == position }
+    and every item, place in places {
+      place.position < items.size and items[place.position] == item
+    }
+}
+
+// A class's stretch holds all of its members, and nothing else.
+spec fn Partition.has_exact_stretches(self) -> Bool {
+  every bounds in @classes {
     bounds.start <= bounds.unmarked <= bounds.end <= @items.size and bounds.start < bounds.end
   }
-  claim every place in @places {
-    place.class < @classes.size and @classes[place.class].holds(place.position)
-  }
-  claim every class, bounds in @classes {
-    every place in @places {
-      if bounds.holds(place.position) { place.class == class }
+    and every place in @places {
+      place.class < @classes.size and @classes[place.class].holds(place.position)
     }
-  }
+    and every class, bounds in @classes {
+      every place in @places {
+        if bounds.holds(place.position) { place.class == class }
+      }
+    }
+}
 
-  // `touched` lists each class that has a mark, once.
-  claim every class in @touched { class < @classes.size and @classes[class].marked_count() > 0 }
-  claim every class, bounds in @classes {
-    if bounds.marked_count() > 0 {
-      any listed in @touched { listed == class }
+// `touched` lists each class that has a mark, once.
+spec fn Partition.lists_touched(self) -> Bool {
+  every class in @touched { class < @classes.size and @classes[class].marked_count() > 0 }
+    and every class, bounds in @classes {
+      if bounds.marked_count() > 0 {
+        any listed in @touched { listed == class }
+      }
     }
-  }
-  claim every j in 0..@touched.size {
-    every i in 0..j { @touched[i] != @touched[j] }
-  }
+    and every j in 0..@touched.size {
+      every i in 0..j { @touched[i] != @touched[j] }
+    }
+}
 
 // Puts all the items in class 0. With no items there's no class.
 pub fn Partition.new(size: u32) -> Partition {
-  claim result.items.size == size and result.marked_count() == 0
+  claim result.is_sound() and result.items.size == size and result.marked_count() == 0
   claim every item in 0..size { result.class_of(item) == 0 and not result.is_marked(item) }
 
   Partition {
@@ -80,6 +89,12 @@ internal fn Partition.grouped(
   class_count: Size,
   class_of: pure fn(Item) -> Class,
 ) -> Partition {
+  spec fills_each = every class in 0..class_count {
+    any item in 0..size { class_of(item) == class }
+  }
+
+  tested claim if fills_each { result.is_sound() }
+
   Arrangement { items, places, stretches } = arranging.arrange(size, class_count, class_of)
   classes = stretches.map(each => Bounds { start: each.start, unmarked: each.start, end: each.end })
   Partition { items, places, classes, touched: [] }
@@ -110,9 +125,10 @@ pub fn Partition.stretch(self, class: Size) -> Stretch {
 pub fn Partition.members(self, class: Size) -> [Item] {
   require class < @class_count()
 
-  claim every item in result { @class_of(item) == class }
-  claim every item in @items {
-    if @class_of(item) == class { result.has(item) }
+  claim if @is_sound() {
+    every item in result { @class_of(item) == class } and every item in @items {
+      if @class_of(item) == class { result.has(item) }
+    }
   }
 
   @items[@classes[class].start..@classes[class].end]
@@ -122,11 +138,14 @@ pub fn Partition.members(self, class: Size) -> [Item] {
 pub fn Partition.mark(edit self, item: Item) {
   require item < @items.size
 
-  claim @marked_count() == (old self).marked_count() + Int(not (old self).is_marked(item))
   claim @items.size == old @items.size
-  claim every other in 0..@items.size {
-    @places[other].class == (old @places)[other].class
-      and @is_marked(other) == (other == item or (old self).is_marked(other))
+  claim if (old self).is_sound() {
+    @is_sound()
+      and @marked_count() == (old self).marked_count() + Int(not (old self).is_marked(item))
+      and every other in 0..@items.size {
+        @places[other].class == (old @places)[other].class
+          and @is_marked(other) == (other == item or (old self).is_marked(other))
+      }
   }
 
   Place { class, position } = @places[item]
@@ -157,19 +176,30 @@ internal fn Partition.prefetch_class_of(self, item: Item) {
 // Calls on_split(kept, made) for each class that was cut in two. Apart from those calls, it takes
 // time in proportion to the marked items.
 pub fn Partition.split(edit self, on_split: fn(Class, Class)) {
+  claim @items.size == old @items.size
+  claim if (old self).is_sound() {
+    @is_sound() and @marked_count() == 0 and every item in 0..@items.size { not @is_marked(item) }
+  }
+
   // The only items that a split visits are the members of its new classes.
-  claim @members_since(old @classes.size) <= (old self).marked_count()
-  claim @items.size == old @items.size and @marked_count() == 0
-  claim every item in 0..@items.size { not @is_marked(item) }
-  claim every a in 0..@items.size {
-    every b in 0..@items.size { @are_together(a, b) == (old self).stay_together(a, b) }
+  claim if (old self).is_sound() {
+    @members_since(old @classes.size) <= (old self).marked_count()
+  }
+
+  claim if (old self).is_sound() {
+    every a in 0..@items.size {
+      every b in 0..@items.size { @are_together(a, b) == (old self).stay_together(a, b) }
+    }
   }
 
   while @touched.last() is some(class) {
-    invariant @splits_like(old self)
     invariant @classes.size >= old @classes.size
-    invariant every listed in @touched { listed < old @classes.size }
-    invariant @members_since(old @classes.size) + @marked_count() <= (old self).marked_count()
+    invariant if (old self).is_sound() {
+      @is_sound()
+        and @splits_like(old self)
+        and every listed in @touched { listed < old @classes.size }
+        and @members_since(old @classes.size) + @marked_count() <= (old self).marked_count()
+    }
 
     if @split_last_touched() is some(made) { on_split(class, made) }
   }
@@ -188,8 +218,8 @@ internal inline fn Partition.split_next(edit self) -> Split? {
 
 // Returns the new class, or none if every member was marked.
 fn Partition.split_last_touched(edit self) -> Class? {
-  claim @splits_like(old self)
-  claim if result is some(made) {
+  claim if (old self).is_sound() { @is_sound() and @splits_like(old self) }
+  claim if (old self).is_sound() and result is some(made) {
     made == old @classes.size
       and (old @touched).last() is some(kept)
       and @classes[made].member_count() <= @classes[kept].member_count()
@@ -213,25 +243,22 @@ fn Partition.split_last_touched(edit self) -> Class? {
 }
 
 fn relabel(edit places: [Place], items: [Item], bounds: Bounds, class: Class) {
-  proved require bounds.start <= bounds.end <= items.size
-  proved require every position, item in items {
-    item < places.size and places[item].position == position
-  }
+  spec is_sound = bounds.start <= bounds.end <= items.size and are_inverse(old places, items)
 
-  proved require every item, place in places {
-    place.position < items.size and items[place.position] == item
-  }
-
-  claim every item, was in old places {
-    places[item].position == was.position
-      and places[item].class == if bounds.holds(was.position) { class } else { was.class }
+  claim if is_sound {
+    every item, was in old places {
+      places[item].position == was.position
+        and places[item].class == if bounds.holds(was.position) { class } else { was.class }
+    }
   }
 
   for position in bounds.start..bounds.end {
-    invariant every item, was in old places {
-      places[item].position == was.position
-        and places[item].class
-          == if bounds.start <= was.position < position { class } else { was.class }
+    invariant if is_sound {
+      every item, was in old places {
+        places[item].position == was.position
+          and places[item].class
+            == if bounds.start <= was.position < position { class } else { was.class }
+      }
     }
 
     places[items[position]].class = class
@@ -243,6 +270,13 @@ fn relabel(edit places: [Place], items: [Item], bounds: Bounds, class: Class) {
 internal type Finished { items: List<Item>, places: List<Place>, classes: List<Bounds> }
 
 internal fn Partition.finish(take self, note_of: pure fn(Class) -> u32) -> Finished {
+  claim result.class_count() == @class_count()
+  claim every class in 0..@class_count() {
+    if @is_sound() { result.members(class) == @members(class) }
+  }
+
+  claim every item, place in @places { result.places[item].class == place.class }
+
   Partition { items, places: placed, classes, .. } = take self
   var places = placed
   places.parallel_chunks(1 << 16, (_, edit share) => {

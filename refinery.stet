@@ -59,7 +59,6 @@ pub fn Classes.difference(self, left: Object, right: Object) -> Difference? {
   require left < @graph.object_count(), right < @graph.object_count()
 
   claim (result is none) == (@class_of(left) == @class_of(right))
-  tested claim if result is some(found) { found.shows(@graph, left, right) }
 
   if @are_interchangeable(left, right) { return none }
   difference.find(@graph, @partition, @history, left, right)

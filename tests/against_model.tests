@@ -1,8 +1,16 @@
 // Compares the package with the model, on every pair of objects in many worlds.
 import random
-import refinery
+import refinery { Classes, Difference, Object }
 import ./model { PlainObject }
 import ./worlds { interwoven_world, numbered_world, random_world }
+
+// A claim on `difference` itself would be tried on made-up Classes, which no caller can have.
+fn checked_difference(classes: Classes, left: Object, right: Object) -> Difference? {
+  found = try classes.difference(left, right)
+  expect found.left_kind == classes.graph.kind_at(left, found.path)
+  expect found.right_kind == classes.graph.kind_at(right, found.path)
+  found
+}
 
 fn check(world: [PlainObject]) {
   classes = refinery.refine(model.to_graph(world))
@@ -22,7 +30,7 @@ fn check(world: [PlainObject]) {
       distance = model.distance_to_difference(world, left, right)
       expect classes.are_interchangeable(u32(left), u32(right)) == (distance is none)
 
-      difference = classes.difference(u32(left), u32(right))
+      difference = checked_difference(classes, u32(left), u32(right))
       expect difference?.path.size == distance
       if difference is some(found) {
         expect found.left_kind == model.kind_at(world, left, found.path)
@@ -75,7 +83,7 @@ fn check_large(world: [PlainObject]) {
     for _ in 0..300 {
       left = all[rng.below(all.size)]
       right = rng.choice(alike[level[left]]) else panic("an object is like itself")
-      difference = classes.difference(left, right)
+      difference = checked_difference(classes, left, right)
       expect difference?.path.size == levels.find_where(each => each[left] != each[right])
       if difference is some(found) {
         expect found.left_kind == model.kind_at(world, left, found.path)
