@@ -1,8 +1,7 @@
 // Lays out the array of a partition whose classes are already known, by a counting sort.
 //
 // Writing each item straight to its position would touch a page for every class, over and over. So
-// each share of the items is sorted by itself first, and its members of a class are copied
-// together.
+// each share of the items is sorted by itself first, and is then copied a class at a time.
 import parallel
 import ../partition { Class, Item, Place, Stretch }
 import ./rows { Rows }

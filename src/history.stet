@@ -48,8 +48,7 @@ pub fn History.add_path(edit self, step: Step) -> PathNumber {
   u32(@steps.size - 1)
 }
 
-// Records the next class. The contrast's `end` is for its members, and `other_end` for its
-// parent's.
+// Records the next class. The contrast's `end` is for it, and `other_end` for its parent.
 pub fn History.add_class(edit self, parent: Class, contrast: Contrast) {
   require parent < @class_count(), @contrasted_count() == @class_count()
 
@@ -128,8 +127,7 @@ pub inline fn History.parting(self, left: Origin, right: Origin) -> Parting {
 }
 
 // Visits the cuts that have moved left's members to a new class since they were parted from
-// right's, the latest first, and then the cut that parted them. Each `end` is that of left's
-// members.
+// right's, the latest first, and then the cut that parted them. Each `end` is left's.
 //
 // It undoes the later class's cut until the two are one. A class starts at no more than half its
 // parent's size, so that takes O(log n) steps.

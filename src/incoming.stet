@@ -43,8 +43,7 @@ fn prefetch_starts(starts: [u32], links: LiveLinks, from: Object) {
 
 pub fn Incoming.links(self, to: Object) -> [LinkEnd] { @ends[@starts[to]..@starts[Int(to) + 1]] }
 
-// Reading the links takes two loads, and the second depends on the first. These hint at them in
-// turn.
+// Reading the links takes two loads, and the second depends on the first. These hint at each.
 pub fn Incoming.prefetch_start(self, to: Object) { @starts.prefetch(to) }
 
 pub fn Incoming.prefetch_links(self, to: Object) { @ends.prefetch(@starts[to]) }

@@ -1,5 +1,4 @@
 // Numbers each distinct text, so that the rest of the package stores and compares four bytes.
-import hint
 
 // A text's size and the bytes at its two ends, which are all of it if it's short.
 data Outline { head: u64, tail: u64, size: Int }
@@ -38,7 +37,6 @@ pub fn Names.number(self, name: Str) -> u32? { u32(try @seen.position(name)) }
 pub fn Names.text(self, number: u32) -> Str { @seen.key_at(number) }
 
 fn Names.intern_slowly(edit self, name: Str) -> u32 {
-  hint.no_inline()
   if @cache.size < min(@count() * entries_per_name, largest_cache) {
     @cache = List.filled(2 * @cache.size, vacant)
   }
@@ -70,6 +68,7 @@ inline fn Outline.new(bytes: [u8]) -> Outline {
   }
 }
 
+// The top 15 bits of the product, which are enough for the largest cache.
 inline fn Outline.hash(self) -> Int {
   Int(((@head +% @tail.rotate_left(29)) *% 0x9e37_79b9_7f4a_7c15) >> 49)
 }

@@ -2,9 +2,9 @@
 //
 // A poor guess only costs time. A class has no norm if it's small, or if its links mostly lead into
 // no splitter, and then a scan marks the members whose links do.
-import arrays
 import parallel
 import ../partition { Class }
+import ./objects { Object }
 import ./scanner { Round }
 
 const min_class_size = 4
@@ -49,10 +49,11 @@ pub inline fn Norms.of(self, class: Class) -> [Class]? {
 
 fn Share.sample(edit self, round: Round, class: Size) {
   members = round.partition.members(class)
-  samples = [members[0], members[members.size / 2], members[members.size - 1]]
   start = @usual.size
   for at in 0..round.links.from(members[0]).size {
-    [a, b, c] = arrays.map(samples, object => round.reached(object, round.links.from(object)[at]))
+    a = reached_by(round, members[0], at)
+    b = reached_by(round, members[members.size / 2], at)
+    c = reached_by(round, members[members.size - 1], at)
 
     // With no majority, the oldest class is likeliest to be large.
     @usual.push(if a == b or a == c { a } else if b == c { b } else { min(a, min(b, c)) })
@@ -66,4 +67,8 @@ fn Share.sample(edit self, round: Round, class: Size) {
   @starts.grow_to(class % classes_per_share, 0)
   @starts.push(u32(start + 1))
   @object_count += members.size
+}
+
+fn reached_by(round: Round, from: Object, link: Size) -> Class {
+  round.reached(from, round.links.from(from)[link])
 }

@@ -2,7 +2,6 @@
 //
 // A block's links fit in the processor's cache while they're sorted. Blocks are matched with the
 // known layouts on all cores, and then one core adds the layouts that are new.
-import hint
 import parallel
 import ./layouts { Layout, Layouts, Shape, ShapeNumber, Slot, Target }
 import ./objects { LinkEnd, LinkName, Object }
@@ -88,7 +87,6 @@ fn Draft.search(
   given: [LinkEnd],
   edit scratch: Scratch,
 ) -> Found {
-  hint.no_inline()
   edit links = scratch.links
   links.clear()
   links.extend(given)

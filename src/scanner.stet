@@ -7,7 +7,6 @@
 //
 // A splitter often has links from nearly all of a class. It's then the class's other members that
 // are marked, which gives the same split.
-import hint
 import parallel
 import ../partition { Class, Partition }
 import ./cutter { Cutter }
@@ -136,7 +135,6 @@ inline fn Round.may_be_odd(self, object: Object, norm: [Class]?) -> Bool {
 
 // A link is odd if it leads to another class than is usual for the object's class.
 fn Round.examine(self, object: Object, norm: [Class]?, extent: Extent, edit findings: Findings) {
-  hint.no_inline()
   if findings.cost() > findings.budget { fail OverBudget {} }
 
   var is_marked = false
@@ -189,8 +187,8 @@ fn Findings.marked_objects(self, partition: Partition) -> List<Object> {
 // The objects that one share has marked for one reason.
 data Run { reason: Reason, objects: [Object] }
 
-// Splits once for each reason. The names go in order, so an object
-// that's only marked for its first odd link has left its class before the later names cut that.
+// Splits once for each reason. The names go in order, so an object that's only marked for its first
+// odd link has left its class before the later names cut that.
 fn split_by(findings: [Findings], edit cutter: Cutter) {
   runs = sorted_runs(findings)
   for at, Run { reason, objects } in runs {
@@ -227,7 +225,6 @@ fn prefetch_run(partition: Partition, objects: [Object]) {
 }
 
 fn mark_all(edit partition: Partition, objects: [Object]) {
-  hint.no_inline()
   for at, object in objects {
     objects.prefetch(at + 8 * lookahead)
     if objects.get(at + 2 * lookahead) is some(later) { partition.prefetch_item(later) }

@@ -14,6 +14,10 @@ type Trial { builder: Builder = Builder(), expected: List<u32> = [] }
 
 data WrongAnswer { problem: Text }
 
+WrongAnswer is Shown {
+  fn text(self) -> Text { @problem }
+}
+
 fn Trial.add(edit self, kind: Str, expected: Int) {
   _ = @builder.add(kind)
   @expected.push(u32(expected))

@@ -37,9 +37,11 @@ const usual_totals = Totals {
   path_links: 2_602_547,
 }
 
-data WrongTotals { found: Totals }
+data WrongAnswer { problem: Text }
 
-data WrongPath { left: Object, right: Object }
+WrongAnswer is Shown {
+  fn text(self) -> Text { @problem }
+}
 
 // Where each group of kinds starts in the Vocabulary. The kind of a site is 0.
 const server_kinds = 1
@@ -208,7 +210,7 @@ fn check_paths(classes: Classes, numbering: Numbering) {
     if found.left_kind == found.right_kind
         or found.left_kind != classes.graph.kind_at(left, found.path)
         or found.right_kind != classes.graph.kind_at(right, found.path) {
-      fail WrongPath { left, right }
+      fail WrongAnswer { problem: "the path between {left} and {right} is wrong" }
     }
   }
 }
@@ -241,6 +243,9 @@ fn main() {
 
   found = Totals { classes: classes.count(), members_checksum, paths, path_links }
   Console.print("{found}")
-  if words.is_empty() and found != usual_totals { fail WrongTotals { found } }
+  if words.is_empty() and found != usual_totals {
+    fail WrongAnswer { problem: "the totals are wrong" }
+  }
+
   check_paths(classes, numbering)
 }
