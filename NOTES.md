@@ -10,8 +10,9 @@
 3. Any two objects in different classes get a path, and following it really shows a difference.
 4. No object is lost or listed twice: each is in one class, and each class is one stretch of one array.
 5. A split costs work in proportion to the marked members, however large their class is.
-6. Only the smaller half of a split is followed up, so millions of objects take seconds, whatever shape their links have.
+6. Only the smaller half of a split is followed up, so millions of objects take seconds, whatever shape their links have. In the splits by kind and by one link, objects that look the same that far count as one.
 
 ## Other rules
 - Giving the very same link twice is the same as giving it once.
 - Kinds and link names are compared byte for byte, and may be empty.
+- The same calls always give the same class numbers, order of members and paths. Which those are, among equally right ones, may change with a new version.

@@ -56,31 +56,51 @@ fn main() {
 
 ## How it works
 - partition.stet keeps each class in one stretch of a permutation array. A mark swaps an item to the front of its stretch, and a split cuts there and makes the smaller half a new class.
-- src/hopcroft.stet starts from the kinds, and follows the links back from each new class to find more splits. It goes in rounds, so nearer differences are found first.
-- src/history.stet keeps each split's parent class and link name, eight bytes in all, and src/difference.stet reads a path from those when one is asked for.
+- src/layouts.stet and src/packing.stet store the graph, so that objects which repeat a pattern share their links and take four bytes each.
+- src/hopcroft.stet follows up each new class to find more splits. It goes in rounds, so nearer differences are found first.
+  - src/start.stet makes the splits by kind and by one link. Objects that look the same that far are marked and counted as one item.
+  - src/scanner.stet finds the next rounds' marks by reading all the links in order, on all cores.
+  - src/follower.stet takes over after a dozen rounds, or if a scan needs too many marks. It indexes the links, and follows them back from each new class.
+- src/history.stet keeps each split's parent class and path, and src/difference.stet spells that out when it's asked for. The follower's splits only keep a path's first link, and the rest is found by walking the graph.
 
-These are the times of test/scale.stet for five million objects, on one core of a Xeon server. Its memory peaks at 1.1 GB.
+`link`, `build` and `refine` use several cores on a large graph. The answers are the same on any number of them.
 
-| Shape | Links | Building | Refining |
+## Speed
+test/sites.stet adds 10 million objects and 35 million links in 10,000 sites, refines them, lists the 4 million classes and asks for a million paths. These are its best times on a shared Xeon server, where a busy spell can double them. Its memory peaks at 250 MB.
+
+| Cores | Building | Refining | Listing | Paths | In all |
+|-|-:|-:|-:|-:|-:|
+| Four | 0.40 s | 0.29 s | 0.03 s | 0.24 s | 0.96 s |
+| One | 0.60 s | 0.61 s | 0.03 s | 0.26 s | 1.5 s |
+
+To time it, run `stet build test/sites.stet -o tmp/sites` and then `tmp/sites`.
+
+A graph that repeats no pattern takes more time and memory. These are the times of test/scale.stet for five million objects, on four cores. Its memory peaks at 1.0 GB, for the hubs.
+
+| Graph | Links | Building | Refining |
 |-|-:|-:|-:|
-| 5,000 sites, a tenth of them changed | 20 million | 0.8 s | 1.9 s |
-| Twins with random links | 20 million | 1.1 s | 2.3 s |
-| One chain | 5 million | 0.2 s | 0.4 s |
-| A ring that spells the Fibonacci word, the method's worst case | 5 million | 0.2 s | 2.5 s |
-| Two hubs with 2.5 million link names | 10 million | 0.9 s | 0.8 s |
+| 5,000 sites, a tenth of them changed | 20 million | 0.3 s | 0.6 s |
+| Twins with random links | 20 million | 0.8 s | 3.4 s |
+| One chain | 5 million | 0.1 s | 0.4 s |
+| A ring that spells the Fibonacci word, the method's worst case | 5 million | 0.1 s | 2.7 s |
+| Two hubs with 2.5 million link names | 10 million | 2.7 s | 1.3 s |
+
+A graph of a dozen objects takes about 4 microseconds in all.
 
 ## What's proved
 These hold of every call that returns.
+- `difference` returns none exactly when the two objects are in one class.
+
+So do these, for a Partition that you make yourself. For the one inside `refine`, they hold provided that its starting array is laid out correctly, which is only tested.
 - The array holds each item exactly once, and a class's stretch holds all of its members and nothing else.
 - Marking an item marks no other, and changes nobody's class.
 - After a split, two items share a class exactly when they did before and both or neither were marked. No marks are left.
 - A split's new class is never the larger half, and a split moves no more items to new classes than were marked.
-- `difference` returns none exactly when the two objects are in one class.
-- A reported path, followed through the Graph from each object, leads to the reported kinds, and those differ. The difference is checked on every call, since the walk that makes the path stops only when it sees one.
 
 ## What's only tested
-- That the classes are exactly the interchangeable objects, that a path is always found, and that it's a shortest one. These are compared with a plain model, for every pair of objects, in generated worlds and in every world of up to three objects, two kinds and two link names. The classes of the five large shapes are checked too.
-- That a Graph has just the kinds and links that its Builder was given, that `follow` finds the right link, and that an ambiguous link is refused. The proof about paths takes each step by `follow`.
-- Running times. The large shapes, and five million splits of one item from a huge class, would take hours if a split's work grew with its class or the larger half were followed up.
+- That the classes are exactly the interchangeable objects, that a path is always found, that it's a shortest one, and that it leads to the reported kinds, which differ. These are compared with a plain model, for every pair of objects, in generated worlds and in every world of up to three objects, two kinds and two link names. Worlds of thousands of objects are compared with a plain refinement, and the two scripts check their classes and some of their paths.
+- The loop that runs a scan's splits. It takes the same proved step for each class as `split` does.
+- That a Graph has just the kinds and links that its Builder was given, that `follow` finds the right link, and that an ambiguous link is refused.
+- Running times. The large graphs, and five million splits of one item from a huge class, would take hours if a split's work grew with its class or the larger half were followed up.
 
-Indexes and arithmetic that aren't proved safe are checked at run time. No test is large enough to reach `Full`.
+Indexes and arithmetic that aren't proved safe are checked at run time. No test is large enough to reach `Full`. Layouts are numbered in 32 bits too, so a graph of over 1.4 billion objects that share none could panic first, if its kinds and links together pass 2^32.
