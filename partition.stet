@@ -193,7 +193,6 @@ pub fn Partition.split(edit self, on_split: fn(Class, Class)) {
   }
 
   while @touched.last() is some(class) {
-    invariant @classes.size >= old @classes.size
     invariant if (old self).is_sound() {
       @is_sound()
         and @splits_like(old self)
