@@ -126,3 +126,58 @@ test "the lowest ambiguous object is reported, even if its first link was packed
   builder.link(7, "next", 0)
   expect builder.build() fails AmbiguousLink { from: 7, name: "next" }
 }
+
+// Each object has links of the same names to the same kinds, so only their targets can differ.
+test "objects of one shape keep their own targets, both near and far" {
+  size = 10 * block_size
+  target_of = List.filled_by(size, from => match from % 7 {
+    0 => from % 5
+    1 => (from + 8_190 + from % 5) % size
+    2 => (from + size - 8_190 - from % 5) % size
+    else => 0
+  })
+
+  var builder = Builder()
+  for _ in 0..size { _ = builder.add("node") }
+  for from, to in target_of { builder.link(u32(from), "next", u32(to)) }
+  graph = builder.build()
+  for from, to in target_of { expect graph.follow(u32(from), "next") == u32(to) }
+}
+
+test "an object may have many links, in any order, and get more after it's packed" {
+  count = each(15, 16, 17, 40, 300)
+  var builder = Builder(), rng = random.new(1), ports = List.filled_by(count, port => u32(port))
+  for _ in 0..3 * block_size { _ = builder.add("node") }
+  for hub in 0..u32(3) {
+    for port in ports { builder.link(hub, "port {port}", hub + port) }
+    rng.shuffle(edit ports)
+  }
+
+  for port in ports[..count / 2] { builder.link(3, "port {port}", 3 + port) }
+  builder.link(2 * block_size, "next", 0)
+  expect builder.packed_blocks == 1
+  for port in ports[count / 3..] { builder.link(3, "port {port}", 3 + port) }
+
+  graph = (copy builder).build()
+  for hub in 0..u32(4) {
+    for port in ports { expect graph.follow(hub, "port {port}") == hub + port }
+  }
+
+  builder.link(2, "port 9", 0)
+  expect builder.build() fails AmbiguousLink { from: 2, name: "port 9" }
+}
+
+test "late links are kept in every block, over several waves" {
+  blocks = 2 * max_wave + 3
+  var builder = Builder()
+  for _ in 0..blocks * block_size - 5 { _ = builder.add("node") }
+  firsts = List.filled_by(blocks, block => u32(block * block_size))
+  for first in firsts { builder.link(first, "early", first + 1) }
+  expect builder.packed_blocks > max_wave
+  for first in firsts { builder.link(first, "late", first + 2) }
+
+  graph = builder.build()
+  for first in firsts {
+    expect graph.follow(first, "early") == first + 1 and graph.follow(first, "late") == first + 2
+  }
+}

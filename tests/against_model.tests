@@ -98,3 +98,10 @@ test "thousands of objects in sites that are copied from templates" (seed: u32) 
   set_time_limit(120s)
   check_large(worlds.world_of_sites(seed))
 }
+
+test "more objects than one wave packs, with far targets and dozens of links" {
+  set_time_limit(120s)
+  var world = worlds.world_of_sites(3, min_size: 80_000), rng = random.new(1)
+  worlds.add_switches(edit world, edit rng)
+  check_large(world)
+}

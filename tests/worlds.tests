@@ -54,13 +54,13 @@ pub fn interwoven_world(seed: u32) -> List<PlainObject> {
 
 // Sites that are copied from three templates, with links to some settings that they all share, and
 // some objects changed. It's large enough to be packed in several waves, and scanned in shares.
-pub fn world_of_sites(seed: u32) -> List<PlainObject> {
+pub fn world_of_sites(seed: u32, min_size: Int = 6_500) -> List<PlainObject> {
   var rng = random.new(seed)
   var world = List.filled_by(6, setting => PlainObject { kind: "setting {setting % 4}" })
   site_size = 2 + rng.below(20)
   templates = List.filled_by(3, _ => random_world(edit rng, site_size))
   rarity_of_changes = 2 + rng.below(20)
-  while world.size < 6_500 {
+  while world.size < min_size {
     first = world.size
     for role, original in templates[rng.below(3)] {
       var object = copy original
@@ -81,4 +81,20 @@ pub fn world_of_sites(seed: u32) -> List<PlainObject> {
   }
 
   world
+}
+
+// Adds switches with dozens of links each, which come in any order and lead far away. They're
+// alike, except that every fifth has one link moved.
+pub fn add_switches(edit world: List<PlainObject>, edit rng: random.Rng) {
+  size = world.size
+  var ports = List.filled_by(40, port => ("port {port}", rng.below(size)))
+  for number in 0..200 {
+    rng.shuffle(edit ports)
+    var switch = PlainObject { kind: "switch", links: Map.of_pairs(ports) }
+    if number % 5 == 0 {
+      switch.links["port {rng.below(ports.size)}"] = rng.below(size)
+    }
+
+    world.push(switch)
+  }
 }
