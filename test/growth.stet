@@ -1,0 +1,79 @@
+// Fails within a minute if the time for each object grows with their number, as it would if a split
+// visited its whole class or the larger half were followed up. Either would make a large job's
+// objects take 64 times as long as a small one's.
+import refinery { Builder }
+import refinery/partition { Partition }
+
+const small_size = 500
+const large_size = 64 * small_size
+
+// This leaves room for a factor of log n, and for the processor's cache.
+const max_slowdown = 8
+
+// A busy machine can slow any one try, so a job is tried again for this long.
+const patience = 20s
+
+data TooSlow { job: Text }
+
+TooSlow is Shown {
+  fn text(self) -> Text { "{@job}: the time for each object grows with their number" }
+}
+
+// Splits one item at a time from one class.
+fn peel(size: u32) -> Size {
+  var groups = Partition(size)
+  for item in 0..size {
+    groups.mark(item)
+    groups.split((_, _) => {})
+  }
+
+  groups.class_count()
+}
+
+// Each round splits one object from the rest.
+fn chain(size: u32) -> Size {
+  var builder = Builder()
+  for _ in 0..size { _ = builder.add("node") }
+  for object in 1..size { builder.link(object - 1, "next", object) }
+  refinery.refine(builder.build()).count()
+}
+
+// The same, beside a hub with as many link names, which a round mustn't visit.
+fn chain_and_hub(size: u32) -> Size {
+  var builder = Builder()
+  for _ in 0..size { _ = builder.add("node") }
+  for object in 2..size { builder.link(object - 1, "next", object) }
+  for object in 1..size { builder.link(0, "port {object}", object) }
+  refinery.refine(builder.build()).count()
+}
+
+// The time that it takes to do `large_size` objects, in jobs of this size.
+fn time(size: u32, job: fn(u32) -> Size fails refinery.Full | refinery.AmbiguousLink) -> Duration {
+  start = Clock.monotonic()
+  for _ in 0..large_size / size {
+    if job(size) != size { panic("each object ends up alone") }
+  }
+
+  Clock.monotonic() - start
+}
+
+fn check(title: Str, job: fn(u32) -> Size fails refinery.Full | refinery.AmbiguousLink) {
+  deadline = Clock.monotonic() + patience
+  var small = time(small_size, job)
+  while Clock.monotonic() < deadline {
+    small = min(small, time(small_size, job))
+    large = time(large_size, job)
+    if large <= small * max_slowdown {
+      Console.print("{title}: {small} in small jobs, and {large} in one")
+      return
+    }
+  }
+
+  fail TooSlow { job: title }
+}
+
+fn main() {
+  check("peel", peel)
+  check("chain", chain)
+  check("chain and hub", chain_and_hub)
+}
