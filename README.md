@@ -36,7 +36,7 @@ fn main() {
 | `classes.difference(a, b)` | Returns a `path`, and the `left_kind` and `right_kind` that it leads to, where none means missing. It returns none for interchangeable objects. |
 | `classes.graph.kind(object)`, `.follow(object, name)`, `.kind_at(object, path)` | Read the graph. |
 
-Objects and links are numbered in 32 bits, so `add` and `link` fail with `Full` after 2^32 - 1 of either. Passing the number of an object or a class that doesn't exist is a panic.
+A graph holds up to 2^32 - 1 objects, and as many links and different kinds together. After that, `add` and `link` fail with `Full` and change nothing. Passing the number of an object or a class that doesn't exist is a panic.
 
 demo/main.stet is a longer example, with cycles and a missing link. Build and run it with `stet run demo/main.stet`.
 
@@ -103,4 +103,4 @@ So do these, for a Partition that you make yourself. For the one inside `refine`
 - That a Graph has just the kinds and links that its Builder was given, that `follow` finds the right link, and that an ambiguous link is refused.
 - Running times. The large graphs, and five million splits of one item from a huge class, would take hours if a split's work grew with its class or the larger half were followed up.
 
-Indexes and arithmetic that aren't proved safe are checked at run time. No test is large enough to reach `Full`. Layouts are numbered in 32 bits too, so a graph of over 1.4 billion objects that share none could panic first, if its kinds and links together pass 2^32.
+Indexes and arithmetic that aren't proved safe are checked at run time.

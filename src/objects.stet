@@ -10,11 +10,15 @@ pub type Object = u32
 pub type Kind = u32
 pub type LinkName = u32
 
-// A graph holds at most 2^32 - 1 objects and as many links, since it numbers them in 32 bits.
+// A graph holds at most 2^32 - 1 objects, and as many links and different kinds together. Each of
+// those may need a layout, and objects and layouts are numbered in 32 bits.
 pub type Full = objects | links
 
 Full is Shown {
-  fn text(self) -> Text { "a graph can't have more than {u32.max_value()} {@name}" }
+  fn text(self) -> Text {
+    counted = if self is :objects { "objects" } else { "links and kinds together" }
+    "a graph can't have more than {u32.max_value()} {counted}"
+  }
 }
 
 // One object has two links of the same name to different objects, so the name leads two ways.
@@ -38,7 +42,8 @@ const max_wave = 32
 pub type Builder {
   graph: Graph = Graph { kind_names: Names(), link_names: Names(), layouts: Layouts() },
   unlinked: List<Layout> = [],  // For each kind, the layout of an object that has no links.
-  link_count: Size = 0,
+  links_and_kinds: u32 = 0,
+  capacity: u32 = u32.max_value(),  // Only tests lower this.
   waiting: List<List<Link>> = [],
   spare_lists: List<List<Link>> = [],
   packed_blocks: Size = 0,
@@ -52,7 +57,8 @@ pub fn Builder.object_count(self) -> Size { @graph.object_count() }
 
 pub inline fn Builder.add(edit self, kind: Str) -> Object fails Full {
   object = @object_count()
-  if object >= u32.max_value() { fail :objects }
+  if object >= @capacity { fail :objects }
+  if @links_and_kinds >= @capacity and @graph.kind_names.number(kind) is none { fail :links }
   number = @graph.kind_names.intern(kind)
   if number >= @unlinked.size { @add_kind(number) }
   if object % block_size == 0 { @add_block() }
@@ -61,6 +67,7 @@ pub inline fn Builder.add(edit self, kind: Str) -> Object fails Full {
 }
 
 fn Builder.add_kind(edit self, kind: Kind) {
+  @links_and_kinds += 1
   edit layouts = @graph.layouts
   shape = layouts.intern(Shape { kind, slots: [] })
   @unlinked.push(layouts.reuse_or_add(shape, []))
@@ -72,8 +79,8 @@ fn Builder.add_block(edit self) { @waiting.push(@spare_lists.pop() else []) }
 pub inline fn Builder.link(edit self, from: Object, name: Str, to: Object) fails Full {
   require from < @object_count(), to < @object_count()
 
-  if @link_count >= u32.max_value() { fail :links }
-  @link_count += 1
+  if @links_and_kinds >= @capacity { fail :links }
+  @links_and_kinds += 1
   block = from / block_size
   link = Link { from, name: @graph.link_names.intern(name), to }
   @waiting[block].push(link)

@@ -36,7 +36,35 @@ test "a link can be repeated, but a name can't lead two ways" {
   expect builder.build() fails AmbiguousLink { from: 0, name: "boot" }
 }
 
-expect "{Full.links}" == "a graph can't have more than 4294967295 links"
+expect "{Full.links}" == "a graph can't have more than 4294967295 links and kinds together"
+expect "{Full.objects}" == "a graph can't have more than 4294967295 objects"
+expect Builder().capacity == 4_294_967_295
+
+test "one object too many is refused, and leaves no trace" {
+  var builder = Builder { capacity: 3 }
+  for object in 0..3 { expect builder.add("server") == object }
+  expect builder.add(each("server", "disk")) fails Full.objects
+
+  builder.link(0, "peer", 2)
+  graph = builder.build()
+  expect graph.object_count() == 3 and graph.kind_count() == 1 and graph.follow(0, "peer") == 2
+}
+
+test "links and kinds share one limit, and what's refused leaves no trace" {
+  var builder = Builder { capacity: 4 }
+  server = builder.add("server")
+  disk = builder.add("disk")
+  builder.link(server, "boot", disk)
+  builder.link(disk, "owner", server)
+  expect builder.link(server, "spare", disk) fails Full.links
+  expect builder.add("tape") fails Full.links
+  expect builder.add("disk") == 2
+
+  graph = builder.build()
+  expect graph.layouts.count() == 4
+  expect graph.object_count() == 3 and graph.kind_count() == 2 and graph.link_name_count() == 2
+  expect graph.follow(server, "boot") == disk and graph.follow(server, "spare") is none
+}
 
 expect AmbiguousLink { from: 7, name: "boot" }.text()
   == `object 7 has links named "boot" to different objects`
