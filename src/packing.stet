@@ -52,6 +52,7 @@ fn Draft.new(known: Layouts, block: Size, links: [Link]) -> Draft {
     before.size,
     link => link.from - first,
     (_, link) => { LinkEnd { name: link.name, object: link.to } },
+    proof_only(links.map(link => link.from -% first)),
   )
 
   var scratch = Scratch {}, previous: Object? = none, guess: Layout = 0

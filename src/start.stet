@@ -49,7 +49,8 @@ fn shapes_in_use(layouts: Layouts) -> List<ShapeNumber> {
 
 fn cut_by_kind(edit cutter: Cutter, graph: Graph, shapes: [ShapeNumber]) {
   kinds = shapes.map(shape => graph.layouts.shape(shape).kind)
-  by_kind = rows.group(kinds, graph.kind_count(), kind => kind, (item, _) => u32(item))
+  by_kind =
+    rows.group(kinds, graph.kind_count(), kind => kind, (item, _) => u32(item), proof_only(kinds))
   for kind in 0..u32(graph.kind_count()) {
     for item in by_kind.row(kind) { cutter.partition.mark(item) }
     cutter.split(kind, missing)
