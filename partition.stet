@@ -27,11 +27,9 @@ pub type Partition {
   classes: List<Bounds>,
   touched: List<Class>,  // The classes that have a marked member.
 }
-
-// Every Partition that a caller can make is sound, and marks and splits keep it so.
-pub spec fn Partition.is_sound(self) -> Bool {
-  are_inverse(@places, @items) and @has_exact_stretches() and @lists_touched()
-}
+  claim are_inverse(@places, @items)
+  claim has_exact_stretches(@classes, @places)
+  claim lists_touched(@touched, @classes)
 
 // The array is a permutation, and `places` is its inverse.
 spec fn are_inverse(places: [Place], items: [Item]) -> Bool {
@@ -43,36 +41,36 @@ spec fn are_inverse(places: [Place], items: [Item]) -> Bool {
 }
 
 // A class's stretch holds all of its members, and nothing else.
-spec fn Partition.has_exact_stretches(self) -> Bool {
-  every bounds in @classes {
-    bounds.start <= bounds.unmarked <= bounds.end <= @items.size and bounds.start < bounds.end
+spec fn has_exact_stretches(classes: [Bounds], places: [Place]) -> Bool {
+  every bounds in classes {
+    bounds.start <= bounds.unmarked <= bounds.end <= places.size and bounds.start < bounds.end
   }
-    and every place in @places {
-      place.class < @classes.size and @classes[place.class].holds(place.position)
+    and every place in places {
+      place.class < classes.size and classes[place.class].holds(place.position)
     }
-    and every class, bounds in @classes {
-      every place in @places {
+    and every class, bounds in classes {
+      every place in places {
         if bounds.holds(place.position) { place.class == class }
       }
     }
 }
 
 // `touched` lists each class that has a mark, once.
-spec fn Partition.lists_touched(self) -> Bool {
-  every class in @touched { class < @classes.size and @classes[class].marked_count() > 0 }
-    and every class, bounds in @classes {
+spec fn lists_touched(touched: [Class], classes: [Bounds]) -> Bool {
+  every class in touched { class < classes.size and classes[class].marked_count() > 0 }
+    and every class, bounds in classes {
       if bounds.marked_count() > 0 {
-        any listed in @touched { listed == class }
+        any listed in touched { listed == class }
       }
     }
-    and every j in 0..@touched.size {
-      every i in 0..j { @touched[i] != @touched[j] }
+    and every j in 0..touched.size {
+      every i in 0..j { touched[i] != touched[j] }
     }
 }
 
 // Puts all the items in class 0. With no items there's no class.
 pub fn Partition.new(size: u32) -> Partition {
-  claim result.is_sound() and result.items.size == size and result.marked_count() == 0
+  claim result.items.size == size and result.marked_count() == 0
   claim every item in 0..size { result.class_of(item) == 0 and not result.is_marked(item) }
 
   Partition {
@@ -88,16 +86,37 @@ internal fn Partition.grouped(
   size: u32,
   class_count: Size,
   class_of: pure fn(Item) -> Class,
+  wanted: ProofOnly<List<Class>>,
 ) -> Partition {
-  spec fills_each = every class in 0..class_count {
-    any item in 0..size { class_of(item) == class }
+  proved require wanted.size == size and every class in 0..class_count {
+    any each in wanted { each == class }
   }
 
-  tested claim if fills_each { result.is_sound() }
+  proved require every item in 0..size {
+    if class_of(item) returns class { class == wanted[item] }
+  }
 
-  Arrangement { items, places, stretches } = arranging.arrange(size, class_count, class_of)
+  claim result.items.size == size and result.class_count() == class_count
+  claim every item in 0..size {
+    result.class_at(item) == wanted[item] and not result.is_marked(item)
+  }
+
+  Arrangement { items, places, stretches } = arranging.arrange(size, class_count, class_of, wanted)
+  proof leaves_no_room(places, items)
   classes = stretches.map(each => Bounds { start: each.start, unmarked: each.start, end: each.end })
   Partition { items, places, classes, touched: [] }
+}
+
+// If each item has a position of its own, there's no room for anything else.
+proof fn leaves_no_room(places: [Place], items: [Item]) {
+  require places.size == items.size
+  require every item, place in places {
+    place.position < items.size and items[place.position] == item
+  }
+
+  claim are_inverse(places, items)
+
+  pigeonhole_in_range(places, place => Int(place.position), 0, items.size)
 }
 
 pub fn Partition.class_count(self) -> Size { @classes.size }
@@ -125,10 +144,9 @@ pub fn Partition.stretch(self, class: Size) -> Stretch {
 pub fn Partition.members(self, class: Size) -> [Item] {
   require class < @class_count()
 
-  claim if @is_sound() {
-    every item in result { @class_of(item) == class } and every item in @items {
-      if @class_of(item) == class { result.has(item) }
-    }
+  claim every item in result { @class_of(item) == class }
+  claim every item in @items {
+    if @class_of(item) == class { result.has(item) }
   }
 
   @items[@classes[class].start..@classes[class].end]
@@ -139,13 +157,10 @@ pub fn Partition.mark(edit self, item: Item) {
   require item < @items.size
 
   claim @items.size == old @items.size
-  claim if (old self).is_sound() {
-    @is_sound()
-      and @marked_count() == (old self).marked_count() + Int(not (old self).is_marked(item))
-      and every other in 0..@items.size {
-        @places[other].class == (old @places)[other].class
-          and @is_marked(other) == (other == item or (old self).is_marked(other))
-      }
+  claim @marked_count() == (old self).marked_count() + Int(not (old self).is_marked(item))
+  claim every other in 0..@items.size {
+    @class_at(other) == (old self).class_at(other)
+      and @is_marked(other) == (other == item or (old self).is_marked(other))
   }
 
   Place { class, position } = @places[item]
@@ -177,28 +192,19 @@ internal fn Partition.prefetch_class_of(self, item: Item) {
 // time in proportion to the marked items.
 pub fn Partition.split(edit self, on_split: fn(Class, Class)) {
   claim @items.size == old @items.size
-  claim if (old self).is_sound() {
-    @is_sound() and @marked_count() == 0 and every item in 0..@items.size { not @is_marked(item) }
-  }
+  claim @marked_count() == 0 and every item in 0..@items.size { not @is_marked(item) }
 
   // The only items that a split visits are the members of its new classes.
-  claim if (old self).is_sound() {
-    @members_since(old @classes.size) <= (old self).marked_count()
-  }
+  claim @members_since(old @classes.size) <= (old self).marked_count()
 
-  claim if (old self).is_sound() {
-    every a in 0..@items.size {
-      every b in 0..@items.size { @are_together(a, b) == (old self).stay_together(a, b) }
-    }
+  claim every a in 0..@items.size {
+    every b in 0..@items.size { @are_together(a, b) == (old self).stay_together(a, b) }
   }
 
   while @touched.last() is some(class) {
-    invariant if (old self).is_sound() {
-      @is_sound()
-        and @splits_like(old self)
-        and every listed in @touched { listed < old @classes.size }
-        and @members_since(old @classes.size) + @marked_count() <= (old self).marked_count()
-    }
+    invariant @splits_like(old self)
+    invariant every listed in @touched { listed < old @classes.size }
+    invariant @members_since(old @classes.size) + @marked_count() <= (old self).marked_count()
 
     if @split_last_touched() is some(made) { on_split(class, made) }
   }
@@ -217,8 +223,8 @@ internal inline fn Partition.split_next(edit self) -> Split? {
 
 // Returns the new class, or none if every member was marked.
 fn Partition.split_last_touched(edit self) -> Class? {
-  claim if (old self).is_sound() { @is_sound() and @splits_like(old self) }
-  claim if (old self).is_sound() and result is some(made) {
+  claim @splits_like(old self)
+  claim if result is some(made) {
     made == old @classes.size
       and (old @touched).last() is some(kept)
       and @classes[made].member_count() <= @classes[kept].member_count()
@@ -270,9 +276,7 @@ internal type Finished { items: List<Item>, places: List<Place>, classes: List<B
 
 internal fn Partition.finish(take self, note_of: pure fn(Class) -> u32) -> Finished {
   claim result.class_count() == @class_count()
-  claim every class in 0..@class_count() {
-    if @is_sound() { result.members(class) == @members(class) }
-  }
+  claim every class in 0..@class_count() { result.members(class) == @members(class) }
 
   claim every item, place in @places { result.places[item].class == place.class }
 
@@ -310,6 +314,20 @@ pub spec fn Partition.members_since(self, first: Int) -> Int {
   require 0 <= first <= @classes.size
 
   @classes[first..].sum(bounds => bounds.member_count())
+}
+
+pub spec fn Partition.class_at(self, item: Int) -> Class {
+  require 0 <= item < @items.size
+
+  @places[item].class
+}
+
+internal spec fn Partition.first_member(self, class: Int) -> Item {
+  require 0 <= class < @classes.size
+
+  claim result < @items.size and @class_at(result) == class
+
+  @items[@classes[class].start]
 }
 
 pub spec fn Partition.is_marked(self, item: Int) -> Bool {

@@ -2,7 +2,13 @@ type SmallClass = u32 where it < 3
 
 test "the classes come in order, however the items are shared out" (pattern: List<SmallClass>) {
   classes = pattern.repeat(5)
-  made = arrange(u32(classes.size), 3, item => classes[item], each(1, 17, default_share_size))
+  made = arrange(
+    u32(classes.size),
+    3,
+    item => classes[item],
+    proof_only(classes),
+    each(1, 17, default_share_size),
+  )
 
   all = List.filled_by(classes.size, item => u32(item))
   expect made.items == [0, 1, 2].flat_map(class => all.filter(item => classes[item] == class))

@@ -61,7 +61,15 @@ pub fn Layouts.prefetch_kinds(self, links: [LinkEnd]) {
   for link in links { @kinds.prefetch(@of_object[link.object]) }
 }
 
-pub fn Layouts.shape_of(self, object: Object) -> ShapeNumber { @shape_numbers[@of_object[object]] }
+pub fn Layouts.shape_of(self, object: Object) -> ShapeNumber {
+  claim @object_shapes().get(object) == result
+
+  @shape_numbers[@of_object[object]]
+}
+
+pub spec fn Layouts.object_shapes(self) -> [ShapeNumber] {
+  @of_object.map(layout => @shape_numbers.get(layout) else 0)
+}
 
 // The layout that was last seen to come after this one. It's a good guess at the next object's,
 // since a copy of a site needs the same layouts as the original, in the same order.

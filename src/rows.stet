@@ -84,3 +84,8 @@ pub spec fn Rows.is_laid_out_for(self, keys: [u32], row_count: Int) -> Bool {
 }
 
 pub fn Rows.row(self, row: Size) -> edit [T] { @values[@starts[row]..@starts[row + 1]] }
+
+pub spec fn Rows.row_or_empty(self, row: Int) -> [T] {
+  is_row = 0 <= row < @starts.size - 1 and @starts[row] <= @starts[row + 1] <= @values.size
+  if is_row { @values[@starts[row]..@starts[row + 1]] } else { [] }
+}

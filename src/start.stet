@@ -9,6 +9,7 @@ import ./history { History, Step, empty_path, missing }
 import ./layouts { Layouts, ShapeNumber }
 import ./objects { Graph, Kind, LinkName }
 import ./rows
+import ./shares
 
 pub fn by_shape(graph: Graph) -> Cutter {
   layouts = graph.layouts
@@ -17,34 +18,108 @@ pub fn by_shape(graph: Graph) -> Cutter {
   cut_by_kind(edit cutter, graph, shapes)
   cut_by_link(edit cutter, graph, shapes)
 
-  var shape_classes = List.filled(layouts.shape_count(), u32(0))
-  for item, shape in shapes { shape_classes[shape] = cutter.partition.class_of(u32(item)) }
-  objects = Partition.grouped(u32(graph.object_count()), cutter.partition.class_count(), object => {
-    shape_classes[layouts.shape_of(object)]
-  })
+  Cutter(spread(cutter.partition, layouts, shapes), cutter.history)
+}
 
-  Cutter(objects, cutter.history)
+// Puts each object in the class of its shape.
+fn spread(of_shapes: Partition, layouts: Layouts, shapes: [ShapeNumber]) -> Partition {
+  require of_shapes.items.size == shapes.size
+
+  proved require lists_once(shapes, layouts.object_shapes())
+  claim result.items.size == layouts.of_object.size
+    and result.class_count() == of_shapes.class_count()
+
+  var shape_classes = List.filled(layouts.shape_count(), u32(0))
+  for item, shape in shapes {
+    invariant every done in 0..item { shape_classes.get(shapes[done]) == of_shapes.class_at(done) }
+
+    shape_classes[shape] = of_shapes.class_of(u32(item))
+  }
+
+  spec wanted = layouts.object_shapes().map(shape => shape_classes.get(shape) else 0)
+  prove every class in 0..of_shapes.class_count() {
+    any each in wanted { each == class }
+  } by {
+    item = of_shapes.first_member(class)
+    object = layouts.object_shapes().find(shapes[item]) else 0
+    prove wanted[object] == class
+  }
+
+  Partition.grouped(
+    u32(layouts.of_object.size),
+    of_shapes.class_count(),
+    object => shape_classes[layouts.shape_of(object)],
+    proof_only(wanted),
+  )
+}
+
+// Whether `shapes` is `used`, sorted and without its repeats.
+spec fn lists_once(shapes: [ShapeNumber], used: [ShapeNumber]) -> Bool {
+  every shape in shapes { used.has(shape) }
+    and every shape in used { shapes.has(shape) }
+    and every later, shape in shapes {
+      every earlier in 0..later { shapes[earlier] < shape }
+    }
 }
 
 // An object leaves its shape when it gets more links, so some shapes end up with no object.
 fn shapes_in_use(layouts: Layouts) -> List<ShapeNumber> {
-  count = layouts.of_object.size
-  share_size = max(count.ceil_div(8), 1 << 16)
-  seen = parallel.filled_by(count.ceil_div(share_size), share => {
-    var is_seen = List.filled(layouts.shape_count(), false)
-    for object in share * share_size..min((share + 1) * share_size, count) {
-      is_seen[layouts.shape_of(u32(object))] = true
-    }
+  spec used = layouts.object_shapes()
 
-    is_seen
-  })
+  claim lists_once(result, used)
+
+  count = layouts.of_object.size
+  bounds = shares.bounds(count, max(count.ceil_div(8), 1 << 16))
+  seen = parallel.filled_by(
+    bounds.size - 1,
+    share => shapes_among(layouts, bounds[share], bounds[share + 1]),
+  )
+  prove every object, shape in used {
+    shape < layouts.shape_count() and any is_seen in seen { is_seen.get(shape) == true }
+  } by {
+    prove seen[shares.share_of(bounds, object)].get(shape) == true
+  }
 
   var shapes = List<ShapeNumber>()
   for shape in 0..u32(layouts.shape_count()) {
+    invariant every each in shapes { each < shape and used.has(each) }
+    invariant every each in used { each >= shape or shapes.has(each) }
+    invariant every later, each in shapes {
+      every earlier in 0..later { shapes[earlier] < each }
+    }
+
     if seen.any(is_seen => is_seen[shape]) { shapes.push(shape) }
   }
 
   shapes
+}
+
+// For each shape, whether one of the objects first..end has it.
+inline fn shapes_among(layouts: Layouts, first: Int, end: Int) -> List<Bool> {
+  spec used = layouts.object_shapes()
+
+  proved require 0 <= first <= end <= used.size
+  claim result.size == layouts.shape_count()
+  claim every object in first..end { result.get(used[object]) == true }
+  claim every shape, is_seen in result {
+    if is_seen {
+      any each in used { each == shape }
+    }
+  }
+
+  var is_seen = List.filled(layouts.shape_count(), false)
+  for object in first..end {
+    invariant every done in first..object { is_seen.get(used[done]) == true }
+    invariant every shape in 0..is_seen.size {
+      if is_seen[shape] {
+        any each in used { each == shape }
+      }
+    }
+
+    is_seen[layouts.shape_of(u32(object))] = true
+  }
+
+  is_seen
 }
 
 fn cut_by_kind(edit cutter: Cutter, graph: Graph, shapes: [ShapeNumber]) {
