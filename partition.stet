@@ -27,7 +27,7 @@ pub type Partition {
   classes: List<Bounds>,
   touched: List<Class>,  // The classes that have a marked member.
 }
-  claim are_inverse(@places, @items)
+  claim @items.size <= u32.max_value() and are_inverse(@places, @items)
   claim has_exact_stretches(@classes, @places)
   claim lists_touched(@touched, @classes)
 
@@ -156,11 +156,10 @@ pub fn Partition.members(self, class: Size) -> [Item] {
 pub fn Partition.mark(edit self, item: Item) {
   require item < @items.size
 
-  claim @items.size == old @items.size
+  claim @has_classes_of(old self)
   claim @marked_count() == (old self).marked_count() + Int(not (old self).is_marked(item))
   claim every other in 0..@items.size {
-    @class_at(other) == (old self).class_at(other)
-      and @is_marked(other) == (other == item or (old self).is_marked(other))
+    @is_marked(other) == (other == item or (old self).is_marked(other))
   }
 
   Place { class, position } = @places[item]
@@ -192,10 +191,16 @@ internal fn Partition.prefetch_class_of(self, item: Item) {
 // time in proportion to the marked items.
 pub fn Partition.split(edit self, on_split: fn(Class, Class)) {
   claim @items.size == old @items.size
-  claim @marked_count() == 0 and every item in 0..@items.size { not @is_marked(item) }
+  claim @marked_count() == 0 and @has_no_marks()
 
   // The only items that a split visits are the members of its new classes.
   claim @members_since(old @classes.size) <= (old self).marked_count()
+
+  // An item only moves to a new class if that's at most half of its old one.
+  claim every item in 0..@items.size {
+    @class_at(item) == (old self).class_at(item)
+      or 2 * @class_size(item) <= (old self).class_size(item)
+  }
 
   claim every a in 0..@items.size {
     every b in 0..@items.size { @are_together(a, b) == (old self).stay_together(a, b) }
@@ -203,6 +208,11 @@ pub fn Partition.split(edit self, on_split: fn(Class, Class)) {
 
   while @touched.last() is some(class) {
     invariant @splits_like(old self)
+    invariant every item in 0..@items.size {
+      is_moved = @class_at(item) != (old self).class_at(item)
+      @class_size(item) * (if is_moved { 2 } else { 1 }) <= (old self).class_size(item)
+    }
+
     invariant every listed in @touched { listed < old @classes.size }
     invariant @members_since(old @classes.size) + @marked_count() <= (old self).marked_count()
 
@@ -215,6 +225,19 @@ internal data Split { kept: Class, is_cut: Bool, are_marked_kept: Bool }
 
 // Does the work of `split` for one class, or returns none if no class has a mark.
 internal inline fn Partition.split_next(edit self) -> Split? {
+  claim @items.size == old @items.size and @lies_within(old self)
+  claim if result is none { identical(self, old self) and @has_no_marks() }
+  claim if result is some(split) {
+    @follows(old self, split) and @marked_count() < (old self).marked_count()
+  }
+
+  // The new class is the smaller half, and no larger than the marks that were cleared.
+  claim if result is some(split) and split.is_cut {
+    made = @classes[@classes.size - 1].member_count()
+    made <= @classes[split.kept].member_count()
+      and made <= (old self).marked_count() - @marked_count()
+  }
+
   kept = try @touched.last()
   start = @classes[kept].start
   is_cut = @split_last_touched() is not none
@@ -272,21 +295,26 @@ fn relabel(edit places: [Place], items: [Item], bounds: Bounds, class: Class) {
 
 // A partition that won't be split again. It needs no positions, so each item has a note in their
 // place, which is read in the same cache miss as its class.
-internal type Finished { items: List<Item>, places: List<Place>, classes: List<Bounds> }
+internal type Finished {
+  items: List<Item>,
+  places: List<Place>,
+  classes: List<Bounds>,
+  internal readonly original: ProofOnly<Partition>,
+}
+  claim @items == @original.items and @classes == @original.classes and @places.size == @items.size
+  claim every item, place in @places { place.class == @original.class_at(item) }
 
 internal fn Partition.finish(take self, note_of: pure fn(Class) -> u32) -> Finished {
-  claim result.class_count() == @class_count()
-  claim every class in 0..@class_count() { result.members(class) == @members(class) }
+  claim identical(result.original, self)
 
-  claim every item, place in @places { result.places[item].class == place.class }
-
+  original: ProofOnly<Partition> = proof_only(self)
   Partition { items, places: placed, classes, .. } = take self
   var places = placed
   places.parallel_chunks(1 << 16, (_, edit share) => {
     for edit place in share { place.position = note_of(place.class) }
   })
 
-  Finished { items, places, classes }
+  Finished { items, places, classes, original }
 }
 
 internal fn Finished.class_count(self) -> Size { @classes.size }
@@ -296,6 +324,12 @@ internal fn Finished.class_of(self, item: Item) -> Class { @places[item].class }
 internal fn Finished.note_of(self, item: Item) -> u32 { @places[item].position }
 
 internal fn Finished.members(self, class: Size) -> [Item] {
+  claim result.size > 0 and result.all_distinct(item => item)
+  claim every item in result { item < @items.size and @original.class_at(item) == class }
+  claim every item in 0..u32(@items.size) {
+    if @original.class_at(item) == class { result.has(item) }
+  }
+
   @items[@classes[class].start..@classes[class].end]
 }
 
@@ -347,6 +381,60 @@ pub spec fn Partition.stay_together(self, a: Int, b: Int) -> Bool {
   require 0 <= a < @items.size, 0 <= b < @items.size
 
   @are_together(a, b) and @is_marked(a) == @is_marked(b)
+}
+
+pub spec fn Partition.has_no_marks(self) -> Bool {
+  every item in 0..@items.size { not @is_marked(item) }
+}
+
+// The stretch of an item's class.
+pub spec fn Partition.stretch_around(self, item: Int) -> Stretch {
+  require 0 <= item < @items.size
+
+  bounds = @classes[@places[item].class]
+  Stretch { start: bounds.start, end: bounds.end }
+}
+
+// The size of an item's class.
+pub spec fn Partition.class_size(self, item: Int) -> Int {
+  require 0 <= item < @items.size
+
+  @classes[@places[item].class].member_count()
+}
+
+// Whether the two have the same classes, in the same stretches.
+pub spec fn Partition.has_classes_of(self, other: Partition) -> Bool {
+  @items.size == other.items.size
+    and @classes.size == other.classes.size
+    and every item in 0..@items.size {
+      @class_at(item) == other.class_at(item)
+        and @stretch_around(item) == other.stretch_around(item)
+    }
+}
+
+// Whether no item has left the stretch that its class had.
+internal spec fn Partition.lies_within(self, earlier: Partition) -> Bool {
+  @items.size == earlier.items.size
+    and every item in 0..@items.size { earlier.stretch_around(item).covers(@stretch_around(item)) }
+}
+
+internal spec fn Stretch.covers(self, part: Stretch) -> Bool {
+  @start <= part.start and part.end <= @end
+}
+
+// Whether this is `before`, with the marked members of one class parted from its others.
+internal spec fn Partition.follows(self, before: Partition, split: Split) -> Bool {
+  @items.size == before.items.size
+    and @classes.size == before.classes.size + Int(split.is_cut)
+    and split.kept < before.classes.size
+    and before.is_marked(before.first_member(split.kept))
+    and (split.is_cut or split.are_marked_kept)
+    and every item in 0..@items.size {
+      is_member = before.class_at(item) == split.kept
+      is_moved = is_member and before.is_marked(item) != split.are_marked_kept
+      @is_marked(item) == (before.is_marked(item) and not is_member)
+        and @class_at(item) == if is_moved { before.classes.size } else { before.class_at(item) }
+    }
 }
 
 spec fn Partition.splits_like(self, other: Partition) -> Bool {

@@ -25,6 +25,7 @@ pub type Classes {
   partition: Finished,  // Each object's note is the parent of its class.
   history: History,
 }
+  claim @partition.original.items.size == @graph.object_count()
 
 // Takes O(n + m log n) time and O(n + m) memory for n objects and m links.
 pub fn refine(take graph: Graph) -> Classes {
@@ -37,12 +38,24 @@ pub fn Classes.count(self) -> Size { @partition.class_count() }
 pub fn Classes.class_of(self, object: Object) -> Class {
   require object < @graph.object_count()
 
+  claim result < @count()
+
   @partition.class_of(object)
 }
 
 // A class's objects, in no particular order. There's always at least one.
 pub fn Classes.members(self, class: Size) -> [Object] {
   require class < @count()
+
+  // Each object is listed once, in the class that `class_of` gives, and nothing else is listed.
+  claim result.size > 0 and result.all_distinct(object => object)
+  claim every object in result {
+    object < @graph.object_count() and @class_of(object) == class
+  }
+
+  claim every object in 0..u32(@graph.object_count()) {
+    if @class_of(object) == class { result.has(object) }
+  }
 
   @partition.members(class)
 }
