@@ -62,7 +62,7 @@ pub inline fn Builder.add(edit self, kind: Str) -> Object fails Full {
   number = @graph.kind_names.intern(kind)
   if number >= @unlinked.size { @add_kind(number) }
   if object % block_size == 0 { @add_block() }
-  @graph.layouts.of_object.push(@unlinked[number])
+  @graph.layouts.add_object(@unlinked[number])
   u32(object)
 }
 

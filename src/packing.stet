@@ -91,7 +91,7 @@ fn Draft.search(
   edit links = scratch.links
   links.clear()
   links.extend(given)
-  known.each_link(object, link => links.push(link))
+  known.append_links(object, edit links)
   if links.size > given.size { sort_by_name(edit links) }
   if @conflict is none and find_conflict(links) is some(name) { @conflict = (object, name) }
   links.dedup_by(link => link.name)
@@ -118,7 +118,7 @@ fn Draft.search(
 }
 
 fn Draft.apply(self, edit layouts: Layouts) {
-  layouts.of_object[@first..@first + @layouts.size].copy_from(@layouts)
+  layouts.assign(@first, @layouts)
   var targets = @new_targets[..], shapes = @new_shapes[..]
   for Surprise { object, previous, found } in @surprises {
     before = previous.map(earlier => layouts.of_object[earlier])
@@ -132,7 +132,7 @@ fn Draft.apply(self, edit layouts: Layouts) {
       layouts.reuse_or_add(shape, own_targets, layouts.successor(before else 0))
     }
 
-    layouts.of_object[object] = layout
+    layouts.assign(object, [layout])
     if before is some(earlier) { layouts.successor(earlier) = layout }
   }
 }
