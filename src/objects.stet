@@ -49,6 +49,7 @@ pub type Builder {
   packed_blocks: Size = 0,
   next_wave_at: Size = 2,  // A link from this block or a later one sets off the next wave.
   conflict: Conflict? = none,
+  given: ProofOnly<List<Link>> = proof_only([]),
 }
 
 pub fn Builder.new() -> Builder { Builder {} }
@@ -104,7 +105,7 @@ fn Builder.pack_next_wave(edit self) {
 // Packs the links that wait in the blocks start..end, and returns their emptied lists.
 fn Builder.pack(edit self, start: Size, end: Size) -> List<List<Link>> {
   var lists = List.filled_by(end - start, at => @waiting[start + at].take())
-  if packing.pack(edit @graph.layouts, start, lists) is some(found) {
+  if packing.pack(edit @graph.layouts, start, lists, @given) is some(found) {
     @conflict = min(found, @conflict else found)
   }
 
