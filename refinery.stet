@@ -10,6 +10,8 @@ import ./src/history { History }
 import ./src/hopcroft
 import ./src/objects
 
+pub type NamedLink = objects.NamedLink
+
 pub type AmbiguousLink = objects.AmbiguousLink
 pub type Builder = objects.Builder
 pub type Class = partition.Class

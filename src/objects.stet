@@ -51,27 +51,58 @@ pub type Builder {
   conflict: Conflict? = none,
   given: ProofOnly<List<Link>> = proof_only([]),
 }
+  // Each link that's packed or waiting was given, and each that was given is one or the other.
+  claim packing.has_only(@graph.layouts, @given)
+  claim every block, links in @waiting { packing.are_of_block(links, block, @given) }
+  claim every link in @given { link.name < @graph.link_name_count() }
+  claim if @conflict is some(conflict) { packing.is_among(conflict, @given) }
+  claim if @conflict is none {
+    every link in @given {
+      @graph.layouts.links_of(link.from).has(link.end())
+        or (@waiting.get(link.from / block_size) is some(links) and links.has(link))
+    }
+  }
+  claim every list in @spare_lists { list.is_empty() }
+  claim @unlinked.size == @graph.kind_count() and every kind, layout in @unlinked {
+    @graph.layouts.patterns.get(layout) is some(pattern)
+      and pattern.shape.kind == kind
+      and pattern.targets.is_empty()
+  }
+  // So the layouts' numbers can't run out before the Builder is Full.
+  claim @graph.layouts.count() + @waiting.sum(links => links.size) <= @links_and_kinds
 
 pub fn Builder.new() -> Builder { Builder {} }
 
 pub fn Builder.object_count(self) -> Size { @graph.object_count() }
 
 pub inline fn Builder.add(edit self, kind: Str) -> Object fails Full {
+  claim fails == (old self).is_full_for(kind)
+  claim if fails { identical(self, old self) }
+  claim if succeeds {
+    result == (old self).object_count() and @kinds() == (old self).kinds() + [kind]
+  }
+
+  claim @links() == (old self).links()
+
   object = @object_count()
   if object >= @capacity { fail :objects }
   if @links_and_kinds >= @capacity and @graph.kind_names.number(kind) is none { fail :links }
   number = @graph.kind_names.intern(kind)
-  if number >= @unlinked.size { @add_kind(number) }
+  if number >= @unlinked.size {
+    @links_and_kinds += 1
+    @unlinked.push(add_unlinked_layout(edit @graph.layouts, number))
+  }
+
   if object % block_size == 0 { @add_block() }
   @graph.layouts.add_object(@unlinked[number])
   u32(object)
 }
 
-fn Builder.add_kind(edit self, kind: Kind) {
-  @links_and_kinds += 1
-  edit layouts = @graph.layouts
+fn add_unlinked_layout(edit layouts: Layouts, kind: Kind) -> Layout {
+  proved require layouts.count() < u32.max_value()
+
   shape = layouts.intern(Shape { kind, slots: [] })
-  @unlinked.push(layouts.reuse_or_add(shape, []))
+  layouts.reuse_or_add(shape, [])
 }
 
 fn Builder.add_block(edit self) { @waiting.push(@spare_lists.pop() else []) }
@@ -80,31 +111,55 @@ fn Builder.add_block(edit self) { @waiting.push(@spare_lists.pop() else []) }
 pub inline fn Builder.link(edit self, from: Object, name: Str, to: Object) fails Full {
   require from < @object_count(), to < @object_count()
 
+  claim fails == (old @links_and_kinds >= @capacity)
+  claim if fails { identical(self, old self) }
+  claim if succeeds {
+    @links() == (old self).links() + [NamedLink { from, name, to }]
+  }
+
+  claim @kinds() == (old self).kinds()
+
   if @links_and_kinds >= @capacity { fail :links }
   @links_and_kinds += 1
   block = from / block_size
   link = Link { from, name: @graph.link_names.intern(name), to }
   @waiting[block].push(link)
+  @given = proof_only(@given + [link])
   if block >= @next_wave_at { @pack_next_wave() }
 }
 
 // The first waves are small, since they're mostly new layouts, which only one core can add. A wave
 // stops a block short of the newest link, so as not to cut through the site that's being added.
 fn Builder.pack_next_wave(edit self) {
+  claim @was_given_same(old self)
+
   end = @next_wave_at - 1
   @spare_lists = @pack(@packed_blocks, end)
   @packed_blocks = end
   @next_wave_at += min(end, max_wave)
 
   // If the objects were all added first, the next wave's blocks are already there.
-  for edit list in @waiting[end..].first_items(max_wave + 2) {
-    if list.is_empty() and @spare_lists.pop() is some(spare) { list = spare }
+  hand_out(edit @spare_lists, edit @waiting[end..].first_items(max_wave + 2))
+}
+
+// Replaces empty lists with spare ones, which have their memory already.
+fn hand_out(edit spares: List<List<Link>>, edit lists: [List<Link>]) {
+  proved require every spare in spares { spare.is_empty() }
+  claim lists == old lists and every spare in spares { spare.is_empty() }
+
+  for edit list in lists {
+    if list.is_empty() and spares.pop() is some(spare) { list = spare }
   }
 }
 
 // Packs the links that wait in the blocks start..end, and returns their emptied lists.
 fn Builder.pack(edit self, start: Size, end: Size) -> List<List<Link>> {
-  var lists = List.filled_by(end - start, at => @waiting[start + at].take())
+  claim @was_given_same(old self) and every list in result { list.is_empty() }
+  claim @waiting.size == old @waiting.size and every block, links in @waiting {
+    links == if start <= block < end { [] } else { (old @waiting)[block] }
+  }
+
+  var lists = take_each(edit @waiting[start..end])
   if packing.pack(edit @graph.layouts, start, lists, @given) is some(found) {
     @conflict = min(found, @conflict else found)
   }
@@ -113,22 +168,91 @@ fn Builder.pack(edit self, start: Size, end: Size) -> List<List<Link>> {
   lists
 }
 
+fn take_each(edit lists: [List<Link>]) -> List<List<Link>> {
+  claim result == old lists and every list in lists { list.is_empty() }
+
+  List.filled_by(lists.size, at => lists[at].take())
+}
+
 pub fn Builder.build(take self) -> Graph fails AmbiguousLink {
-  for start in 0..@waiting.size by max_wave {
+  // The Graph has just the kinds and the links that were given.
+  claim if succeeds { result.kinds() == @kinds() }
+  claim if succeeds {
+    every link: NamedLink { result.has(link) == @links().has(link) }
+  }
+
+  // It's only refused if the reported name does lead two ways.
+  claim if fails AmbiguousLink { from, name } {
+    any a in @links() {
+      any b in @links() {
+        a.from == from and b.from == from and a.name == name and b.name == name and a.to != b.to
+      }
+    }
+  }
+
+  spec original = self
+  var start: Size = 0
+  while start < @waiting.size {
+    invariant @was_given_same(original)
+    invariant every block, links in @waiting { block >= start or links.is_empty() }
+
     _ = @pack(start, min(start + max_wave, @waiting.size))
+    start += max_wave
   }
 
   if @conflict is some((from, name)) { fail AmbiguousLink { from, name: @graph.link_name(name) } }
   @graph
 }
 
+// The claims above are written in these terms.
+
+pub spec data NamedLink { from: Object, name: Text, to: Object }
+
+// The kind of each object that has been added.
+pub spec fn Builder.kinds(self) -> [Text] { @graph.kinds() }
+
+// Each link that has been given.
+pub spec fn Builder.links(self) -> [NamedLink] { named(@given, @graph.link_names.texts()) }
+
+spec fn named(links: [Link], names: [Text]) -> [NamedLink] {
+  links.map(link => NamedLink { from: link.from, name: names.get(link.name) else "", to: link.to })
+}
+
+spec fn Builder.is_full_for(self, kind: Str) -> Bool {
+  @object_count() >= @capacity
+    or (@links_and_kinds >= @capacity and not @graph.kind_names.texts().has(kind))
+}
+
+spec fn Builder.was_given_same(self, other: Builder) -> Bool {
+  @given == other.given
+    and @graph.layouts.object_kinds == other.graph.layouts.object_kinds
+    and identical(@graph.kind_names, other.graph.kind_names)
+    and identical(@graph.link_names, other.graph.link_names)
+}
+
 // A finished set of objects, in which each link name leads from an object to at most one other.
 pub type Graph { kind_names: Names, link_names: Names, internal readonly layouts: Layouts }
+  claim every kind in @layouts.object_kinds { kind < @kind_names.count() }
+  claim every object in 0..@layouts.of_object.size {
+    every link in @layouts.links_of(object) { link.name < @link_names.count() }
+  }
+
+pub spec fn Graph.kinds(self) -> [Text] {
+  @layouts.object_kinds.map(kind => @kind_names.texts()[kind])
+}
+
+pub spec fn Graph.has(self, link: NamedLink) -> Bool {
+  link.from < @object_count() and any end in @layouts.links_of(link.from) {
+    @link_names.texts()[end.name] == link.name and end.object == link.to
+  }
+}
 
 pub fn Graph.object_count(self) -> Size { @layouts.of_object.size }
 
 pub fn Graph.kind(self, object: Object) -> Str {
   require object < @object_count()
+
+  claim result == @kinds()[object]
 
   @kind_names.text(@layouts.kind_of(object))
 }
@@ -136,6 +260,8 @@ pub fn Graph.kind(self, object: Object) -> Str {
 // Where an object's link leads, or none if it has no link of that name.
 pub fn Graph.follow(self, from: Object, name: Str) -> Object? {
   require from < @object_count()
+
+  claim every to: Object { (result == to) == @has(NamedLink { from, name, to }) }
 
   @layouts.target(from, try @link_names.number(name))
 }
