@@ -2,6 +2,7 @@
 import ./layouts { Layout, Layouts, Shape }
 import ./names { Names }
 import ./packing { Conflict, Link, block_size }
+import ./world { World }
 
 // Objects are numbered from 0, in the order in which they were added.
 pub type Object = u32
@@ -245,6 +246,18 @@ pub spec fn Graph.has(self, link: NamedLink) -> Bool {
   link.from < @object_count() and any end in @layouts.links_of(link.from) {
     @link_names.texts()[end.name] == link.name and end.object == link.to
   }
+}
+
+internal spec fn Graph.world(self) -> World {
+  opaque
+
+  claim result.kinds == @layouts.object_kinds
+  claim every object, links in result.links { links == @layouts.links_of(object) }
+
+  World(
+    @layouts.object_kinds,
+    range_list(0, @object_count()).map(object => @layouts.links_of(object)),
+  )
 }
 
 pub fn Graph.object_count(self) -> Size { @layouts.of_object.size }
