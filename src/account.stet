@@ -1,7 +1,7 @@
 // A true account of why each class was cut. Only proofs keep this, and a History is true if it
 // records one.
 import ../partition { Class }
-import ./history { Contrast, End, empty_path, missing }
+import ./history { Contrast, End, no_contrast }
 import ./objects { LinkName }
 import ./timeline { Stage, Timeline }
 import ./world { World }
@@ -77,12 +77,11 @@ pub spec fn is_cut_by_link(world: World, before: Stage, after: Stage, name: Link
 }
 
 pub spec fn Account.new(world: World) -> Account {
-  unused = Contrast { path: empty_path, end: missing, other_end: missing }
   Account {
     world,
     timeline: Timeline(world.size()),
     paths: [],
-    contrasts: [unused],
+    contrasts: [no_contrast],
     link_names: [],
   }
 }

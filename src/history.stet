@@ -23,7 +23,12 @@ pub data Step { name: LinkName, rest: PathNumber }
 // A path that leads some objects to `end`, and some others to `other_end`.
 pub data Contrast { path: PathNumber, end: End, other_end: End }
 
-fn Contrast.flipped(self) -> Contrast { Contrast { path: @path, end: @other_end, other_end: @end } }
+// Class 0 has this one.
+pub const no_contrast = Contrast { path: empty_path, end: missing, other_end: missing }
+
+pub fn Contrast.flipped(self) -> Contrast {
+  Contrast { path: @path, end: @other_end, other_end: @end }
+}
 
 // A class, and the one that it was cut from.
 pub data Origin { class: Class, parent: Class }
@@ -32,19 +37,71 @@ pub data Origin { class: Class, parent: Class }
 // the class before it.
 data Numbering { before: u32, changes: u64 }
 
+inline fn Numbering.number(self, bit: Int) -> Int {
+  require 0 <= bit < 64
+
+  @before + (@changes <<% (63 - bit)).count_ones()
+}
+
+// A change at one bit adds 1 to the numbers from there on, if there was none there.
+proof fn counts_change(was: Numbering, bit: Int, other: Int) {
+  require 0 <= bit < 64, 0 <= other < 64
+  require was.changes >> bit == 0
+  claim Numbering { ..was, changes: was.changes | (u64(1) << bit) }.number(other)
+    == was.number(other) + Int(other >= bit)
+
+  shift = 63 - other
+  shifted = (was.changes | (u64(1) << bit)) <<% shift
+  if other < bit {
+    prove shifted == was.changes <<% shift by bits
+  } else {
+    prove shifted == (was.changes <<% shift) | (u64(1) << (bit + shift)) by bits
+    prove (was.changes <<% shift) >> (bit + shift) == 0 by bits
+    counts_one_more(was.changes <<% shift, bit + shift)
+  }
+}
+
+proof fn counts_one_more(word: u64, bit: Int) {
+  require 0 <= bit < 64, word >> bit == 0
+  claim (word | (u64(1) << bit)).count_ones() == word.count_ones() + 1 by bits
+}
+
 // Class 0 wasn't cut from any other, so the first item of each list only holds a place.
 pub type History {
   steps: List<Step> = [Step { name: 0, rest: empty_path }],
-  contrasts: List<Contrast> = [Contrast { path: empty_path, end: missing, other_end: missing }],
+  contrasts: List<Contrast> = [no_contrast],
   numberings: List<Numbering> = [Numbering { before: 0, changes: 0 }],
   parents: List<Class> = [u32.max_value()],
   link_names: List<LinkName> = [],  // One for each of the last classes, which have no contrast.
+
+  pub readonly paths: ProofOnly<List<List<LinkName>>> = proof_only([[]]),
+  pub readonly class_contrasts: ProofOnly<List<Contrast>> = proof_only([no_contrast]),
 }
+  claim 0 < @class_contrasts.size == @parents.size - @link_names.size
+  claim every class, parent in @parents {
+    if class == 0 { parent == u32.max_value() } else { parent < class }
+  }
+  // The steps spell the paths.
+  claim @steps.size == @paths.size > 0 and @paths[0].is_empty() and every path in 1..@steps.size {
+    @steps[path].rest < path and @paths[path] == [@steps[path].name] + @paths[@steps[path].rest]
+  }
+  // The numberings give each class its contrast.
+  claim @numberings.size == (@class_contrasts.size + 63) / 64
+  claim every class, contrast in @class_contrasts {
+    @contrasts.get(@numberings[class / 64].number(class % 64)) == contrast
+  }
+  claim every bit in (@class_contrasts.size - 1) % 64..64 {
+    @numberings[@numberings.size - 1].number(bit) == @contrasts.size - 1
+      and @numberings[@numberings.size - 1].changes >> bit <= 1
+  }
 
 pub fn History.new() -> History { History {} }
 
 pub fn History.add_path(edit self, step: Step) -> PathNumber {
+  require step.rest < @path_count()
+
   @steps.push(step)
+  @paths = proof_only(@paths + [[step.name] + @paths[step.rest]])
   u32(@steps.size - 1)
 }
 
@@ -59,10 +116,17 @@ pub fn History.add_class(edit self, parent: Class, contrast: Contrast) {
 
   if @contrasts.last() != contrast {
     @contrasts.push(contrast)
-    @numberings[@class_count() / 64].changes |= u64(1) << bit
+    spec was = @numberings[@parents.size / 64]
+    @numberings[@parents.size / 64].changes |= u64(1) << bit
+    prove every other in 0..64 {
+      @numberings[@parents.size / 64].number(other) == was.number(other) + Int(other >= bit)
+    } by {
+      counts_change(was, bit, other)
+    }
   }
 
   @parents.push(parent)
+  @class_contrasts = proof_only(@class_contrasts + [contrast])
 }
 
 // Records the next class, where it's only known that its members' links of this name led to another
@@ -73,6 +137,8 @@ pub fn History.add_class_by_link(edit self, parent: Class, name: LinkName) {
   @parents.push(parent)
   @link_names.push(name)
 }
+
+pub fn History.path_count(self) -> Size { @steps.size }
 
 // How many of the first classes have a contrast.
 pub fn History.contrasted_count(self) -> Int { @parents.size - @link_names.size }
@@ -86,8 +152,9 @@ pub fn History.origin(self, class: Class) -> Origin { Origin { class, parent: @p
 
 // The contrast between a class and its parent.
 inline fn History.contrast_of(self, class: Size) -> Contrast {
-  Numbering { before, changes } = @numberings[class / 64]
-  @contrasts[before + (changes <<% (63 - class % 64)).count_ones()]
+  claim if class < @class_contrasts.size { result == @class_contrasts[class] }
+
+  @contrasts[@numberings[class / 64].number(class % 64)]
 }
 
 pub inline fn History.each_name(self, path: PathNumber, visit: fn(LinkName)) {
