@@ -1,6 +1,6 @@
 // Turns the history of the splits into a path of link names that tells two objects apart.
 import ../partition { Finished }
-import ./history { Contrast, End, History, Origin, missing }
+import ./history { Contrast, End, History, Origin, Pair, missing }
 import ./objects { Graph, Object }
 
 // Following `path` from each of two objects leads to these kinds, which differ. A kind is none if
@@ -34,7 +34,7 @@ pub fn find(
 ) -> Difference {
   var walked = List<Text>(), a = left, b = right
   loop {
-    match history.parting(origin(partition, a), origin(partition, b)) {
+    match history.parting(Pair { left: origin(partition, a), right: origin(partition, b) }) {
       :contrast(contrast) => return complete(walked, contrast, graph, history)
       :link(name) => {
         walked.push(graph.link_name(name))

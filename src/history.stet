@@ -5,7 +5,10 @@
 // needn't read the graph. Cuts share them, and a class only takes about four bytes of its own.
 // The Follower's cuts, which come last, only have the first link of their path.
 import ../partition { Class }
-import ./objects { Kind, LinkName }
+import ./account { Account }
+import ./objects { Kind, LinkName, Object }
+import ./rewinding { Rewound }
+import ./world { World }
 
 // What a path leads to, which is a Kind or `missing`. No kind has that number, as no object does.
 pub type End = u32
@@ -76,6 +79,7 @@ pub type History {
 
   pub readonly paths: ProofOnly<List<List<LinkName>>> = proof_only([[]]),
   pub readonly class_contrasts: ProofOnly<List<Contrast>> = proof_only([no_contrast]),
+  pub account: ProofOnly<Account> = proof_only(Account(World([], []))),
 }
   claim 0 < @class_contrasts.size == @parents.size - @link_names.size
   claim every class, parent in @parents {
@@ -175,50 +179,107 @@ pub inline fn History.ancestor_before(self, class: Class, limit: Class) -> Class
 // A `link` leads from two objects to two others, which were parted a round earlier.
 pub type Parting = contrast(Contrast) | link(LinkName)
 
-// What first parted the members of two different classes.
-pub inline fn History.parting(self, left: Origin, right: Origin) -> Parting {
-  require left.class != right.class
-
-  var a = left, b = right
-  while max(a.class, b.class) >= @contrasted_count() {
-    if a.parent == b.class or b.parent == a.class {
-      return :link(@link_names[max(a.class, b.class) - @contrasted_count()])
-    }
-
-    if a.class > b.class { a = @origin(a.parent) } else { b = @origin(b.parent) }
-  }
-
-  var earliest = @contrasts[0]
-  @each_cut_since_parting(a, b, contrast => { earliest = contrast })
-  :contrast(earliest)
-}
-
-// Visits the cuts that have moved left's members to a new class since they were parted from
-// right's, the latest first, and then the cut that parted them. Each `end` is left's.
-//
-// It undoes the later class's cut until the two are one. A class starts at no more than half its
-// parent's size, so that takes O(log n) steps.
-pub inline fn History.each_cut_since_parting(
-  self,
+// Two classes whose cuts are being undone. The proofs follow one member of each.
+pub data Pair {
   left: Origin,
   right: Origin,
-  visit: fn(Contrast),
-) {
-  require max(left.class, right.class) < @contrasted_count()
+  members: ProofOnly<(Object, Object)> = proof_only((0, 0)),
+}
 
-  var a = left, b = right
-  while a.class != b.class {
-    if a.parent == b.parent and @contrast_of(a.class).path == @contrast_of(b.class).path {
-      visit(Contrast { ..@contrast_of(a.class), other_end: @contrast_of(b.class).end })
-      return
+pub fn Pair.later(self) -> Class { max(@left.class, @right.class) }
+
+pub fn Pair.is_joined(self) -> Bool { @left.class == @right.class }
+
+// What first parted the members of two different classes.
+pub inline fn History.parting(self, classes: Pair) -> Parting {
+  require not classes.is_joined()
+
+  proved require @has(classes)
+  claim if @had_members(classes) {
+    result.explains(@account, classes.members.0, classes.members.1)
+  }
+
+  var pair = classes
+  while pair.later() >= @contrasted_count() {
+    decreases Int(pair.left.class) + pair.right.class
+    invariant @has(pair) and not pair.is_joined() and pair.members == classes.members
+    invariant if @had_members(classes) { @had_members(pair) }
+
+    proof if @had_members(pair) { rewinding.steps_back_by_link(@account, pair.rewound()) }
+    Pair { left, right, .. } = pair
+    if left.parent == right.class or right.parent == left.class {
+      return :link(@link_names[pair.later() - @contrasted_count()])
     }
 
-    if a.class > b.class {
-      visit(@contrast_of(a.class))
-      a = @origin(a.parent)
+    if left.class > right.class {
+      pair.left = @origin(left.parent)
     } else {
-      if b.parent == a.class { visit(@contrast_of(b.class).flipped()) }
-      b = @origin(b.parent)
+      pair.right = @origin(right.parent)
     }
+  }
+
+  loop {
+    decreases Int(pair.left.class) + pair.right.class
+    invariant @has(pair) and not pair.is_joined() and pair.members == classes.members
+    invariant pair.later() < @contrasted_count() and if @had_members(classes) { @had_members(pair) }
+
+    if @undo_cut(edit pair) is some(contrast) and pair.is_joined() { return :contrast(contrast) }
+  }
+}
+
+// Undoes the later class's cut. Returns that cut if it moved left's members to a new class, or if
+// it parted them from right's. Its `end` is left's.
+//
+// A class starts at no more than half its parent's size, so the two are one after O(log n) steps.
+pub inline fn History.undo_cut(self, edit pair: Pair) -> Contrast? {
+  proved require @has(pair) and not pair.is_joined() and pair.later() < @contrasted_count()
+  claim @has(pair) and pair.later() <= (old pair).later() and pair.members == old pair.members
+  claim if @had_members(old pair) {
+    pair.rewound().follows((old pair).rewound(), result, @account)
+  } by {
+    rewinding.steps_back(@account, (old pair).rewound(), pair.rewound(), result)
+  }
+
+  Pair { left, right, .. } = pair
+  if left.parent == right.parent
+      and @contrast_of(left.class).path == @contrast_of(right.class).path {
+    pair.right = left
+    Contrast { ..@contrast_of(left.class), other_end: @contrast_of(right.class).end }
+  } else if left.class > right.class {
+    pair.left = @origin(left.parent)
+    @contrast_of(left.class)
+  } else {
+    pair.right = @origin(right.parent)
+    if pair.is_joined() { @contrast_of(right.class).flipped() } else { none }
+  }
+}
+
+// The claims above are written in these terms.
+
+// Whether it records just what its account says.
+pub spec fn History.is_true(self) -> Bool {
+  @parents == @account.timeline.parents
+    and @class_contrasts == @account.contrasts
+    and @link_names == @account.link_names
+    and if @account.paths.is_empty() { @paths.size == 1 } else { @paths == @account.paths }
+}
+
+pub spec fn History.has(self, pair: Pair) -> Bool {
+  @parents.get(pair.left.class) == pair.left.parent
+    and @parents.get(pair.right.class) == pair.right.parent
+}
+
+pub spec fn Pair.rewound(self) -> Rewound {
+  Rewound { left: @members.0, right: @members.1, a: @left.class, b: @right.class }
+}
+
+pub spec fn History.had_members(self, pair: Pair) -> Bool {
+  @is_true() and pair.rewound().is_in(@account.timeline)
+}
+
+pub spec fn Parting.explains(self, account: Account, left: Int, right: Int) -> Bool {
+  match self {
+    :contrast(contrast) => rewinding.tells_apart(account, left, right, contrast)
+    :link(name) => rewinding.leads_back(account, left, right, name)
   }
 }

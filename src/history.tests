@@ -1,3 +1,7 @@
+fn History.parting_of(self, left: Int, right: Int) -> Parting {
+  @parting(Pair { left: @origin(u32(left)), right: @origin(u32(right)) })
+}
+
 test "two classes were parted by the first cut between their ancestors" {
   var history = History()
   first = history.add_path(Step { name: 7, rest: empty_path })
@@ -15,9 +19,8 @@ test "two classes were parted by the first cut between their ancestors" {
     (3, 0, Contrast { path: second, end: 21, other_end: 20 }),
   )
 
-  expect history.parting(history.origin(u32(left)), history.origin(u32(right))) == :contrast(wanted)
-  expect history.parting(history.origin(u32(right)), history.origin(u32(left)))
-    == :contrast(wanted.flipped())
+  expect history.parting_of(left, right) == :contrast(wanted)
+  expect history.parting_of(right, left) == :contrast(wanted.flipped())
 
   var names = List<LinkName>()
   history.each_name(second, name => names.push(name))
@@ -42,6 +45,5 @@ test "a cut that has only a link's name is found in the same way" {
   }
 
   (left, right, wanted) = each((3, 1, 30), (0, 4, 20), (3, 4, 10), (4, 3, 10))
-  expect history.parting(history.origin(u32(left)), history.origin(u32(right)))
-    == :link(u32(wanted))
+  expect history.parting_of(left, right) == :link(u32(wanted))
 }

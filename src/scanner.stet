@@ -10,7 +10,7 @@
 import parallel
 import ../partition { Class, Partition }
 import ./cutter { Cutter }
-import ./history { Contrast, History, Step }
+import ./history { Contrast, History, Pair, Step }
 import ./live { LiveLink, LiveLinks }
 import ./norms
 import ./objects { LinkName, Object }
@@ -153,9 +153,12 @@ fn Round.examine(self, object: Object, norm: [Class]?, extent: Extent, edit find
     }
 
     is_marked = true
-    @history.each_cut_since_parting(@history.origin(reached), @history.origin(usual), contrast => {
-      findings.add(Reason { name: link.name, contrast }, object)
-    })
+    var pair = Pair { left: @history.origin(reached), right: @history.origin(usual) }
+    while not pair.is_joined() {
+      if @history.undo_cut(edit pair) is some(contrast) {
+        findings.add(Reason { name: link.name, contrast }, object)
+      }
+    }
   }
 }
 

@@ -22,6 +22,7 @@ pub spec type Timeline {
 }
   claim @stages.size > 0 and @stages[0].count == 1
   claim @births.size == @parents.size == @stages[@stages.size - 1].count
+  claim @parents.first() == u32.max_value()
   claim every stage in @stages {
     stage.is_valid() and stage.classes.size == @size and stage.count <= @births.size
   }
