@@ -7,6 +7,9 @@ pub module
 
 import ./src/arranging { Arrangement }
 
+// How many steps ahead of its use something is prefetched.
+const lookahead = 16
+
 pub type Item = u32
 
 // Classes are numbered from 0, in the order in which they were made.
@@ -174,6 +177,26 @@ pub fn Partition.mark(edit self, item: Item) {
   @places[displaced].position = position
   @items[front] = item
   @places[item].position = front
+}
+
+// Marks many items, and looks ahead so that their cache misses overlap.
+internal fn Partition.mark_each(edit self, items: [Item]) {
+  claim @has_classes_of(old self)
+  claim every other in 0..u32(@items.size) {
+    @is_marked(other) == (items.has(other) or (old self).is_marked(other))
+  }
+
+  for at, item in items {
+    invariant @has_classes_of(old self)
+    invariant every other in 0..u32(@items.size) {
+      @is_marked(other) == (items[..at].has(other) or (old self).is_marked(other))
+    }
+
+    items.prefetch(at + 8 * lookahead)
+    if items.get(at + 2 * lookahead) is some(later) { @prefetch_item(later) }
+    if items.get(at + lookahead) is some(soon) { @prefetch_class_of(soon) }
+    @mark(item)
+  }
 }
 
 // Hints that an item will be marked, so that its place is loaded into the cache.
@@ -357,11 +380,10 @@ pub spec fn Partition.class_at(self, item: Int) -> Class {
 }
 
 internal spec fn Partition.first_member(self, class: Int) -> Item {
-  require 0 <= class < @classes.size
+  claim if 0 <= class < @classes.size { result < @items.size and @class_at(result) == class }
 
-  claim result < @items.size and @class_at(result) == class
-
-  @items[@classes[class].start]
+  bounds = @classes.get(class) else return 0
+  @items.get(bounds.start) else 0
 }
 
 pub spec fn Partition.is_marked(self, item: Int) -> Bool {
@@ -441,4 +463,11 @@ spec fn Partition.splits_like(self, other: Partition) -> Bool {
   @items.size == other.items.size and every a in 0..@items.size {
     every b in 0..@items.size { @stay_together(a, b) == other.stay_together(a, b) }
   }
+}
+
+internal proof fn has_few_classes(partition: Partition) {
+  claim partition.class_count() <= partition.items.size
+
+  classes = range_list(0, partition.class_count())
+  pigeonhole_in_range(classes, class => Int(partition.first_member(class)), 0, partition.items.size)
 }

@@ -7,10 +7,10 @@ import ./start
 // An object is only followed up when its class has at least halved since the last time.
 fn check_follow_ups(world: [PlainObject]) {
   graph = model.to_graph(world)
-  cutter = start.by_shape(graph)
+  (cutter, kind_count) = start.by_shape(graph)
   var partition = copy cutter.partition, history = copy cutter.history
   var follower = Follower(Incoming(LiveLinks(graph)), graph.link_name_count(), 7)
-  var first = graph.kind_count(), end = partition.class_count()
+  var first = kind_count, end = partition.class_count()
   var largest_allowed = List.filled(world.size, world.size)
   while first < end {
     follower.run_round(edit partition, edit history, first, end)

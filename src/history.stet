@@ -264,6 +264,15 @@ pub spec fn History.is_true(self) -> Bool {
     and if @account.paths.is_empty() { @paths.size == 1 } else { @paths == @account.paths }
 }
 
+// Whether it's `earlier`, with more classes that have contrasts and these parents.
+pub spec fn History.only_adds_contrasts_to(self, earlier: History, parents: [Class]) -> Bool {
+  @parents == earlier.parents + parents
+    and earlier.class_contrasts.is_prefix_of(@class_contrasts)
+    and @link_names == earlier.link_names
+    and @paths == earlier.paths
+    and @account == earlier.account
+}
+
 pub spec fn History.has(self, pair: Pair) -> Bool {
   @parents.get(pair.left.class) == pair.left.parent
     and @parents.get(pair.right.class) == pair.right.parent

@@ -32,7 +32,8 @@ pub fn usual_tuning(object_count: Size) -> Tuning {
 }
 
 pub fn refine(graph: Graph, tuning: Tuning) -> (Partition, History) {
-  var cutter = start.by_shape(graph), first = graph.kind_count()
+  (started, kind_count) = start.by_shape(graph)
+  var cutter = started, first = kind_count
   var end = cutter.partition.class_count()
   links = LiveLinks(graph)
   for _ in 0..tuning.max_scans {
@@ -58,5 +59,5 @@ pub fn refine(graph: Graph, tuning: Tuning) -> (Partition, History) {
 
 // Whether there are no splitters left, or nothing for them to split.
 fn is_finished(partition: Partition, first_splitter: Size) -> Bool {
-  partition.class_count() == first_splitter or partition.class_count() == partition.items.size
+  partition.class_count() <= first_splitter or partition.class_count() == partition.items.size
 }

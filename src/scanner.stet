@@ -9,7 +9,7 @@
 // are marked, which gives the same split.
 import parallel
 import ../partition { Class, Partition }
-import ./cutter { Cutter }
+import ./cutter { Cutter, Plan }
 import ./history { Contrast, History, Pair, Step }
 import ./live { LiveLink, LiveLinks }
 import ./norms
@@ -193,17 +193,18 @@ data Run { reason: Reason, objects: [Object] }
 // Splits once for each reason. The names go in order, so an object that's only marked for its first
 // odd link has left its class before the later names cut that.
 fn split_by(findings: [Findings], edit cutter: Cutter) {
+  spec plan = Plan { path: [], marks: [] }  // A scan's plans are yet to be proved.
   runs = sorted_runs(findings)
   for at, Run { reason, objects } in runs {
     if runs.get(at + 2) is some(later) { later.objects.prefetch(0) }
     if runs.get(at + 1) is some(soon) { prefetch_run(cutter.partition, soon.objects) }
-    mark_all(edit cutter.partition, objects)
+    cutter.partition.mark_each(objects)
 
     next = runs.get(at + 1)?.reason
     if next == reason { continue }
 
-    cutter.split(reason.contrast.end, reason.contrast.other_end)
-    if next?.step() != reason.step() { cutter.finish_path(reason.step()) }
+    cutter.split(reason.contrast.end, reason.contrast.other_end, proof_only(plan))
+    if next?.step() != reason.step() { cutter.finish_path(reason.step(), proof_only(plan)) }
   }
 }
 
@@ -225,13 +226,4 @@ fn Reason.step(self) -> Step { Step { name: @name, rest: @contrast.path } }
 
 fn prefetch_run(partition: Partition, objects: [Object]) {
   for object in objects.first_items(2 * lookahead) { partition.prefetch_item(object) }
-}
-
-fn mark_all(edit partition: Partition, objects: [Object]) {
-  for at, object in objects {
-    objects.prefetch(at + 8 * lookahead)
-    if objects.get(at + 2 * lookahead) is some(later) { partition.prefetch_item(later) }
-    if objects.get(at + lookahead) is some(soon) { partition.prefetch_class_of(soon) }
-    partition.mark(object)
-  }
 }

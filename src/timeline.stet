@@ -1,5 +1,6 @@
 // Which class each object was in at each stage of a refinement. Only proofs keep this.
 import ../partition { Class }
+import ./world { World }
 
 // Each object's class, and the number of classes.
 pub spec data Stage { classes: List<Class>, count: Int }
@@ -11,6 +12,26 @@ pub spec fn Stage.is_valid(self) -> Bool {
     and (@count == 1 or every class in 0..@count {
       any each in @classes { each == class }
     })
+}
+
+// Whether two objects share a class exactly when they have one kind.
+pub spec fn Stage.is_by_kind(self, world: World) -> Bool {
+  @classes.size == world.size() and every a, class in @classes {
+    every b, other in @classes { (class == other) == (world.kinds[a] == world.kinds[b]) }
+  }
+}
+
+// Whether each class's members have one kind, and links of the same names to the same kinds.
+pub spec fn Stage.has_one_shape_each(self, world: World) -> Bool {
+  @classes.size == world.size() and every a, class in @classes {
+    every b, other in @classes {
+      if class == other {
+        world.kinds[a] == world.kinds[b] and every link in world.links[a] {
+          world.kind_after(b, link.name) == world.kinds[link.object]
+        }
+      }
+    }
+  }
 }
 
 // A class's birth is the first stage that has it.

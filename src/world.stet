@@ -39,6 +39,12 @@ pub spec fn World.next(self, from: Int, name: LinkName) -> Object? {
   (try @links.get(from)).first_where(link => link.name == name)?.object
 }
 
+// The kind that one link leads to, or `missing`.
+pub spec fn World.kind_after(self, from: Int, name: LinkName) -> End {
+  to = @next(from, name) else return missing
+  @kinds.get(to) else missing
+}
+
 // The kind that a path leads to, or `missing`.
 pub spec fn World.end_of(self, from: Int, path: [LinkName]) -> End {
   decreases path.size
