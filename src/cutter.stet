@@ -186,7 +186,7 @@ pub spec fn Plan.unmarked_end(self, object: Int, account: Account) -> End {
   }
 }
 
-spec fn Plan.is_for(self, step: Step?, account: Account) -> Bool {
+pub spec fn Plan.is_for(self, step: Step?, account: Account) -> Bool {
   first = step else return account.paths.is_empty() and @path.is_empty()
   first.rest < account.paths.size and @path == [first.name] + account.paths[first.rest]
 }
