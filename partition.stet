@@ -131,6 +131,8 @@ pub fn Partition.class_of(self, item: Item) -> Class {
 }
 
 internal fn Partition.is_alone(self, item: Item) -> Bool {
+  claim item < @items.size and result == (@class_size(item) == 1)
+
   bounds = @classes[@places[item].class]
   bounds.end - bounds.start == 1
 }
@@ -470,4 +472,12 @@ internal proof fn has_few_classes(partition: Partition) {
 
   classes = range_list(0, partition.class_count())
   pigeonhole_in_range(classes, class => Int(partition.first_member(class)), 0, partition.items.size)
+}
+
+internal proof fn only_loners_have_size_one(partition: Partition) {
+  claim every a in 0..partition.items.size {
+    every b in 0..partition.items.size {
+      if partition.class_size(a) == 1 and partition.are_together(a, b) { a == b }
+    }
+  }
 }

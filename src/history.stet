@@ -8,6 +8,7 @@ import ../partition { Class }
 import ./account { Account }
 import ./objects { Kind, LinkName, Object }
 import ./rewinding { Rewound }
+import ./timeline
 import ./world { World }
 
 // What a path leads to, which is a Kind or `missing`. No kind has that number, as no object does.
@@ -171,8 +172,17 @@ pub inline fn History.each_name(self, path: PathNumber, visit: fn(LinkName)) {
 
 // The class that a class's members were in when there were only `limit` classes.
 pub inline fn History.ancestor_before(self, class: Class, limit: Class) -> Class {
+  claim if limit > 0 { result == timeline.ancestor(@all_parents(), class, limit) }
+
   var ancestor = class
-  while ancestor >= limit { ancestor = @parents[ancestor] }
+  while ancestor >= limit {
+    invariant if limit > 0 {
+      timeline.ancestor(@parents, ancestor, limit) == timeline.ancestor(@parents, class, limit)
+    }
+
+    ancestor = @parents[ancestor]
+  }
+
   ancestor
 }
 
@@ -272,6 +282,8 @@ pub spec fn History.only_adds_contrasts_to(self, earlier: History, parents: [Cla
     and @paths == earlier.paths
     and @account == earlier.account
 }
+
+pub spec fn History.all_parents(self) -> [Class] { @parents }
 
 pub spec fn History.has(self, pair: Pair) -> Bool {
   @parents.get(pair.left.class) == pair.left.parent

@@ -14,6 +14,7 @@ import ./incoming { Incoming }
 import ./live { LiveLinks }
 import ./objects { Graph }
 import ./scanner { OverBudget }
+import ./stability { RoundTimes }
 import ./start
 
 // How the rounds are run. This changes the speed, but no class and no path's length.
@@ -34,15 +35,30 @@ pub fn usual_tuning(object_count: Size) -> Tuning {
 pub fn refine(graph: Graph, tuning: Tuning) -> (Partition, History) {
   (started, kind_count) = start.by_shape(graph)
   var cutter = started, first = kind_count
-  var end = cutter.partition.class_count()
+  var end = cutter.history.class_count()
   links = LiveLinks(graph)
+  spec initial = cutter.history.account
+  spec var times = RoundTimes { previous: 1, began: initial.timeline.now() }
+  proof stability.shapes_are_stable(links.live, initial.latest(), initial.timeline.stages[1])
   for _ in 0..tuning.max_scans {
+    invariant cutter.is_ready_on_objects() and cutter.history.account.continues(initial)
+    invariant times.fit(links.live, cutter.history.account, first, end)
+      and times.began == cutter.history.account.timeline.now()
+
     if is_finished(cutter.partition, first) { break }
-    _ = scanner.run_round(links, edit cutter, first, end, tuning.scan_budget) catch OverBudget(_) {
+    _ = scanner.run_round(
+      links,
+      edit cutter,
+      first,
+      end,
+      tuning.scan_budget,
+      proof_only(times),
+    ) catch OverBudget(_) {
       break
     }
 
-    (first, end) = (end, cutter.partition.class_count())
+    (first, end) = (end, cutter.history.class_count())
+    spec times = RoundTimes { previous: times.began, began: cutter.history.account.timeline.now() }
   }
 
   var partition = cutter.partition, history = cutter.history

@@ -24,16 +24,13 @@ type Share {
 pub type Norms { shares: List<Share> }
 
 pub fn find(round: Round) -> Norms? {
+  proved require round.is_valid()
+  claim if result is some(found) { found.are_below(round.end) }
+
   count = round.partition.class_count()
   shares = parallel.filled_by(count.ceil_div(classes_per_share), number => {
-    var share = Share {}
     first = number * classes_per_share
-    for class in first..min(first + classes_per_share, count) {
-      stretch = round.partition.stretch(class)
-      if stretch.end - stretch.start >= min_class_size { share.sample(round, class) }
-    }
-
-    share
+    Share(round, first, min(first + classes_per_share, count))
   })
 
   covered = shares.sum(share => share.object_count)
@@ -42,15 +39,51 @@ pub fn find(round: Round) -> Norms? {
 
 // The list begins with the usual class for each of a member's live links.
 pub inline fn Norms.of(self, class: Class) -> [Class]? {
+  claim result == @usual(class)
+
   share = @shares[class / classes_per_share]
   start = try share.starts.get(class % classes_per_share)
   if start == 0 { none } else { share.usual[start - 1..] }
 }
 
+pub spec fn Norms.usual(self, class: Int) -> [Class]? {
+  share = try @shares.get(class / classes_per_share)
+  start = try share.starts.get(class % classes_per_share)
+  if 0 < start <= share.usual.size + 1 { share.usual[start - 1..] } else { none }
+}
+
+pub spec fn Norms.are_below(self, end: Class) -> Bool {
+  every share in @shares { share.is_below(end) }
+}
+
+spec fn Share.is_below(self, end: Class) -> Bool {
+  every class in @usual { class < end }
+}
+
+inline fn Share.new(round: Round, first: Size, end: Size) -> Share {
+  proved require round.is_valid()
+  claim result.is_below(round.end)
+
+  var share = Share {}
+  for class in first..end {
+    invariant share.is_below(round.end)
+
+    stretch = round.partition.stretch(class)
+    if stretch.end - stretch.start >= min_class_size { share.sample(round, class) }
+  }
+
+  share
+}
+
 fn Share.sample(edit self, round: Round, class: Size) {
+  proved require round.is_valid() and @is_below(round.end)
+  claim @is_below(round.end)
+
   members = round.partition.members(class)
   start = @usual.size
   for at in 0..round.links.from(members[0]).size {
+    invariant @is_below(round.end)
+
     a = reached_by(round, members[0], at)
     b = reached_by(round, members[members.size / 2], at)
     c = reached_by(round, members[members.size - 1], at)
@@ -70,5 +103,7 @@ fn Share.sample(edit self, round: Round, class: Size) {
 }
 
 fn reached_by(round: Round, from: Object, link: Size) -> Class {
+  proved require round.is_valid()
+
   round.reached(from, round.links.from(from)[link])
 }

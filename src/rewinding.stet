@@ -97,7 +97,11 @@ pub spec fn Rewound.follows(self, before: Rewound, reported: Contrast?, account:
   } else {
     @is_in(line)
   })
-    and (if reported is some(contrast) { cut(account, @left, @right, contrast.path) == contrast })
+    and (if reported is some(contrast) {
+      cut(account, @left, @right, contrast.path) == contrast
+        and contrast.path < before.first_undone(line)
+    })
+    and @first_undone(line) <= before.first_undone(line)
     and every path in @first_undone(line)..before.first_undone(line) {
       cut(account, @left, @right, path) is none or cut(account, @left, @right, path) == reported
     }
@@ -168,9 +172,11 @@ pub proof fn is_quiet(account: Account, pair: Rewound, time: Int) {
   require 0 <= pair.left < account.timeline.size, 0 <= pair.right < account.timeline.size
   claim if account.timeline.class_at(time, pair.left) == pair.a
       and account.timeline.class_at(time, pair.right) == pair.b {
-    pair.is_in(account.timeline) and every path in pair.first_undone(account.timeline)..time {
-      cut(account, pair.left, pair.right, path) is none
-    }
+    pair.is_in(account.timeline)
+      and pair.first_undone(account.timeline) <= time
+      and every path in pair.first_undone(account.timeline)..time {
+        cut(account, pair.left, pair.right, path) is none
+      }
   }
 }
 

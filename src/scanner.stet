@@ -13,8 +13,13 @@ import ./cutter { Cutter, Plan }
 import ./history { Contrast, History, Pair, Step }
 import ./live { LiveLink, LiveLinks }
 import ./markings { Marking }
-import ./norms
+import ./norms { Norms }
 import ./objects { LinkName, Object }
+import ./rewinding
+import ./scanning { Part, Scan }
+import ./shares
+import ./stability { RoundTimes }
+import ./timeline
 
 // The objects are divided into this many shares, unless that would make them tiny.
 const max_shares = 32
@@ -56,9 +61,17 @@ pub data Round {
   first: Class,
   end: Class,
   budget: Size,
+  times: ProofOnly<RoundTimes>,
 }
 
-fn Round.new(links: LiveLinks, cutter: Cutter, first: Size, end: Size, budget: Size) -> Round {
+fn Round.new(
+  links: LiveLinks,
+  cutter: Cutter,
+  first: Size,
+  end: Size,
+  budget: Size,
+  times: ProofOnly<RoundTimes>,
+) -> Round {
   Round {
     links,
     partition: cutter.partition,
@@ -66,11 +79,19 @@ fn Round.new(links: LiveLinks, cutter: Cutter, first: Size, end: Size, budget: S
     first: u32(first),
     end: u32(end),
     budget,
+    times,
   }
 }
 
 // The class that a link led to when the round began.
 pub inline fn Round.reached(self, from: Object, link: LiveLink) -> Class {
+  spec line = @history.account.timeline
+
+  proved require @is_valid()
+  claim result < @end and result == line.class_at(@times.began, link.leads_to(from)) by {
+    timeline.was_in_ancestor(line, @times.began, line.now(), link.leads_to(from))
+  }
+
   @history.ancestor_before(@partition.class_of(link.leads_to(from)), @end)
 }
 
@@ -81,91 +102,331 @@ pub data OverBudget {}
 //
 // Objects that are unlike the rest of their class are often unlike it in many links, and like each
 // other. So each is marked for just one link at first, and is then compared with its new class.
-pub fn run_round(links: LiveLinks, edit cutter: Cutter, first: Size, end: Size, budget: Size)
-    fails OverBudget {
-  findings =
-    Round(links, cutter, first, end, budget).scan(links.object_count(), at => u32(at), :first_link)
+pub fn run_round(
+  links: LiveLinks,
+  edit cutter: Cutter,
+  first: Size,
+  end: Size,
+  budget: Size,
+  times: ProofOnly<RoundTimes>,
+) fails OverBudget {
+  spec before = (old cutter).history.account
+
+  proved require cutter.is_ready_on_objects() and times.fit(links.live, before, first, end)
+  claim cutter.is_ready_on_objects() and cutter.continues(old cutter)
+  claim if succeeds {
+    links.live.is_stable(cutter.history.account.latest(), before.timeline.stages[times.began])
+  }
+
+  spec began = before.timeline.stages[times.began]
+  spec objects = scanned(none, links)
+  prove every object in 0..u32(objects.size) { objects.has(object) } by {
+    prove objects[object] == object
+  }
+
+  findings = Round(links, cutter, first, end, budget, times).scan(none, :first_link)
   split_by(findings, edit cutter)
+  spec halfway = cutter.history.account
+  proof scanning.has_settled(part_of(findings, objects), links.live, before, halfway, began)
   if not findings.any(share => share.has_unlisted) { return }
 
-  marked = parallel.map(findings, share => share.marked_objects(cutter.partition)).flatten()
-  rest = Round(links, cutter, first, end, budget).scan(marked.size, at => marked[at], :every_link)
+  marked = all_marked(findings, cutter.partition)
+  proof partition.only_loners_have_size_one(cutter.partition)
+  prove every a in marked {
+    every b in 0..u32(objects.size) {
+      if cutter.class_at(a) == cutter.class_at(b) { marked.has(b) }
+    }
+  } by {
+    unfold markings.agree(markings_of(findings), a, b, markings.beyond_every_rank())
+  }
+
+  prove every a, class in halfway.latest().classes {
+    every b, other in halfway.latest().classes {
+      if class == other { marked.has(u32(a)) or links.live.lead_alike(a, b, began) }
+    }
+  }
+
+  rest = Round(links, cutter, first, end, budget, times).scan(marked[..], :every_link)
   split_by(rest, edit cutter)
+  proof scanning.has_settled(
+    part_of(rest, marked),
+    links.live,
+    halfway,
+    cutter.history.account,
+    began,
+  )
 }
 
 // Which of an object's odd links it's marked for.
-type Extent = first_link | every_link
+pub type Extent = first_link | every_link
 
-fn Round.scan(
-  self,
-  count: Size,
-  object_at: pure fn(Int) -> Object,
-  extent: Extent,
-) -> List<Findings> {
+// Reads the links of these objects, or else of all.
+fn Round.scan(self, only: [Object]?, extent: Extent) -> List<Findings> {
+  spec account = @history.account
+  spec objects = scanned(only, @links)
+
+  proved require @is_valid() and scanning.has_whole_classes(objects, account)
+  claim if succeeds {
+    Part { all, is_whole, .. } = part_of(result, objects)
+    markings.are_true(all, account)
+      and (is_whole or extent is :first_link)
+      and scanning.settles(
+        all,
+        objects,
+        is_whole,
+        @links.live,
+        account.latest(),
+        account.timeline.stages[@times.began],
+      )
+  }
+
   all_norms = norms.find(self)
-  share_size = max(count.ceil_div(max_shares), min_share_size)
-  share_count = count.ceil_div(share_size)
-  shares = parallel.filled_by(share_count, share => {
-    var findings = Findings { budget: max_imbalance * @budget / share_count }
-    (start, end) = (share * share_size, min((share + 1) * share_size, count))
-
-    // Most rounds have no norms, and a loop of their own makes those much quicker.
-    if all_norms is some(known) {
-      for at in start..end {
-        object = object_at(at)
-        norm = known.of(@partition.class_of(object))
-        if @may_be_odd(object, norm) { @examine(object, norm, extent, edit findings) }
-      }
-    } else {
-      for at in start..end {
-        object = object_at(at)
-        if @may_be_odd(object, none) { @examine(object, none, extent, edit findings) }
-      }
-    }
-
-    findings
+  spec scan = @as_scan(all_norms, extent)
+  prove @is_for(scan)
+  count = only?.size else @links.object_count()
+  bounds = shares.bounds(count, max(count.ceil_div(max_shares), min_share_size))
+  share_count = bounds.size - 1
+  budget = max_imbalance * @budget / max(share_count, 1)
+  outcomes = parallel.filled_by(share_count, share => {
+    @scan_share(bounds[share], bounds[share + 1], only, all_norms, extent, budget)
   })
 
-  if shares.sum(share => share.cost()) > @budget { fail OverBudget {} }
-  shares
+  var findings = List<Findings>()
+  for share, outcome in take outcomes {
+    invariant findings.size == share and every at in 0..share {
+      scan.has_part(findings[at].part(objects[bounds[at]..bounds[at + 1]]))
+    }
+
+    findings.push(outcome else fail OverBudget {})
+  }
+
+  if findings.sum(share => share.cost()) > @budget { fail OverBudget {} }
+  proof shares_join(scan, findings, objects, bounds, share_count)
+  proof scanning.is_enough(
+    scan,
+    markings_of(findings),
+    objects,
+    part_of(findings, objects).is_whole,
+  )
+  findings
+}
+
+// Returns none if the share is over its budget.
+inline fn Round.scan_share(
+  self,
+  start: Int,
+  end: Int,
+  only: [Object]?,
+  all_norms: Norms?,
+  extent: Extent,
+  budget: Size,
+) -> Findings? {
+  spec scan = @as_scan(all_norms, extent)
+  spec objects = scanned(only, @links)
+
+  proved require @is_for(scan) and 0 <= start <= end <= objects.size
+  claim if result is some(found) { scan.has_part(found.part(objects[start..end])) }
+
+  var findings = Findings { budget }
+
+  // Most rounds have no norms, and a loop of their own makes those much quicker.
+  if all_norms is some(known) {
+    for at in start..end {
+      invariant scan.has_part(findings.part(objects[start..at]))
+
+      object = object_at(only, at)
+      @visit(
+        object,
+        known.of(@partition.class_of(object)),
+        extent,
+        edit findings,
+        proof_only(scan),
+        proof_only(objects[start..at]),
+      ) catch OverBudget(_) {
+        return none
+      }
+
+      prove objects[start..at + 1] == objects[start..at] + [object]
+    }
+  } else {
+    for at in start..end {
+      invariant scan.has_part(findings.part(objects[start..at]))
+
+      object = object_at(only, at)
+      @visit(
+        object,
+        none,
+        extent,
+        edit findings,
+        proof_only(scan),
+        proof_only(objects[start..at]),
+      ) catch OverBudget(_) {
+        return none
+      }
+
+      prove objects[start..at + 1] == objects[start..at] + [object]
+    }
+  }
+
+  findings
+}
+
+inline fn object_at(only: [Object]?, at: Int) -> Object {
+  if only is some(objects) { objects[at] } else { u32(at) }
+}
+
+// Adds one more object's marks to those of the `earlier` ones.
+inline fn Round.visit(
+  self,
+  object: Object,
+  norm: [Class]?,
+  extent: Extent,
+  edit findings: Findings,
+  scan: ProofOnly<Scan>,
+  earlier: ProofOnly<List<Object>>,
+) {
+  proved require @is_for(scan) and scan.extent == extent and scan.norm(object) == norm
+  proved require scan.has_part(findings.part(earlier))
+  claim if succeeds { scan.has_part(findings.part(earlier + [object])) }
+
+  if @may_be_odd(object, norm, scan) { @examine(object, norm, extent, edit findings, scan) }
+  spec own = Part { ..findings.part([object]), all: findings.all[old findings.all.size..] }
+  proof scanning.joins(scan, (old findings).part(earlier), own)
+  prove findings.part(earlier + [object]) == (old findings).part(earlier).joined(own)
 }
 
 // A quick test that clears most objects.
-inline fn Round.may_be_odd(self, object: Object, norm: [Class]?) -> Bool {
+inline fn Round.may_be_odd(self, object: Object, norm: [Class]?, scan: ProofOnly<Scan>) -> Bool {
+  proved require @is_for(scan) and scan.norm(object) == norm
+  claim result or scan.is_alone(object) or scan.covers([], object, true)
+
   for at, link in @links.from(object) {
+    invariant scan.covers_first(at, [], object, true)
+
     class = @partition.class_of(link.leads_to(object))
     is_unusual = if norm is some(usual) { class != usual[at] } else { class >= @first }
     if is_unusual { return not @partition.is_alone(object) }
+    proof scanning.is_not_odd(scan, object, at)
   }
 
   false
 }
 
 // A link is odd if it leads to another class than is usual for the object's class.
-fn Round.examine(self, object: Object, norm: [Class]?, extent: Extent, edit findings: Findings) {
+fn Round.examine(
+  self,
+  object: Object,
+  norm: [Class]?,
+  extent: Extent,
+  edit findings: Findings,
+  scan: ProofOnly<Scan>,
+) {
+  spec start = old findings.all.size
+
+  proved require @is_for(scan) and scan.extent == extent and scan.norm(object) == norm
+  claim findings.only_adds(old findings, object, scan)
+  claim findings.has_unlisted == old findings.has_unlisted
+    or (findings.has_unlisted and extent is :first_link)
+  claim if succeeds {
+    scan.covers(findings.all[start..], object, not findings.has_unlisted)
+  }
+
   if findings.cost() > findings.budget { fail OverBudget {} }
 
   var is_marked = false
   for at, link in @links.from(object) {
+    invariant findings.only_adds(old findings, object, scan)
+      and findings.has_unlisted == old findings.has_unlisted
+    invariant scan.covers_first(at, findings.all[start..], object, true)
+    invariant if is_marked {
+      at > 0
+        and findings.all.size > start
+        and findings.all[start].reason.name <= scan.link(object, at - 1).name
+    } else {
+      findings.all.size == start and every earlier in 0..at { not scan.is_odd(object, earlier) }
+    }
+
     reached = @reached(object, link)
     usual = if norm is some(classes) {
       classes[at]
     } else {
+      proof timeline.was_in_ancestor(
+        scan.account.timeline,
+        @times.previous,
+        @times.began,
+        link.leads_to(object),
+      )
       @history.ancestor_before(reached, @first)
     }
 
-    if reached == usual { continue }
+    prove usual == scan.usual(object, at)
+    if reached == usual {
+      proof scanning.is_not_odd(scan, object, at)
+      continue
+    }
+
     if is_marked and extent is :first_link {
+      prove findings.all[start..][0].object == object
       findings.has_unlisted = true
       return
     }
 
     is_marked = true
-    var pair = Pair { left: @history.origin(reached), right: @history.origin(usual) }
-    while not pair.is_joined() {
-      if @history.undo_cut(edit pair) is some(contrast) {
-        findings.add(Reason { name: link.name, contrast }, object)
-      }
+    spec before = findings.all
+    @mark_cuts(object, link.name, reached, usual, edit findings, scan, proof_only(at))
+    prove findings.all[start..] == before[start..] + findings.all[before.size..]
+  }
+}
+
+// Marks an object for each cut that has moved its link's target since that left the usual class.
+inline fn Round.mark_cuts(
+  self,
+  object: Object,
+  name: LinkName,
+  reached: Class,
+  usual: Class,
+  edit findings: Findings,
+  scan: ProofOnly<Scan>,
+  at: ProofOnly<Int>,
+) {
+  spec start = old findings.all.size
+  spec line = scan.account.timeline
+
+  proved require @is_for(scan)
+    and 0 <= at < scan.links(object).size
+    and name == scan.link(object, at).name
+  proved require reached == line.class_at(@times.began, scan.link(object, at).object)
+  proved require usual == scan.usual(object, at) and reached != usual
+  proved require scan.extent is :every_link
+    or every earlier in 0..at { not scan.is_odd(object, earlier) }
+  claim findings.only_adds(old findings, object, scan)
+    and findings.has_unlisted == old findings.has_unlisted
+  claim findings.all.get(start)?.reason.name == name
+    and scan.has_marks(findings.all[start..], object, at, 0)
+
+  spec members = (scan.link(object, at).object, u32.wrap(scan.usual_target(object, at)))
+  prove usual < @end and members.1 == scan.usual_target(object, at)
+  var pair = Pair {
+    left: @history.origin(reached),
+    right: @history.origin(usual),
+    members: proof_only(members),
+  }
+
+  proof rewinding.is_quiet(scan.account, pair.rewound(), @times.began)
+  while not pair.is_joined() {
+    decreases if pair.is_joined() { 0 } else { Int(pair.later()) }
+    invariant @history.has(pair) and pair.later() < @end and pair.members == members
+    invariant if pair.is_joined() { findings.all.size > start } else { @history.had_members(pair) }
+    invariant findings.only_adds(old findings, object, scan)
+      and findings.has_unlisted == old findings.has_unlisted
+    invariant findings.all.size == start or findings.all[start].reason.name == name
+    invariant pair.rewound().first_undone(line) <= @times.began
+    invariant scan.has_marks(findings.all[start..], object, at, pair.rewound().first_undone(line))
+
+    if @history.undo_cut(edit pair) is some(contrast) {
+      reason = Reason { name, contrast }
+      proof scanning.is_due_if_due_at(scan, Marking { object, reason }, at)
+      findings.add(reason, object)
     }
   }
 }
@@ -184,11 +445,33 @@ fn Findings.add(edit self, reason: Reason, object: Object) {
 
 fn Findings.cost(self) -> Int { @mark_count + marks_per_reason * @marks.size }
 
-// Lists each once, and leaves out those that can't be split any further.
+// Leaves out those that can't be split any further.
+fn all_marked(findings: [Findings], partition: Partition) -> List<Object> {
+  claim lists_marked(result, markings_of(findings), partition)
+
+  lists = parallel.map(findings, share => share.marked_objects(partition))
+  prove every at, share in findings { lists_marked(lists[at], share.all, partition) }
+  lists.flatten()
+}
+
+// Lists each once.
 fn Findings.marked_objects(self, partition: Partition) -> List<Object> {
+  claim lists_marked(result, @all, partition)
+
   var marked = List<Object>()
   for _, objects in @marks {
-    for object in objects {
+    invariant every object in marked {
+      scanning.is_marked(object, @all) and can_split(object, partition)
+    }
+
+    invariant every each in @all {
+      if can_split(each.object, partition) { _rest.has(each.reason) or marked.has(each.object) }
+    }
+
+    spec before = marked
+    for at, object in objects {
+      invariant marked == before + objects[..at].filter(each => can_split(each, partition))
+
       if not partition.is_alone(object) { marked.push(object) }
     }
   }
@@ -368,4 +651,113 @@ spec fn carry_out(runs: [Run], plan: Plan, step: Step) -> Bool {
         }
       }
     }
+}
+
+pub spec fn Round.is_valid(self) -> Bool {
+  account = @history.account
+  @history.is_true()
+    and account.link_names.is_empty()
+    and @times.fit(@links.live, account, @first, @end)
+    and account.latest().is_of(@partition)
+}
+
+spec fn Round.as_scan(self, all_norms: Norms?, extent: Extent) -> Scan {
+  opaque
+
+  claim result.account == @history.account
+    and result.live == @links.live
+    and result.times == @times
+    and result.extent == extent
+  claim result.norms.size == @history.account.latest().count
+    and every class, norm in result.norms { norm == norm_of(all_norms, class) }
+
+  count = @history.account.latest().count
+  Scan {
+    account: @history.account,
+    live: @links.live,
+    times: @times,
+    extent,
+    norms: range_list(0, count).map(class => norm_of(all_norms, class)),
+  }
+}
+
+spec fn scanned(only: [Object]?, links: LiveLinks) -> [Object] {
+  opaque
+
+  claim if only is some(objects) {
+    result == objects
+  } else {
+    result.size == links.object_count() and every at, object in result { object == at }
+  }
+
+  only else range_list(0, links.object_count()).map(object => u32.wrap(object))
+}
+
+spec fn norm_of(all_norms: Norms?, class: Int) -> List<Class>? { (try all_norms).usual(class) }
+
+spec fn Round.is_for(self, scan: Scan) -> Bool {
+  @is_valid()
+    and scan.is_valid()
+    and scan.account == @history.account
+    and scan.live == @links.live
+    and scan.times == @times
+}
+
+spec fn Findings.part(self, objects: [Object]) -> Part {
+  Part { objects, all: @all, is_whole: not @has_unlisted }
+}
+
+spec fn part_of(findings: [Findings], objects: [Object]) -> Part {
+  Part {
+    objects,
+    all: markings_of(findings),
+    is_whole: every share in findings { not share.has_unlisted },
+  }
+}
+
+// Whether it has only added marks that are due to this object.
+spec fn Findings.only_adds(self, earlier: Findings, object: Object, scan: Scan) -> Bool {
+  earlier.all.is_prefix_of(@all) and every at in earlier.all.size..@all.size {
+    @all[at].object == object and scan.is_due(@all[at])
+  }
+}
+
+spec fn can_split(object: Object, partition: Partition) -> Bool {
+  object < partition.items.size and partition.class_size(object) != 1
+}
+
+spec fn lists_marked(objects: [Object], all: [Marking], partition: Partition) -> Bool {
+  every object in objects {
+    scanning.is_marked(object, all) and can_split(object, partition)
+  }
+    and every each in all {
+      if can_split(each.object, partition) { objects.has(each.object) }
+    }
+}
+
+proof fn shares_join(
+  scan: Scan,
+  findings: [Findings],
+  objects: [Object],
+  bounds: [Int],
+  count: Int,
+) {
+  require shares.are_bounds(bounds, objects.size), 0 <= count <= findings.size == bounds.size - 1
+  require every at, share in findings {
+    scan.has_part(share.part(objects[bounds[at]..bounds[at + 1]]))
+  }
+
+  decreases count
+  claim scan.has_part(part_of(findings[..count], objects[..bounds[count]]))
+
+  if count > 0 {
+    last = count - 1
+    shares_join(scan, findings, objects, bounds, last)
+    (first, second) = (
+      part_of(findings[..last], objects[..bounds[last]]),
+      findings[last].part(objects[bounds[last]..bounds[count]]),
+    )
+    scanning.joins(scan, first, second)
+    prove first.joined(second) == part_of(findings[..count], objects[..bounds[count]])
+  }
 }

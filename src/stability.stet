@@ -52,6 +52,9 @@ pub spec fn Live.new(world: World, has_links: [Bool]) -> Live {
 // Whether two objects' live links have the same names, and lead to the same classes of a stage.
 pub spec fn Live.lead_alike(self, a: Int, b: Int, stage: Stage) -> Bool {
   opaque
+
+  claim if 0 <= a < @links.size and a == b and stage.classes.size == @links.size { result }
+
   0 <= a < @links.size
     and 0 <= b < @links.size
     and stage.classes.size == @links.size

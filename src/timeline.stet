@@ -1,5 +1,5 @@
 // Which class each object was in at each stage of a refinement. Only proofs keep this.
-import ../partition { Class }
+import ../partition { Class, Partition }
 import ./world { World }
 
 // Each object's class, and the number of classes.
@@ -12,6 +12,12 @@ pub spec fn Stage.is_valid(self) -> Bool {
     and (@count == 1 or every class in 0..@count {
       any each in @classes { each == class }
     })
+}
+
+pub spec fn Stage.is_of(self, partition: Partition) -> Bool {
+  @count == max(partition.class_count(), 1)
+    and @classes.size == partition.items.size
+    and every object, class in @classes { partition.class_at(object) == class }
 }
 
 // Whether two objects share a class exactly when they have one kind.
