@@ -62,6 +62,27 @@ proof fn tallies_rise(keys: [u32], input: Int, done: Int) {
   if input < done - 1 { tallies_rise(keys, input, done - 1) }
 }
 
+pub proof fn tallies_one_more(keys: [u32], added: u32) {
+  claim every key: u32 {
+    tally(keys + [added], key, keys.size + 1) == tally(keys, key, keys.size) + Int(key == added)
+  } by {
+    tally_is_count(keys, key, keys.size)
+    tally_is_count(keys + [added], key, keys.size + 1)
+  }
+
+  claim keys.has(added) or tally(keys, added, keys.size) == 0 by {
+    tally_is_count(keys, added, keys.size)
+  }
+}
+
+proof fn tally_is_count(keys: [u32], key: u32, done: Int) {
+  require 0 <= done <= keys.size
+  decreases done
+  claim tally(keys, key, done) == keys[..done].count_of(key)
+
+  if done > 0 { tally_is_count(keys, key, done - 1) }
+}
+
 // An input goes among those of its key.
 pub proof fn place(keys: [u32], input: Int) {
   require 0 <= input < keys.size

@@ -18,6 +18,7 @@ pub type Follower {
   incoming: Incoming,
   batch: Batch,
   batch_size: Size,
+  grouped: List<Arrival> = [],
   stretches: List<Stretch> = [],
   members: List<Member> = [],  // Each splitter's are together.
 }
@@ -45,7 +46,8 @@ pub fn Follower.run_round(
     // A batch can't end inside a splitter, since half of one would part interchangeable objects.
     is_last = at + 1 == @members.size
     if is_last or (@batch.count() >= @batch_size and @members[at + 1].splitter != splitter) {
-      split_by(@batch.drain_by_name(), edit partition, edit history)
+      @batch.drain_by_name(edit @grouped)
+      split_by(@grouped, edit partition, edit history)
     }
   }
 }
