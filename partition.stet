@@ -381,6 +381,8 @@ pub spec fn Partition.class_at(self, item: Int) -> Class {
   @places[item].class
 }
 
+internal spec fn Partition.item_classes(self) -> [Class] { @places.map(place => place.class) }
+
 internal spec fn Partition.first_member(self, class: Int) -> Item {
   claim if 0 <= class < @classes.size { result < @items.size and @class_at(result) == class }
 
@@ -442,6 +444,25 @@ internal spec fn Partition.lies_within(self, earlier: Partition) -> Bool {
     and every item in 0..@items.size { earlier.stretch_around(item).covers(@stretch_around(item)) }
 }
 
+// Whether a stretch lies in an earlier class's, and covers its pieces among the first `count`
+// classes.
+internal spec fn Partition.has_pieces_in(
+  self,
+  stretch: Stretch,
+  earlier: Partition,
+  class: Int,
+  count: Int,
+) -> Bool {
+  earlier.classes.get(class) is some(whole)
+    and whole.start <= stretch.start <= stretch.end <= whole.end
+    and @items.size == earlier.items.size
+    and every item in 0..@items.size {
+      if earlier.class_at(item) == class and @class_at(item) < count {
+        stretch.covers(@stretch_around(item))
+      }
+    }
+}
+
 internal spec fn Stretch.covers(self, part: Stretch) -> Bool {
   @start <= part.start and part.end <= @end
 }
@@ -480,4 +501,34 @@ internal proof fn only_loners_have_size_one(partition: Partition) {
       if partition.class_size(a) == 1 and partition.are_together(a, b) { a == b }
     }
   }
+}
+
+// A class's stretch goes on holding just its members, however they're split later.
+internal proof fn holds_earlier_class(
+  now: Partition,
+  earlier: Partition,
+  class: Int,
+  stretch: Stretch,
+) {
+  require now.lies_within(earlier), now.has_pieces_in(stretch, earlier, class, now.class_count())
+  claim every item in now.items[stretch.start..stretch.end] {
+    item < now.items.size and earlier.class_at(item) == class
+  } by {
+    position = now.places[item].position
+    prove earlier.places[earlier.items[position]].position == position
+  }
+
+  claim every item in 0..u32(now.items.size) {
+    if earlier.class_at(item) == class { now.items[stretch.start..stretch.end].has(item) }
+  }
+}
+
+internal proof fn are_all_alone(partition: Partition) {
+  require partition.class_count() == partition.items.size
+  claim every item in 0..partition.items.size {
+    partition.first_member(partition.class_at(item)) == item
+  }
+
+  classes = range_list(0, partition.class_count())
+  pigeonhole_in_range(classes, class => Int(partition.first_member(class)), 0, partition.items.size)
 }

@@ -142,6 +142,16 @@ pub spec fn Account.continues(self, earlier: Account) -> Bool {
     and earlier.paths.is_prefix_of(@paths)
 }
 
+// The same, along with what follows from it: no two objects have been joined.
+pub spec fn Account.refines(self, earlier: Account) -> Bool {
+  (was, now) = (earlier.latest().classes, @latest().classes)
+  @continues(earlier) and every a, class in now {
+    every b, other in now {
+      if class == other { was[a] == was[b] }
+    }
+  }
+}
+
 // Where the path of this number leads an object.
 pub spec fn Account.end_of(self, object: Int, path: Int) -> End {
   @world.end_of(object, @paths.get(path) else [])

@@ -13,7 +13,13 @@ fn check_follow_ups(world: [PlainObject]) {
   var first = kind_count, end = partition.class_count()
   var largest_allowed = List.filled(world.size, world.size)
   while first < end {
-    follower.run_round(edit partition, edit history, first, end)
+    follower.run_round(
+      edit partition,
+      edit history,
+      first,
+      end,
+      proof_only(RoundStart.after(0, follower.incoming.live, partition, history.account)),
+    )
     for members in follower.members.chunks_by(member => member.splitter) {
       for member in members {
         expect members.size <= largest_allowed[member.object]

@@ -7,15 +7,17 @@
 //
 // A round's splitters are the classes that the last round made. That way, round k parts just the
 // objects whose nearest difference is k links away, which is what makes the paths shortest.
-import ../partition { Partition }
-import ./follower { Follower }
+import ../partition { Partition, are_all_alone }
+import ./account { Account }
+import ./follower { Follower, RoundStart, is_current }
 import ./history { History }
 import ./incoming { Incoming }
 import ./live { LiveLinks }
 import ./objects { Graph }
 import ./scanner { OverBudget }
-import ./stability { RoundTimes }
+import ./stability
 import ./start
+import ./timeline
 
 // How the rounds are run. This changes the speed, but no class and no path's length.
 pub data Tuning { max_scans: Size, scan_budget: Size, batch_size: Size }
@@ -33,17 +35,20 @@ pub fn usual_tuning(object_count: Size) -> Tuning {
 }
 
 pub fn refine(graph: Graph, tuning: Tuning) -> (Partition, History) {
+  claim is_current(result.0, result.1) and result.1.account.world == graph.world()
+  claim stability.is_final(result.1.account.latest(), graph.world())
+
   (started, kind_count) = start.by_shape(graph)
+  spec initial = started.history.account
   var cutter = started, first = kind_count
   var end = cutter.history.class_count()
   links = LiveLinks(graph)
-  spec initial = cutter.history.account
-  spec var times = RoundTimes { previous: 1, began: initial.timeline.now() }
-  proof stability.shapes_are_stable(links.live, initial.latest(), initial.timeline.stages[1])
+  spec live = links.live
+  spec var round = RoundStart.after(1, live, cutter.partition, initial)
+  proof stability.shapes_are_stable(live, initial.latest(), initial.timeline.stages[1])
   for _ in 0..tuning.max_scans {
     invariant cutter.is_ready_on_objects() and cutter.history.account.continues(initial)
-    invariant times.fit(links.live, cutter.history.account, first, end)
-      and times.began == cutter.history.account.timeline.now()
+    invariant round.live == live and round.has_led_to(cutter.partition, cutter.history, first, end)
 
     if is_finished(cutter.partition, first) { break }
     _ = scanner.run_round(
@@ -52,28 +57,64 @@ pub fn refine(graph: Graph, tuning: Tuning) -> (Partition, History) {
       first,
       end,
       tuning.scan_budget,
-      proof_only(times),
+      proof_only(round.times),
     ) catch OverBudget(_) {
       break
     }
 
     (first, end) = (end, cutter.history.class_count())
-    spec times = RoundTimes { previous: times.began, began: cutter.history.account.timeline.now() }
+    spec round = RoundStart.after(round.times.began, live, cutter.partition, cutter.history.account)
   }
 
   var partition = cutter.partition, history = cutter.history
-  if is_finished(partition, first) { return (partition, history) }
+  if not is_finished(partition, first) {
+    var follower = Follower(Incoming(links), graph.link_name_count(), tuning.batch_size)
+    while not is_finished(partition, first) {
+      decreases (u32.max_value() - first, u32.max_value() - end)
+      invariant follower.is_idle(live) and history.account.continues(initial)
+      invariant round.live == live and round.has_led_to(partition, history, first, end)
 
-  var follower = Follower(Incoming(links), graph.link_name_count(), tuning.batch_size)
-  while not is_finished(partition, first) {
-    follower.run_round(edit partition, edit history, first, end)
-    (first, end) = (end, partition.class_count())
+      follower.run_round(edit partition, edit history, first, end, proof_only(round))
+      (first, end) = (end, partition.class_count())
+      spec round = RoundStart.after(round.times.began, live, partition, history.account)
+    }
   }
 
+  proof nothing_is_left(round, initial, partition, history, first, end)
   (partition, history)
 }
 
 // Whether there are no splitters left, or nothing for them to split.
 fn is_finished(partition: Partition, first_splitter: Size) -> Bool {
   partition.class_count() <= first_splitter or partition.class_count() == partition.items.size
+}
+
+proof fn nothing_is_left(
+  round: RoundStart,
+  initial: Account,
+  partition: Partition,
+  history: History,
+  first: Size,
+  end: Size,
+) {
+  require round.has_led_to(partition, history, first, end), is_finished(partition, first)
+  require history.account.continues(initial), initial.latest().has_one_shape_each(round.live.world)
+  claim stability.is_final(history.account.latest(), round.live.world)
+
+  (line, last) = (history.account.timeline, history.account.latest())
+  prove every a, class in last.classes {
+    every b, other in last.classes {
+      if class == other { initial.latest().classes[a] == initial.latest().classes[b] }
+    }
+  } by {
+    timeline.were_together(line, initial.timeline.now(), line.now(), a, b)
+  }
+
+  if partition.class_count() == partition.items.size {
+    are_all_alone(partition)
+  } else {
+    prove last == round.stage and last == line.stages[round.times.previous]
+  }
+
+  stability.is_final_if_stable(round.live, last)
 }

@@ -122,25 +122,43 @@ proof fn has_names_of(live: Live, stage: Stage, a: Int, b: Int) {
   }
 }
 
-// Whether refining has nothing left to split.
-pub spec fn Live.is_final(self, stage: Stage) -> Bool {
-  stage.has_one_shape_each(@world) and @is_stable(stage, stage)
+// Whether the members of each class are matched, and any link leads them to objects that are too.
+pub spec fn is_final(stage: Stage, world: World) -> Bool {
+  opaque
+  stage.classes.size == world.size() and every a in 0..u32(world.size()) {
+    every b in 0..u32(world.size()) {
+      if stage.classes[a] == stage.classes[b] {
+        world.kinds[a] == world.kinds[b] and every name: LinkName {
+          are_matched(world.next(a, name), world.next(b, name), stage, world)
+        }
+      }
+    }
+  }
 }
 
-// Whether both are missing, or they have one kind, and either share a class or can't have links.
-pub spec fn Live.are_matched(self, stage: Stage, left: Object?, right: Object?) -> Bool {
+// Whether both are missing, or they have one kind, and either share a class or have no links.
+pub spec fn are_matched(left: Object?, right: Object?, stage: Stage, world: World) -> Bool {
   a = left else return right is none
   b = right else return false
-  max(a, b) < @world.size()
-    and @world.kinds[a] == @world.kinds[b]
-    and (stage.classes.get(a) == stage.classes.get(b) or not is_live(a, @world, @has_links))
+  max(a, b) < world.size()
+    and world.kinds[a] == world.kinds[b]
+    and (stage.classes.get(a) == stage.classes.get(b)
+      or (world.links[a].is_empty() and world.links[b].is_empty()))
 }
 
-pub proof fn stay_matched(live: Live, stage: Stage, a: Object, b: Object, name: LinkName) {
-  require live.is_final(stage), live.are_matched(stage, a, b)
-  claim live.are_matched(stage, live.world.next(a, name), live.world.next(b, name))
+pub proof fn is_final_if_stable(live: Live, stage: Stage) {
+  require stage.has_one_shape_each(live.world), live.is_stable(stage, stage)
+  claim is_final(stage, live.world)
 
-  if stage.classes[a] == stage.classes[b] {
+  prove every a in 0..u32(live.world.size()) {
+    every b in 0..u32(live.world.size()) {
+      every name: LinkName {
+        if stage.classes[a] == stage.classes[b] {
+          are_matched(live.world.next(a, name), live.world.next(b, name), stage, live.world)
+        }
+      }
+    }
+  } by {
     prove live.world.kind_after(a, name) == live.world.kind_after(b, name)
     unfold live.lead_alike(a, b, stage)
   }

@@ -14,6 +14,22 @@ pub spec fn Stage.is_valid(self) -> Bool {
     })
 }
 
+pub spec fn Stage.of(classes: Partition) -> Stage {
+  opaque
+
+  claim result.is_of(classes)
+  claim result.is_valid() by {
+    partition.has_few_classes(classes)
+    prove every class in 0..classes.class_count() {
+      any each in result.classes { each == class }
+    } by {
+      prove result.classes[classes.first_member(class)] == class
+    }
+  }
+
+  Stage { classes: classes.item_classes(), count: max(classes.class_count(), 1) }
+}
+
 pub spec fn Stage.is_of(self, partition: Partition) -> Bool {
   @count == max(partition.class_count(), 1)
     and @classes.size == partition.items.size
