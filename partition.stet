@@ -331,6 +331,9 @@ internal type Finished {
 
 internal fn Partition.finish(take self, note_of: pure fn(Class) -> u32) -> Finished {
   claim identical(result.original, self)
+  claim every item, note in result.notes() {
+    if note_of(@class_at(item)) returns wanted { note == wanted }
+  }
 
   original: ProofOnly<Partition> = proof_only(self)
   Partition { items, places: placed, classes, .. } = take self
@@ -347,6 +350,8 @@ internal fn Finished.class_count(self) -> Size { @classes.size }
 internal fn Finished.class_of(self, item: Item) -> Class { @places[item].class }
 
 internal fn Finished.note_of(self, item: Item) -> u32 { @places[item].position }
+
+internal spec fn Finished.notes(self) -> [u32] { @places.map(place => place.position) }
 
 internal fn Finished.members(self, class: Size) -> [Item] {
   claim result.size > 0 and result.all_distinct(item => item)

@@ -9,6 +9,7 @@ import ./src/difference
 import ./src/history { History }
 import ./src/hopcroft
 import ./src/objects
+import ./src/stability
 
 pub type NamedLink = objects.NamedLink
 
@@ -27,10 +28,13 @@ pub type Classes {
   partition: Finished,  // Each object's note is the parent of its class.
   history: History,
 }
-  claim @partition.original.items.size == @graph.object_count()
+  claim difference.are_true_of(@graph, @partition, @history)
+  claim stability.is_final(@history.account.latest(), @history.account.world)
 
 // Takes O(n + m log n) time and O(n + m) memory for n objects and m links.
 pub fn refine(take graph: Graph) -> Classes {
+  claim identical(result.graph, graph)
+
   (partition, history) = hopcroft.refine(graph, hopcroft.usual_tuning(graph.object_count()))
   Classes { graph, partition: partition.finish(class => history.parent(class)), history }
 }
@@ -65,6 +69,16 @@ pub fn Classes.members(self, class: Size) -> [Object] {
 pub fn Classes.are_interchangeable(self, left: Object, right: Object) -> Bool {
   require left < @graph.object_count(), right < @graph.object_count()
 
+  // Every sequence of link names leads both to one kind, or is missing from both. For any other two
+  // objects, `difference` finds a sequence that doesn't.
+  claim every path: List<Text> {
+    if result {
+      @graph.kind_reached(left, path) == @graph.kind_reached(right, path)
+    }
+  } by {
+    difference.there_is_none(@graph, @history.account.latest(), left, right, path)
+  }
+
   @class_of(left) == @class_of(right)
 }
 
@@ -74,6 +88,9 @@ pub fn Classes.difference(self, left: Object, right: Object) -> Difference? {
   require left < @graph.object_count(), right < @graph.object_count()
 
   claim (result is none) == (@class_of(left) == @class_of(right))
+  claim if result is some(found) { found.shows(@graph, left, right) }
+  claim never panics
+  claim terminates
 
   if @are_interchangeable(left, right) { return none }
   difference.find(@graph, @partition, @history, left, right)

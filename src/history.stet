@@ -162,12 +162,22 @@ inline fn History.contrast_of(self, class: Size) -> Contrast {
   @contrasts[@numberings[class / 64].number(class % 64)]
 }
 
-pub inline fn History.each_name(self, path: PathNumber, visit: fn(LinkName)) {
-  var rest = path
+pub inline fn History.step(self, path: PathNumber) -> Step { @steps[path] }
+
+pub inline fn History.length(self, path: PathNumber) -> Size {
+  proved require path < @paths.size
+  claim result <= path
+
+  var rest = path, length: Size = 0
   while rest != empty_path {
-    visit(@steps[rest].name)
+    decreases rest
+    invariant length + rest <= path
+
     rest = @steps[rest].rest
+    length += 1
   }
+
+  length
 }
 
 // The class that a class's members were in when there were only `limit` classes.

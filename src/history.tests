@@ -22,9 +22,8 @@ test "two classes were parted by the first cut between their ancestors" {
   expect history.parting_of(left, right) == :contrast(wanted)
   expect history.parting_of(right, left) == :contrast(wanted.flipped())
 
-  var names = List<LinkName>()
-  history.each_name(second, name => names.push(name))
-  expect names == [8, 7]
+  step = history.step(second)
+  expect history.length(second) == 2 and [step.name, history.step(step.rest).name] == [8, 7]
 }
 
 test "each class keeps its own contrast, however many in a row share one" (runs: List<u8>) {

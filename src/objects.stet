@@ -274,6 +274,7 @@ pub fn Graph.kind(self, object: Object) -> Str {
 pub fn Graph.follow(self, from: Object, name: Str) -> Object? {
   require from < @object_count()
 
+  claim result == @target(from, name)
   claim every to: Object { (result == to) == @has(NamedLink { from, name, to }) }
 
   @layouts.target(from, try @link_names.number(name))
@@ -283,7 +284,7 @@ pub fn Graph.follow(self, from: Object, name: Str) -> Object? {
 pub fn Graph.kind_at(self, from: Object, path: [Text]) -> Str? {
   require from < @object_count()
 
-  claim result == @kind_or_none(@reached(from, path))
+  claim result == @kind_reached(from, path)
 
   var object: Object? = from
   for done, name in path {
@@ -292,17 +293,28 @@ pub fn Graph.kind_at(self, from: Object, path: [Text]) -> Str? {
     if object is some(current) { object = @follow(current, name) }
   }
 
-  @kind_or_none(object)
+  @kind(try object)
+}
+
+// What `follow` returns.
+pub spec fn Graph.target(self, from: Object, name: Str) -> Object? {
+  @world().next(from, u32(try @link_texts().find(name)))
 }
 
 // The object that a sequence of link names leads to.
 pub spec fn Graph.reached(self, from: Object, path: [Text]) -> Object? {
+  claim if from < @object_count() and result is some(object) { object < @object_count() }
+
   name = path.last() else return from
-  previous = try @reached(from, path[..path.size - 1])
-  if previous < @object_count() { @follow(previous, name) } else { none }
+  @target(try @reached(from, path[..path.size - 1]), name)
 }
 
-internal fn Graph.kind_or_none(self, object: Object?) -> Str? { @kind(try object) }
+// What `kind_at` returns.
+pub spec fn Graph.kind_reached(self, from: Object, path: [Text]) -> Text? {
+  @kinds().get(try @reached(from, path))
+}
+
+internal spec fn Graph.link_texts(self) -> [Text] { @link_names.texts() }
 
 internal fn Graph.kind_count(self) -> Size { @kind_names.count() }
 
