@@ -11,14 +11,13 @@ import ./src/hopcroft
 import ./src/objects
 import ./src/stability
 
-pub type NamedLink = objects.NamedLink
-
 pub type AmbiguousLink = objects.AmbiguousLink
 pub type Builder = objects.Builder
 pub type Class = partition.Class
 pub type Difference = difference.Difference
 pub type Full = objects.Full
 pub type Graph = objects.Graph
+pub type NamedLink = objects.NamedLink  // Only claims use this.
 pub type Object = objects.Object
 
 // A graph's objects, in classes that are numbered from 0. Two objects share a class exactly when

@@ -67,21 +67,55 @@ pub fn refine(graph: Graph, tuning: Tuning) -> (Partition, History) {
   }
 
   var partition = cutter.partition, history = cutter.history
-  if not is_finished(partition, first) {
-    var follower = Follower(Incoming(links), graph.link_name_count(), tuning.batch_size)
-    while not is_finished(partition, first) {
-      decreases (u32.max_value() - first, u32.max_value() - end)
-      invariant follower.is_idle(live) and history.account.continues(initial)
-      invariant round.live == live and round.has_led_to(partition, history, first, end)
+  if is_finished(partition, first) {
+    proof nothing_is_left(round, initial, partition, history, first, end)
+    return (partition, history)
+  }
 
-      follower.run_round(edit partition, edit history, first, end, proof_only(round))
-      (first, end) = (end, partition.class_count())
-      spec round = RoundStart.after(round.times.began, live, partition, history.account)
-    }
+  follower = Follower(Incoming(links), graph.link_name_count(), tuning.batch_size)
+  follow_to_the_end(
+    follower,
+    edit partition,
+    edit history,
+    (first, end),
+    proof_only(round),
+    proof_only(initial),
+  )
+  (partition, history)
+}
+
+fn follow_to_the_end(
+  take follower: Follower,
+  edit partition: Partition,
+  edit history: History,
+  splitters: (Size, Size),
+  current: ProofOnly<RoundStart>,
+  initial: ProofOnly<Account>,
+) {
+  spec live = current.live
+
+  proved require follower.is_idle(live)
+    and current.has_led_to(partition, history, splitters.0, splitters.1)
+  proved require history.account.continues(initial)
+    and initial.latest().has_one_shape_each(live.world)
+  claim is_current(partition, history) and history.account.world == live.world
+  claim stability.is_final(history.account.latest(), live.world)
+  claim terminates
+
+  var first = splitters.0, end = splitters.1
+  spec var round = current
+  while not is_finished(partition, first) {
+    decreases (u32.max_value() - first, u32.max_value() - end)
+    invariant follower.is_idle(live) and history.account.continues(initial)
+    invariant round.live == live and round.has_led_to(partition, history, first, end)
+    invariant first <= end <= max(partition.class_count(), 1) <= u32.max_value()
+
+    follower.run_round(edit partition, edit history, first, end, proof_only(round))
+    (first, end) = (end, partition.class_count())
+    spec round = RoundStart.after(round.times.began, live, partition, history.account)
   }
 
   proof nothing_is_left(round, initial, partition, history, first, end)
-  (partition, history)
 }
 
 // Whether there are no splitters left, or nothing for them to split.

@@ -20,7 +20,7 @@ const max_probes = 3
 pub type Names { seen: Map<Text, ()>, cache: List<Entry> }
   claim every entry in @cache {
     entry == vacant
-      or (entry.number < @seen.size and entry.outline.is_of(@seen.key_at(entry.number)))
+      or (entry.number < @seen.size and entry.outline.is_of(@seen.keys()[entry.number]))
   }
 
 pub fn Names.new() -> Names {

@@ -69,6 +69,7 @@ pub type Builder {
       and pattern.shape.kind == kind
       and pattern.targets.is_empty()
   }
+  claim @links_and_kinds == @given.size + @unlinked.size
   // So the layouts' numbers can't run out before the Builder is Full.
   claim @graph.layouts.count() + @waiting.sum(links => links.size) <= @links_and_kinds
 

@@ -331,6 +331,8 @@ fn Round.examine(
     scan.covers(findings.all[start..], object, not findings.has_unlisted)
   }
 
+  claim terminates
+
   if findings.cost() > findings.budget { fail OverBudget {} }
 
   var is_marked = false
@@ -493,6 +495,7 @@ fn split_by(findings: [Findings], edit cutter: Cutter) {
   proved require cutter.is_ready_on_objects() and markings.are_true(all, before)
   claim cutter.is_ready_on_objects() and cutter.continues(old cutter)
   claim markings.have_split(all, markings.beyond_every_rank(), before, cutter.history.account)
+  claim terminates
 
   runs = sorted_runs(findings)
   var at: Size = 0

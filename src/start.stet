@@ -215,6 +215,7 @@ fn cut_by_link(edit cutter: Cutter, graph: Graph, shapes: [ShapeNumber]) {
   claim is_ready_on_shapes(cutter, graph, shapes)
     and cutter.history.account.continues(old cutter.history.account)
   claim cutter.history.account.latest().has_one_shape_each(world)
+  claim terminates
 
   links = sorted_links(graph, shapes, proof_only(item_of))
   var at: Size = 0

@@ -4,7 +4,6 @@ import refinery { Classes, Difference, Object }
 import ./model { PlainObject }
 import ./worlds { interwoven_world, numbered_world, random_world }
 
-// A claim on `difference` itself would be tried on made-up Classes, which no caller can have.
 fn checked_difference(classes: Classes, left: Object, right: Object) -> Difference? {
   found = try classes.difference(left, right)
   expect found.left_kind == classes.graph.kind_at(left, found.path)
