@@ -9,7 +9,7 @@ import ./src/difference
 import ./src/history { History }
 import ./src/hopcroft
 import ./src/objects
-import ./src/stability
+import ./src/proofs/stability
 
 pub type AmbiguousLink = objects.AmbiguousLink
 pub type Builder = objects.Builder

@@ -4,7 +4,7 @@
 // each share of the items is sorted by itself first, and is then copied a class at a time.
 import parallel
 import ../partition { Class, Item, Place, Stretch }
-import ./counting
+import ./proofs/counting
 import ./rows { Rows }
 import ./shares
 

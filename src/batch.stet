@@ -3,7 +3,7 @@
 // Most splitters are small. Handling many together gives the marking loop a long list to look ahead
 // in, so that its cache misses overlap.
 import ../partition { Class }
-import ./counting
+import ./proofs/counting
 import ./objects { LinkName, Object }
 
 // The link of this name from this object leads into the splitter.

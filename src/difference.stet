@@ -3,9 +3,9 @@ import ../partition { Finished }
 import ./follower
 import ./history { Contrast, End, History, Origin, Pair, empty_path, missing }
 import ./objects { Graph, LinkName, Object }
-import ./rewinding
-import ./stability
-import ./timeline { Stage }
+import ./proofs/rewinding
+import ./proofs/stability
+import ./proofs/timeline { Stage }
 
 // Following `path` from each of two objects leads to these kinds, which differ. A kind is none if
 // the path's last link is missing on that side. The path is empty if the objects' own kinds differ.

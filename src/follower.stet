@@ -3,13 +3,13 @@
 // This suits any graph. Its splits only record a link's name, since knowing their whole paths would
 // mean following a link once for each cut that its target has been through.
 import ../partition { Class, Partition, Split, Stretch, holds_earlier_class }
-import ./account { Account }
+import ./proofs/account { Account }
 import ./batch { Arrival, Batch }
 import ./history { History }
 import ./incoming { Incoming }
 import ./objects { LinkName, Object }
-import ./stability { Live, RoundTimes }
-import ./timeline { Stage }
+import ./proofs/stability { Live, RoundTimes }
+import ./proofs/timeline { Stage }
 
 // How many steps ahead of its use something is prefetched.
 const lookahead = 12

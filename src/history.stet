@@ -5,11 +5,11 @@
 // needn't read the graph. Cuts share them, and a class only takes about four bytes of its own.
 // The Follower's cuts, which come last, only have the first link of their path.
 import ../partition { Class }
-import ./account { Account }
+import ./proofs/account { Account }
 import ./objects { Kind, LinkName, Object }
-import ./rewinding { Rewound }
-import ./timeline
-import ./world { World }
+import ./proofs/rewinding { Rewound }
+import ./proofs/timeline
+import ./proofs/world { World }
 
 // What a path leads to, which is a Kind or `missing`. No kind has that number, as no object does.
 pub type End = u32

@@ -8,16 +8,16 @@
 // A round's splitters are the classes that the last round made. That way, round k parts just the
 // objects whose nearest difference is k links away, which is what makes the paths shortest.
 import ../partition { Partition, are_all_alone }
-import ./account { Account }
+import ./proofs/account { Account }
 import ./follower { Follower, RoundStart, is_current }
 import ./history { History }
 import ./incoming { Incoming }
 import ./live { LiveLinks }
 import ./objects { Graph }
 import ./scanner { OverBudget }
-import ./stability
+import ./proofs/stability
 import ./start
-import ./timeline
+import ./proofs/timeline
 
 // How the rounds are run. This changes the speed, but no class and no path's length.
 pub data Tuning { max_scans: Size, scan_budget: Size, batch_size: Size }

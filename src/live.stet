@@ -4,7 +4,7 @@
 // good. The rest are copied into one list, which is quicker to read than the layouts are.
 import ./layouts { Layout, Pattern, Slot, Target }
 import ./objects { Graph, LinkEnd, LinkName, Object }
-import ./stability { Live }
+import ./proofs/stability { Live }
 
 pub data LiveLink { name: LinkName, target: Target, is_near: Bool }
 

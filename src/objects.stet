@@ -2,7 +2,7 @@
 import ./layouts { Layout, Layouts, Shape }
 import ./names { Names }
 import ./packing { Conflict, Link, block_size }
-import ./world { World }
+import ./proofs/world { World }
 
 // Objects are numbered from 0, in the order in which they were added.
 pub type Object = u32

@@ -3,7 +3,7 @@
 // A block's links fit in the processor's cache while they're sorted. Blocks are matched with the
 // known layouts on all cores, and then one core adds the layouts that are new.
 import parallel
-import ./counting
+import ./proofs/counting
 import ./layouts { Layout, Layouts, Pattern, Shape, ShapeNumber, Slot, Target }
 import ./objects { LinkEnd, LinkName, Object }
 import ./rows { Rows }

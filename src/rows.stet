@@ -1,5 +1,5 @@
 // Many short lists, stored end to end in one array.
-import ./counting
+import ./proofs/counting
 
 // Row r is values[starts[r]..starts[r + 1]].
 pub data Rows<T: Plain> { starts: List<u32>, values: List<T> }

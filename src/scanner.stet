@@ -12,14 +12,14 @@ import ../partition { Class, Partition }
 import ./cutter { Cutter, Plan }
 import ./history { Contrast, History, Pair, Step }
 import ./live { LiveLink, LiveLinks }
-import ./markings { Marking }
+import ./proofs/markings { Marking }
 import ./norms { Norms }
 import ./objects { LinkName, Object }
-import ./rewinding
-import ./scanning { Part, Scan }
+import ./proofs/rewinding
+import ./proofs/scanning { Part, Scan }
 import ./shares
-import ./stability { RoundTimes }
-import ./timeline
+import ./proofs/stability { RoundTimes }
+import ./proofs/timeline
 
 // The objects are divided into this many shares, unless that would make them tiny.
 const max_shares = 32

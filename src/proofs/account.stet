@@ -1,8 +1,8 @@
 // A true account of why each class was cut. Only proofs keep this, and a History is true if it
 // records one.
-import ../partition { Class }
-import ./history { Contrast, End, no_contrast }
-import ./objects { LinkName }
+import ../../partition { Class }
+import ../history { Contrast, End, no_contrast }
+import ../objects { LinkName }
 import ./timeline { Stage, Timeline }
 import ./world { World }
 

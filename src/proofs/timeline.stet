@@ -1,5 +1,5 @@
 // Which class each object was in at each stage of a refinement. Only proofs keep this.
-import ../partition { Class, Partition }
+import ../../partition { Class, Partition }
 import ./world { World }
 
 // Each object's class, and the number of classes.

@@ -1,6 +1,6 @@
 // A graph as the proofs of the refinement see it, with no layouts and no text.
-import ./history { End, missing }
-import ./objects { Kind, LinkEnd, LinkName, Object }
+import ../history { End, missing }
+import ../objects { Kind, LinkEnd, LinkName, Object }
 
 // Each object's kind and links.
 pub spec type World { pub readonly kinds: List<Kind>, pub readonly links: List<List<LinkEnd>> }
