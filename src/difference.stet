@@ -62,13 +62,20 @@ pub fn find(
         proof follows_link(graph, left, walked, name)
         proof follows_link(graph, right, walked, name)
         walked.push(graph.link_name(name))
-        a = graph.layouts.target(a, name) else never
-        b = graph.layouts.target(b, name) else never
+        (a, b) = (target(graph, a, name), target(graph, b, name))
         prove 0 <= rewinding.time_together(line, a, b) < time
         spec time = rewinding.time_together(line, a, b)
       }
     }
   }
+}
+
+fn target(graph: Graph, from: Object, name: LinkName) -> Object {
+  proved require graph.world().next(from, name) is not none
+  claim result == graph.world().next(from, name)
+  claim never panics
+
+  graph.layouts.target(from, name) else never
 }
 
 fn origin(partition: Finished, object: Object) -> Origin {
@@ -91,6 +98,7 @@ fn complete(
   proved require end_after(graph, right, path, history.paths[contrast.path]) == contrast.other_end
   proved require max(left, right) < graph.object_count()
   claim result.shows(graph, left, right)
+  claim never panics
 
   path.reserve_exact(history.length(contrast.path))
   var rest = contrast.path

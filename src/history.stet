@@ -219,6 +219,8 @@ pub inline fn History.parting(self, classes: Pair) -> Parting {
     result.explains(@account, classes.members.0, classes.members.1)
   }
 
+  claim never panics
+
   var pair = classes
   while pair.later() >= @contrasted_count() {
     decreases Int(pair.left.class) + pair.right.class

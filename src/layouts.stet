@@ -123,6 +123,9 @@ pub inline fn Layouts.append_links(self, from: Object, edit links: List<LinkEnd>
 }
 
 pub fn Layouts.target(self, from: Object, name: LinkName) -> Object? {
+  require from < @of_object.size
+
+  claim never panics
   claim if result is some(object) { @links_of(from).has(LinkEnd { name, object }) }
   claim every link in @links_of(from) {
     if link.name == name { result == link.object }
