@@ -189,7 +189,6 @@ internal fn Partition.mark_each(edit self, items: [Item]) {
   }
 
   for at, item in items {
-    invariant @has_classes_of(old self)
     invariant every other in 0..u32(@items.size) {
       @is_marked(other) == (items[..at].has(other) or (old self).is_marked(other))
     }
@@ -238,7 +237,6 @@ pub fn Partition.split(edit self, on_split: fn(Class, Class)) {
       @class_size(item) * (if is_moved { 2 } else { 1 }) <= (old self).class_size(item)
     }
 
-    invariant every listed in @touched { listed < old @classes.size }
     invariant @members_since(old @classes.size) + @marked_count() <= (old self).marked_count()
 
     if @split_last_touched() is some(made) { on_split(class, made) }

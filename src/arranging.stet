@@ -53,7 +53,6 @@ pub fn arrange(
   })
 
   spec sorted = places
-  prove every share in 0..members.size { members[share].starts.size == class_count + 1 }
   prove every share in 0..members.size {
     every item in bounds[share]..bounds[share + 1] {
       sorted[item].class == classes[item] and is_listed(members[share], sorted[item], item)
@@ -114,7 +113,6 @@ inline fn sort_share(
     count += 1
   }
 
-  proof counting.first_start(keys)
   for class in 1..starts.size {
     invariant every each, start in starts {
       start
@@ -125,7 +123,6 @@ inline fn sort_share(
         }
     }
 
-    proof counting.next_start(keys, class - 1)
     starts[class] += starts[class - 1]
   }
 
@@ -163,10 +160,6 @@ fn find_starts(members: [Rows<Item>], class_count: Size) -> (List<Stretch>, List
   for class in 0..class_count {
     invariant end == if class == 0 { 0 } else { stretches[class - 1].end }
     invariant have_room(stretches, members, class)
-    invariant every done in 0..class {
-      stretches[done].end <= end
-        and every earlier in 0..done { stretches[earlier].end <= stretches[done].start }
-    }
 
     invariant starts.size == members.size and every share, own in starts {
       own.size == class_count and every done in 0..class {
@@ -177,13 +170,6 @@ fn find_starts(members: [Rows<Item>], class_count: Size) -> (List<Stretch>, List
     start = end
     for share, sorted in members {
       invariant end == start + gathered(members, class, share).size
-      invariant starts.size == members.size and every each, own in starts {
-        own.size == class_count
-          and (each >= share or own[class] == start + gathered(members, class, each).size)
-          and every done in 0..class {
-            own[done] == stretches[done].start + gathered(members, done, each).size
-          }
-      }
 
       starts[share][class] = end
       end += u32(sorted.row(class).size)
@@ -205,12 +191,6 @@ fn add_starts(edit places: [Place], bounds: [Int], starts: [List<u32>]) {
   }
 
   parallel.parts(edit places, bounds, (share, edit own) => {
-    invariant every done in 0..share {
-      every item in bounds[done]..bounds[done + 1] {
-        is_moved(places[item], (old places)[item], starts[done])
-      }
-    }
-
     invariant every item in bounds[share]..places.size { places[item] == (old places)[item] }
 
     move_share(edit own, starts[share])
@@ -237,6 +217,7 @@ fn join(size: u32, members: [Rows<Item>], stretches: [Stretch]) -> List<Item> {
   bounds = groups.map(class => Int(stretches.get(class)?.start else size))
   var items = List.filled(size, u32(0))
   parallel.parts(edit items, bounds, (group, edit own) => {
+    // Each group leaves the earlier classes where they are.
     invariant every class in 0..groups[group] {
       has_at(items, stretches[class].start, gathered(members, class, members.size))
     }
@@ -270,13 +251,6 @@ inline fn join_group(
   for class in first..end {
     invariant at <= items.size
       and (class >= end or at == stretches[class].start - stretches[first].start)
-    invariant every done in first..class {
-      has_at(
-        items,
-        stretches[done].start - stretches[first].start,
-        gathered(members, done, members.size),
-      )
-    }
 
     spec before = items
     spec start = at

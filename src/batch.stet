@@ -38,6 +38,8 @@ pub fn Batch.add(edit self, arrival: Arrival) {
 
   proof pigeonhole_in_range(@names, name => Int(name), 0, Int(u32.max_value()) + 1)
   spec key = u32(@names.find(arrival.name) else @names.size)
+
+  // Only this name's count goes up.
   proof counting.tallies_one_more(@keys, key)
   edit count = @counts[arrival.name]
   if count == 0 { @names.push(arrival.name) }
@@ -153,7 +155,5 @@ proof fn sorting_groups(batch: Batch, grouped: [Arrival]) {
       (a, b) = (counting.source(keys, earlier), counting.source(keys, later))
       keys[a] < keys[b] or (keys[a] == keys[b] and a < b)
     }
-  } by {
-    counting.keeps_order(keys, counting.source(keys, later), counting.source(keys, earlier))
   }
 }

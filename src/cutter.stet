@@ -431,30 +431,4 @@ proof fn contrasts_are_true(
     plan.path,
     contrasts,
   )
-
-  (bases, classes) = (before.latest().classes, cutter.stage().classes)
-  prove every a, class in classes { class == cutter.class_at(a) and class < contrasts.size }
-  prove every a, class in classes {
-    class < first_piece
-      or (contrasts[class].path == before.paths.size
-        and contrasts[class].end == before.world.end_of(a, plan.path))
-  }
-
-  prove every a, class in classes {
-    every b, other in classes {
-      if bases[a] == bases[b] and class != other {
-        before.world.end_of(a, plan.path) != before.world.end_of(b, plan.path)
-      }
-    }
-  }
-
-  prove every a, class in classes {
-    every b, other in classes {
-      if bases[a] == bases[b] and other < first_piece <= class {
-        contrasts[class].other_end == before.world.end_of(b, plan.path)
-      }
-    }
-  } by {
-    prove cutter.pieces[class - first_piece].parent == other
-  }
 }

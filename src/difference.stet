@@ -178,7 +178,6 @@ pub proof fn there_is_none(graph: Graph, stage: Stage, left: Object, right: Obje
     graph.world(),
   )
 
-  unfold stability.is_final(stage, graph.world())
   if path.size > 0 {
     there_is_none(graph, stage, left, right, path[..path.size - 1])
   }

@@ -413,10 +413,6 @@ proof fn has_whole_splitters(
   require stop == members.size or members[stop].splitter != members[stop - 1].splitter
   require round.are_arrivals_at(arrivals, members[start..stop])
   claim round.are_arrivals(arrivals, low, members[stop - 1].splitter + 1)
-
-  prove every at in start..stop { round.has_arrivals_at(arrivals, members[at]) } by {
-    prove members[start..stop][at - start] == members[at]
-  }
 }
 
 proof fn link_explains_cut(

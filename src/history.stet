@@ -60,7 +60,6 @@ proof fn counts_change(was: Numbering, bit: Int, other: Int) {
     prove shifted == was.changes <<% shift by bits
   } else {
     prove shifted == (was.changes <<% shift) | (u64(1) << (bit + shift)) by bits
-    prove (was.changes <<% shift) >> (bit + shift) == 0 by bits
     counts_one_more(was.changes <<% shift, bit + shift)
   }
 }
@@ -242,7 +241,6 @@ pub inline fn History.parting(self, classes: Pair) -> Parting {
 
   loop {
     decreases Int(pair.left.class) + pair.right.class
-    invariant @has(pair) and not pair.is_joined() and pair.members == classes.members
     invariant pair.later() < @contrasted_count() and if @had_members(classes) { @had_members(pair) }
 
     if @undo_cut(edit pair) is some(contrast) and pair.is_joined() { return :contrast(contrast) }

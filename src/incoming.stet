@@ -168,6 +168,5 @@ proof fn row_leads_to(sorted: Rows<LinkEnd>, live: Live, to: Object) {
     input = listed(live, from + 1).size - at - 1
     is_listed(live, live.links.size, u32(from), at)
     counting.place(keys, input)
-    prove row[counting.position(keys, input) - start] == LinkEnd { ..link, object: u32(from) }
   }
 }

@@ -116,8 +116,6 @@ pub inline fn Layouts.append_links(self, from: Object, edit links: List<LinkEnd>
 
   (slots, targets) = @links(@of_object[from])
   for at, slot in slots {
-    invariant links == old links + @links_of(from)[..at]
-
     links.push(LinkEnd { name: slot.name, object: decode(from, targets[at], slot.is_near) })
   }
 }
@@ -147,11 +145,6 @@ pub inline fn Layouts.fits(self, layout: Layout, from: Object, links: [LinkEnd])
   (slots, targets) = @links(layout)
   if slots.size != links.size { return false }
   for at, slot in slots {
-    invariant every done in 0..at {
-      @patterns[layout].links_from(from)[done] == links[done]
-        and @object_kinds.get(links[done].object) == slots[done].kind
-    }
-
     LinkEnd { name, object: to } = links[at]
     if slot.name != name
         or decode(from, targets[at], slot.is_near) != to

@@ -117,11 +117,7 @@ proof fn keeps_live_links(pattern: Pattern, object: Object, live: Live, count: I
   claim ends_of(kept(pattern, live.has_links, count), object)
     == stability.only_live(pattern.links_from(object)[..count], live.world, live.has_links)
 
-  if count > 0 {
-    keeps_live_links(pattern, object, live, count - 1)
-    links = pattern.links_from(object)
-    prove links[..count] == links[..count - 1] + [links[count - 1]]
-  }
+  if count > 0 { keeps_live_links(pattern, object, live, count - 1) }
 }
 
 proof fn lists_live_links(graph: Graph, live: Live, starts: [Size], links: [LiveLink]) {

@@ -66,8 +66,6 @@ inline fn Share.new(round: Round, first: Size, end: Size) -> Share {
 
   var share = Share {}
   for class in first..end {
-    invariant share.is_below(round.end)
-
     stretch = round.partition.stretch(class)
     if stretch.end - stretch.start >= min_class_size { share.sample(round, class) }
   }
@@ -82,8 +80,6 @@ fn Share.sample(edit self, round: Round, class: Size) {
   members = round.partition.members(class)
   start = @usual.size
   for at in 0..round.links.from(members[0]).size {
-    invariant @is_below(round.end)
-
     a = reached_by(round, members[0], at)
     b = reached_by(round, members[members.size / 2], at)
     c = reached_by(round, members[members.size - 1], at)

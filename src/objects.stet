@@ -192,10 +192,8 @@ pub fn Builder.build(take self) -> Graph fails AmbiguousLink {
     }
   }
 
-  spec original = self
   var start: Size = 0
   while start < @waiting.size {
-    invariant @was_given_same(original)
     invariant every block, links in @waiting { block >= start or links.is_empty() }
 
     _ = @pack(start, min(start + max_wave, @waiting.size))

@@ -63,9 +63,7 @@ pub fn pack(
   }
 
   drafts = parallel.filled_by(blocks.size, at => Draft(layouts, first_block + at, blocks[at], all))
-  prove every at, draft in drafts { draft.is_of(before, first_block + at, blocks[at], all) }
   for at, draft in drafts {
-    invariant layouts.extends(before) and has_only(layouts, all)
     invariant layouts.count() <= before.count() + blocks[..at].sum(links => links.size)
     invariant every object in 0..layouts.of_object.size {
       if drafts.all(each => each.conflict is none) {
@@ -104,7 +102,6 @@ fn Draft.new(known: Layouts, block: Size, links: [Link], all: ProofOnly<List<Lin
 
   var scratch = Scratch {}, previous: Object? = none, guess: Layout = 0
   for at in 0..before.size {
-    invariant draft.first == first and draft.layouts.size == before.size
     invariant draft.can_apply(known) and draft.surprises.size <= grouped.starts[at]
     invariant every surprise in draft.surprises { surprise.object < first + at }
     invariant if draft.conflict is some(conflict) { is_among(conflict, all) }
@@ -112,14 +109,11 @@ fn Draft.new(known: Layouts, block: Size, links: [Link], all: ProofOnly<List<Lin
       merges(draft.links[done], u32(first + done), known, links, all, draft.conflict is none)
     }
 
-    invariant every later in at..before.size { draft.links[later] == known.links_of(first + later) }
-    invariant outgoing.starts == grouped.starts and outgoing.values.size == grouped.values.size
     invariant every later in grouped.starts[at]..grouped.values.size {
       outgoing.values[later] == grouped.values[later]
     }
 
     edit given = outgoing.row(at)
-    prove given == grouped.row_or_empty(at)
     prove are_from(given, first + at, links)
     if given.is_empty() { continue }
     sort_by_name(edit given)
@@ -164,7 +158,6 @@ inline fn by_object(links: [Link], first: Object, count: Size) -> Rows<LinkEnd> 
       if links[input].from == first + at { row.has(links[input].end()) }
     } by {
       counting.place(keys, input)
-      prove row[counting.position(keys, input) - counting.start(keys, at)] == links[input].end()
     }
   }
 
@@ -203,7 +196,6 @@ fn Draft.add_surprise(
   describe(edit scratch.shape, known, object, scratch.links)
   spec pattern = pattern_of(scratch.shape, object, scratch.links)
   prove pattern.links_from(object) == scratch.links
-  prove merges(scratch.links, object, known, block, all, conflict is none)
 
   found = search(known, object, scratch, edit @new_targets, edit @new_shapes)
   @surprises.push(Surprise { object, previous, found, pattern: proof_only(pattern) })
@@ -234,7 +226,6 @@ inline fn merge(
   links.clear()
   links.extend(given)
   known.append_links(object, edit links)
-  prove includes(links, given) and includes(links, known.links_of(object))
   if links.size > given.size { sort_by_name(edit links) }
   conflict = find_conflict(links)
   spec sorted = links
@@ -283,8 +274,6 @@ inline fn search(
   }
 
   for at, slot in shape.slots {
-    invariant new_targets == old new_targets + pattern.targets[..at]
-
     new_targets.push(layouts.encode(object, links[at].object, slot.is_near))
   }
 
@@ -347,7 +336,6 @@ inline fn sort_by_name(edit links: [LinkEnd]) {
     var at = next
     while at > 0 and links[at - 1].name > link.name {
       invariant 0 <= at <= next and is_permutation(links.with_item_at(at, link), old links)
-      invariant every kept in 0..at { links[kept] == before[kept] }
       invariant every moved in at + 1..next + 1 {
         links[moved] == before[moved - 1] and links[moved].name > link.name
       }
@@ -371,10 +359,6 @@ fn find_conflict(links: [LinkEnd]) -> LinkName? {
   }
 
   for at in 1..links.size {
-    invariant every a in 0..min(at, links.size) {
-      every b in 0..a { links[a].name != links[b].name or links[a] == links[b] }
-    }
-
     if links[at - 1].name == links[at].name and links[at - 1].object != links[at].object {
       return links[at].name
     }

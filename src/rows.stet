@@ -63,15 +63,14 @@ pub inline fn add_up(edit counts: [u32], keys: ProofOnly<List<u32>>) {
     end == counting.start(keys, key) + counting.tally(keys, key, keys.size)
   }
 
-  proof counting.first_start(keys)
   for next in 1..counts.size {
+    // The counts before `next` have become ends.
     invariant every key, count in counts {
       count
         == counting.tally(keys, key, keys.size)
           + if key < next { counting.start(keys, key) } else { 0 }
     }
 
-    proof counting.next_start(keys, next - 1)
     counts[next] += counts[next - 1]
   }
 }

@@ -120,9 +120,7 @@ pub fn run_round(
 
   spec began = before.timeline.stages[times.began]
   spec objects = scanned(none, links)
-  prove every object in 0..u32(objects.size) { objects.has(object) } by {
-    prove objects[object] == object
-  }
+  prove every object in 0..u32(objects.size) { objects.has(object) }
 
   findings = Round(links, cutter, first, end, budget, times).scan(none, :first_link)
   split_by(findings, edit cutter)
@@ -192,13 +190,7 @@ fn Round.scan(self, only: [Object]?, extent: Extent) -> List<Findings> {
   })
 
   var findings = List<Findings>()
-  for share, outcome in take outcomes {
-    invariant findings.size == share and every at in 0..share {
-      scan.has_part(findings[at].part(objects[bounds[at]..bounds[at + 1]]))
-    }
-
-    findings.push(outcome else fail OverBudget {})
-  }
+  for outcome in take outcomes { findings.push(outcome else fail OverBudget {}) }
 
   if findings.sum(share => share.cost()) > @budget { fail OverBudget {} }
   proof shares_join(scan, findings, objects, bounds, share_count)
@@ -245,11 +237,10 @@ inline fn Round.scan_share(
       ) catch OverBudget(_) {
         return none
       }
-
-      prove objects[start..at + 1] == objects[start..at] + [object]
     }
   } else {
     for at in start..end {
+      // Both loops keep the same rule.
       invariant scan.has_part(findings.part(objects[start..at]))
 
       object = object_at(only, at)
@@ -263,8 +254,6 @@ inline fn Round.scan_share(
       ) catch OverBudget(_) {
         return none
       }
-
-      prove objects[start..at + 1] == objects[start..at] + [object]
     }
   }
 
@@ -292,7 +281,6 @@ inline fn Round.visit(
   if @may_be_odd(object, norm, scan) { @examine(object, norm, extent, edit findings, scan) }
   spec own = Part { ..findings.part([object]), all: findings.all[old findings.all.size..] }
   proof scanning.joins(scan, (old findings).part(earlier), own)
-  prove findings.part(earlier + [object]) == (old findings).part(earlier).joined(own)
 }
 
 // A quick test that clears most objects.
@@ -761,6 +749,5 @@ proof fn shares_join(
       findings[last].part(objects[bounds[last]..bounds[count]]),
     )
     scanning.joins(scan, first, second)
-    prove first.joined(second) == part_of(findings[..count], objects[..bounds[count]])
   }
 }

@@ -112,9 +112,6 @@ fn shapes_in_use(layouts: Layouts) -> List<ShapeNumber> {
   for shape in 0..u32(layouts.shape_count()) {
     invariant every each in shapes { each < shape and used.has(each) }
     invariant every each in used { each >= shape or shapes.has(each) }
-    invariant every later, each in shapes {
-      every earlier in 0..later { shapes[earlier] < each }
-    }
 
     if seen.any(is_seen => is_seen[shape]) { shapes.push(shape) }
   }
@@ -136,16 +133,7 @@ inline fn shapes_among(layouts: Layouts, first: Int, end: Int) -> List<Bool> {
   }
 
   var is_seen = List.filled(layouts.shape_count(), false)
-  for object in first..end {
-    invariant every done in first..object { is_seen.get(used[done]) == true }
-    invariant every shape in 0..is_seen.size {
-      if is_seen[shape] {
-        any each in used { each == shape }
-      }
-    }
-
-    is_seen[layouts.shape_of(u32(object))] = true
-  }
+  for object in first..end { is_seen[layouts.shape_of(u32(object))] = true }
 
   is_seen
 }
@@ -166,7 +154,6 @@ fn cut_by_kind(edit cutter: Cutter, graph: Graph, shapes: [ShapeNumber]) {
     invariant cutter.follows(plan)
       and cutter.partition.has_no_marks()
       and cutter.partition.items.size == shapes.size
-    invariant identical(cutter.history, old cutter.history) and cutter.item_of == old cutter.item_of
     invariant cutter.done.size == kind
       and every end, mark in cutter.done { mark.end == end and mark.unmarked_end == missing }
 
@@ -193,8 +180,6 @@ fn items_by_kind(kinds: [Kind], kind_count: Size) -> Rows<Item> {
   } by {
     row = by_kind.row_or_empty(kind)
     counting.place(kinds, item)
-    prove kinds[item] != kind
-      or row[counting.position(kinds, item) - counting.start(kinds, kind)] == item
     if row.find(item) is some(column) {
       counting.fills_with_key(kinds, kind, counting.start(kinds, kind) + column)
     }

@@ -32,17 +32,6 @@ pub proof fn first_start(keys: [u32]) { claim start(keys, 0) == 0 }
 
 pub proof fn next_start(keys: [u32], key: Int) {
   claim start(keys, key + 1) == start(keys, key) + tally(keys, key, keys.size)
-
-  counts_add_up(keys, key, keys.size)
-}
-
-proof fn counts_add_up(keys: [u32], key: Int, done: Int) {
-  require 0 <= done <= keys.size
-  decreases done
-  claim keys[..done].count(each => each < key + 1)
-    == keys[..done].count(each => each < key) + tally(keys, key, done)
-
-  if done > 0 { counts_add_up(keys, key, done - 1) }
 }
 
 pub proof fn last_start(keys: [u32], key_count: Int) {
@@ -65,22 +54,9 @@ proof fn tallies_rise(keys: [u32], input: Int, done: Int) {
 pub proof fn tallies_one_more(keys: [u32], added: u32) {
   claim every key: u32 {
     tally(keys + [added], key, keys.size + 1) == tally(keys, key, keys.size) + Int(key == added)
-  } by {
-    tally_is_count(keys, key, keys.size)
-    tally_is_count(keys + [added], key, keys.size + 1)
   }
 
-  claim keys.has(added) or tally(keys, added, keys.size) == 0 by {
-    tally_is_count(keys, added, keys.size)
-  }
-}
-
-proof fn tally_is_count(keys: [u32], key: u32, done: Int) {
-  require 0 <= done <= keys.size
-  decreases done
-  claim tally(keys, key, done) == keys[..done].count_of(key)
-
-  if done > 0 { tally_is_count(keys, key, done - 1) }
+  claim keys.has(added) or tally(keys, added, keys.size) == 0
 }
 
 // An input goes among those of its key.
@@ -94,8 +70,6 @@ pub proof fn place(keys: [u32], input: Int) {
     <= keys.size
 
   tallies_rise(keys, input, keys.size)
-  next_start(keys, keys[input])
-  starts_rise(keys, keys[input], keys[input] + 1)
 }
 
 pub proof fn keeps_order(keys: [u32], a: Int, b: Int) {
@@ -105,8 +79,6 @@ pub proof fn keeps_order(keys: [u32], a: Int, b: Int) {
   }
 
   place(keys, a)
-  place(keys, b)
-  starts_rise(keys, keys[a] + 1, keys[b])
   if a < b { tallies_rise(keys, a, b) }
 }
 
@@ -126,11 +98,8 @@ proof fn finds_source(keys: [u32], input: Int) {
   place(keys, input)
   found = source(keys, position(keys, input))
   prove range_list(0, keys.size)[input] == input
-  prove 0 <= found < keys.size and position(keys, found) == position(keys, input) by {
-    unfold source(keys, position(keys, input))
-  }
+  prove 0 <= found < keys.size and position(keys, found) == position(keys, input)
 
-  keeps_order(keys, input, found)
   keeps_order(keys, found, input)
 }
 
@@ -149,10 +118,7 @@ pub proof fn fills_with_key(keys: [u32], key: Int, at: Int) {
   claim 0 <= source(keys, at) < keys.size and position(keys, source(keys, at)) == at
   claim keys[source(keys, at)] == key
 
-  starts_rise(keys, key, key + 1)
   fills(keys, at)
   input = source(keys, at)
   place(keys, input)
-  starts_rise(keys, keys[input] + 1, key)
-  starts_rise(keys, key + 1, keys[input])
 }

@@ -133,7 +133,6 @@ pub proof fn is_not_odd(scan: Scan, object: Object, at: Int) {
   require scan.is_valid(), 0 <= at < scan.links(object).size, not scan.is_odd(object, at)
   claim every path in 0..scan.times.began { scan.due(object, at, path) is none } by {
     (left, right) = (scan.link(object, at).object, scan.usual_target(object, at))
-    timeline.were_together(scan.account.timeline, path, scan.times.began, left, right)
     timeline.were_together(scan.account.timeline, path + 1, scan.times.began, left, right)
   }
 }
@@ -168,9 +167,6 @@ proof fn cut_is_true(account: Account, a: Int, b: Int, third: Int, path: Int) {
       and contrast.other_end
         == (cut(account, b, third, path)?.other_end else account.end_of(b, path))
   }
-
-  unfold cut(account, a, third, path)
-  unfold cut(account, b, third, path)
 }
 
 // Whether two objects share a class, and have just the marks that they should.
@@ -198,7 +194,6 @@ proof fn links_line_up(scan: Scan, a: Object, b: Object, at: Int) {
   line = scan.account.timeline
   timeline.were_together(line, scan.times.began, line.now(), a, b)
   prove scan.live.lead_alike(a, b, line.stages[scan.times.previous])
-  unfold scan.live.lead_alike(a, b, line.stages[scan.times.previous])
 }
 
 // While two objects' marks agree, so do the cuts that their links' targets have had.
@@ -223,7 +218,6 @@ proof fn targets_were_together(
   claim scan.account.timeline.are_together(time, scan.link(a, at).object, scan.link(b, at).object)
 
   links_line_up(scan, a, b, at)
-  unfold markings.agree(all, a, b, limit)
   prove every path in 0..time { scan.due(a, at, path) == scan.due(b, at, path) } by {
     if (scan.due(a, at, path) else scan.due(b, at, path)) is some(contrast) {
       reason = Reason { name: scan.link(a, at).name, contrast }
@@ -245,8 +239,6 @@ proof fn targets_were_together(
 proof fn is_due_at_its_link(scan: Scan, marking: Marking, at: Int) {
   require scan.is_due(marking), 0 <= at < scan.links(marking.object).size
   claim if scan.link(marking.object, at).name == marking.reason.name { scan.is_due_at(marking, at) }
-
-  unfold scan.is_due(marking)
 }
 
 // A mark is true for any object that will still share its class, which may be its own object.
@@ -262,12 +254,8 @@ proof fn mark_is_true(scan: Scan, all: [Marking], marking: Marking, other: Objec
   unfold scan.is_due(marking)
   links_line_up(scan, own, other, at)
   prove scan.has_marks(all, own, at, 0) and scan.has_marks(all, other, at, 0) by {
-    unfold scan.covers(all, own, scan.extent is :every_link)
-    unfold scan.covers(all, other, scan.extent is :every_link)
-    unfold markings.agree(all, own, other, markings.rank(step))
     if scan.extent is :first_link {
       prove every each in all { each.object != own or each.reason.name >= step.name } by {
-        unfold scan.is_due(each)
         is_not_odd(scan, own, scan.link_of(each))
       }
     }
@@ -307,8 +295,6 @@ proof fn lead_alike(scan: Scan, all: [Marking], a: Object, b: Object, is_whole: 
         scan.link(b, at).object,
       )
   } by {
-    unfold scan.covers(all, a, is_whole)
-    unfold scan.covers(all, b, is_whole)
     links_line_up(scan, a, b, at)
     targets_were_together(scan, all, a, b, at, began, markings.beyond_every_rank())
   }
@@ -428,8 +414,6 @@ pub proof fn joins(scan: Scan, first: Part, second: Part) {
     if scan.covers(first.all, object, first.is_whole) {
       scan.covers(both.all, object, both.is_whole)
     }
-  } by {
-    stays_covered(scan, object, first.all, first.is_whole, both.all, both.is_whole)
   }
 
   prove every object in second.objects {

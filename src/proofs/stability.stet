@@ -99,12 +99,6 @@ pub proof fn shapes_are_stable(live: Live, by_shape: Stage, by_kind: Stage) {
     has_names_of(live, by_shape, a, b)
     has_names_of(live, by_shape, b, a)
     same_members_sorted(names(live.links[a]), names(live.links[b]), (low, high) => low < high)
-    prove live.links[a].size == live.links[b].size
-    prove every at, link in live.links[a] { link.name == live.links[b][at].name } by {
-      prove names(live.links[a])[at] == names(live.links[b])[at]
-    }
-
-    unfold live.lead_alike(a, b, by_kind)
   }
 }
 
@@ -117,8 +111,6 @@ proof fn has_names_of(live: Live, stage: Stage, a: Int, b: Int) {
 
   prove every link in live.links[a] {
     any other in live.links[b] { other.name == link.name }
-  } by {
-    prove live.world.kind_after(b, link.name) == live.world.kinds[link.object]
   }
 }
 
