@@ -11,8 +11,10 @@
 4. No object is lost or listed twice: each is in one class, and each class is one stretch of one array.
 5. A split costs work in proportion to the marked members, however large their class is.
 6. Only the smaller half of a split is followed up, so millions of objects take seconds, whatever shape their links have. In the splits by kind and by one link, objects that look the same that far count as one.
+7. A Graph has just the kinds and the links that its Builder was given.
 
 ## Other rules
-- Giving the very same link twice is the same as giving it once.
+- Giving the very same link twice is the same as giving it once, except that both count toward `Full`.
+- If several objects have an ambiguous link, `build` reports the lowest.
 - Kinds and link names are compared byte for byte, and may be empty.
 - The same calls always give the same class numbers, order of members and paths. Which those are, among equally right ones, may change with a new version.

@@ -88,19 +88,33 @@ A graph that repeats no pattern takes more time and memory. These are the times 
 A graph of a dozen objects takes about 4 microseconds in all.
 
 ## What's proved
-These hold of every call that returns.
-- `difference` returns none exactly when the two objects are in one class.
+These hold for every graph, of every call that returns. None of them rests on testing an answer at run time.
 
-So do these, for a Partition that you make yourself. For the one inside `refine`, they hold provided that its starting array is laid out correctly, which is only tested.
+**The graph**
+- A Graph has just the kinds and the links that its Builder was given, in whatever order they came, and `kind`, `follow` and `kind_at` read those.
+- `build` fails exactly when some name leads from an object to two others, and it reports such an object and name.
+- `add` and `link` fail exactly when the Builder is at its limit, and then change nothing. The layouts' numbers can't run out before that.
+
+**The classes and the paths**
+- If two objects share a class, every sequence of link names leads them to matching kinds, or is missing from both.
+- For any two that don't, `difference` returns a path, which really leads to the two kinds that it reports, and those differ. So interchangeable objects are never in different classes.
+- `difference` always ends, and never panics on objects that exist.
+- Each object is listed once, in the class that `class_of` gives. No class is empty or lists anything else.
+- The follower's rounds come to an end, and each lists for following up just the classes that the round before it made.
+
+**Every Partition,** whether it's yours or the one inside `refine`
 - The array holds each item exactly once, and a class's stretch holds all of its members and nothing else.
 - Marking an item marks no other, and changes nobody's class.
 - After a split, two items share a class exactly when they did before and both or neither were marked. No marks are left.
 - A split's new class is never the larger half, and a split moves no more items to new classes than were marked.
 
-## What's only tested
-- That the classes are exactly the interchangeable objects, that a path is always found, that it's a shortest one, and that it leads to the reported kinds, which differ. These are compared with a plain model, for every pair of objects, in generated worlds and in every world of up to three objects, two kinds and two link names. Worlds of thousands of objects are compared with a plain refinement, and the two scripts check their classes and some of their paths.
-- The loop that runs a scan's splits. It takes the same proved step for each class as `split` does.
-- That a Graph has just the kinds and links that its Builder was given, that `follow` finds the right link, and that an ambiguous link is refused.
-- Running times. The large graphs, and five million splits of one item from a huge class, would take hours if a split's work grew with its class or the larger half were followed up.
+The claims that say this are on the `pub` functions and types of refinery.stet, src/objects.stet and partition.stet, apart from those on the follower's rounds. The other claims are steps toward them, and src/proofs/ has their terms and lemmas. In outline, each cut is added to an *account* that only the proofs keep, which has to show that the cut is true. Each round leaves nothing that an earlier class could split, so the last one leaves nothing at all. `stet doc FILE --code` prints a file without its proofs.
 
-Indexes and arithmetic that aren't proved safe are checked at run time.
+## What's only tested
+- That `add`, `link`, `build` and `refine` do return. Their indexes and arithmetic are checked at run time where they aren't proved safe, so a bug there would be a panic.
+- That a path is a shortest one. This, and all that's proved of the classes, is compared with a plain model for every pair of objects, in generated worlds and in every world of up to three objects, two kinds and two link names. Worlds of up to 80,000 objects, some with 40 links, are compared with a plain refinement. test/sites.stet and test/scale.stet check their classes and some of their paths.
+- Running times. The proved bound on a split counts the items that it moves, and not its steps. A test checks that an object is only followed up again once its class has halved, and test/growth.stet fails if the time for each object grows with their number.
+- That the same calls give the same class numbers, order and paths on any number of cores, by test/cores.sh.
+- That `build` reports the lowest ambiguous object, and how a Difference and the failures are printed.
+
+No test builds a graph of 2^32 objects or links. They reach `Full` by lowering the limit.

@@ -73,7 +73,11 @@ pub type Builder {
   // So the layouts' numbers can't run out before the Builder is Full.
   claim @graph.layouts.count() + @waiting.sum(links => links.size) <= @links_and_kinds
 
-pub fn Builder.new() -> Builder { Builder {} }
+pub fn Builder.new() -> Builder {
+  claim result.kinds().is_empty() and result.links().is_empty() and result.capacity == 0xffff_ffff
+
+  Builder {}
+}
 
 pub fn Builder.object_count(self) -> Size { @graph.object_count() }
 
