@@ -110,6 +110,8 @@ These hold for every graph, of every call that returns. None of them rests on te
 
 The claims that say this are on the `pub` functions and types of refinery.stet, src/objects.stet and partition.stet, apart from those on the follower's rounds. The other claims are steps toward them, and src/proofs/ has their terms and lemmas. In outline, each cut is added to an *account* that only the proofs keep, which has to show that the cut is true. Each round leaves nothing that an earlier class could split, so the last one leaves nothing at all. `stet doc FILE --code` prints a file without its proofs.
 
+Proving it all takes about 70 s on four cores. A project that uses the package proves some of these claims again, which takes about as long the first time.
+
 ## What's only tested
 - That `add`, `link`, `build` and `refine` do return. Their indexes and arithmetic are checked at run time where they aren't proved safe, so a bug there would be a panic.
 - That a path is a shortest one. This, and all that's proved of the classes, is compared with a plain model for every pair of objects, in generated worlds and in every world of up to three objects, two kinds and two link names. Worlds of up to 80,000 objects, some with 40 links, are compared with a plain refinement. test/sites.stet and test/scale.stet check their classes and some of their paths.

@@ -3,8 +3,8 @@
 // Most splitters are small. Handling many together gives the marking loop a long list to look ahead
 // in, so that its cache misses overlap.
 import ../partition { Class }
-import ./proofs/counting
 import ./objects { LinkName, Object }
+import ./proofs/counting
 
 // The link of this name from this object leads into the splitter.
 pub data Arrival { from: Object, name: LinkName, splitter: Class }

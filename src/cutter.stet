@@ -3,9 +3,9 @@
 // For each end that the path leads to, mark the items that it leads there and call `split`. In each
 // class, the items of one end may be left unmarked. Then call `finish_path`.
 import ../partition { Class, Item, Partition, Split }
-import ./proofs/account { Account }
 import ./history { Contrast, End, History, PathNumber, Step, empty_path }
 import ./objects { LinkName, Object }
+import ./proofs/account { Account }
 import ./proofs/timeline { Stage }
 
 // A class that the current path has made. Its parent is the class that it was in before that path.

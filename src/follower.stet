@@ -3,11 +3,11 @@
 // This suits any graph. Its splits only record a link's name, since knowing their whole paths would
 // mean following a link once for each cut that its target has been through.
 import ../partition { Class, Partition, Split, Stretch, holds_earlier_class }
-import ./proofs/account { Account }
 import ./batch { Arrival, Batch }
 import ./history { History }
 import ./incoming { Incoming }
 import ./objects { LinkName, Object }
+import ./proofs/account { Account }
 import ./proofs/stability { Live, RoundTimes }
 import ./proofs/timeline { Stage }
 

@@ -5,8 +5,8 @@
 // needn't read the graph. Cuts share them, and a class only takes about four bytes of its own.
 // The Follower's cuts, which come last, only have the first link of their path.
 import ../partition { Class }
-import ./proofs/account { Account }
 import ./objects { Kind, LinkName, Object }
+import ./proofs/account { Account }
 import ./proofs/rewinding { Rewound }
 import ./proofs/timeline
 import ./proofs/world { World }

@@ -8,16 +8,16 @@
 // A round's splitters are the classes that the last round made. That way, round k parts just the
 // objects whose nearest difference is k links away, which is what makes the paths shortest.
 import ../partition { Partition, are_all_alone }
-import ./proofs/account { Account }
 import ./follower { Follower, RoundStart, is_current }
 import ./history { History }
 import ./incoming { Incoming }
 import ./live { LiveLinks }
 import ./objects { Graph }
-import ./scanner { OverBudget }
+import ./proofs/account { Account }
 import ./proofs/stability
-import ./start
 import ./proofs/timeline
+import ./scanner { OverBudget }
+import ./start
 
 // How the rounds are run. This changes the speed, but no class and no path's length.
 pub data Tuning { max_scans: Size, scan_budget: Size, batch_size: Size }

@@ -1,10 +1,10 @@
 // An index of the live links that lead to each object.
-import ./proofs/counting
 import ./live { LiveLinks }
 import ./objects { LinkEnd, Object }
 import ./packing { Link }
-import ./rows { Rows }
+import ./proofs/counting
 import ./proofs/stability { Live }
+import ./rows { Rows }
 
 // How many objects ahead of its use something is prefetched.
 const lookahead = 8

@@ -3,9 +3,9 @@
 // A block's links fit in the processor's cache while they're sorted. Blocks are matched with the
 // known layouts on all cores, and then one core adds the layouts that are new.
 import parallel
-import ./proofs/counting
 import ./layouts { Layout, Layouts, Pattern, Shape, ShapeNumber, Slot, Target }
 import ./objects { LinkEnd, LinkName, Object }
+import ./proofs/counting
 import ./rows { Rows }
 
 pub const block_size = 2_048

@@ -12,14 +12,14 @@ import ../partition { Class, Partition }
 import ./cutter { Cutter, Plan }
 import ./history { Contrast, History, Pair, Step }
 import ./live { LiveLink, LiveLinks }
-import ./proofs/markings { Marking }
 import ./norms { Norms }
 import ./objects { LinkName, Object }
+import ./proofs/markings { Marking }
 import ./proofs/rewinding
 import ./proofs/scanning { Part, Scan }
-import ./shares
 import ./proofs/stability { RoundTimes }
 import ./proofs/timeline
+import ./shares
 
 // The objects are divided into this many shares, unless that would make them tiny.
 const max_shares = 32

@@ -4,15 +4,15 @@
 // split here. There are usually far fewer of them.
 import parallel
 import ../partition { Item, Partition }
-import ./proofs/account { Account }
-import ./proofs/counting
 import ./cutter { Cutter, Mark, Plan }
 import ./history { End, History, Step, empty_path, missing }
 import ./layouts { Layouts, Shape, ShapeNumber, Slot }
 import ./objects { Graph, Kind, LinkName }
+import ./proofs/account { Account }
+import ./proofs/counting
+import ./proofs/world { World }
 import ./rows { Rows }
 import ./shares
-import ./proofs/world { World }
 
 // Also returns the number of classes that the kinds alone make.
 pub fn by_shape(graph: Graph) -> (Cutter, Size) {

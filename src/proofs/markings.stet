@@ -1,9 +1,9 @@
 // What the splits need to know about the marks that a scan has found.
-import ./account { Account }
 import ../cutter { Mark, Plan }
 import ../history { End, Step, missing }
 import ../objects { Object }
 import ../scanner { Reason }
+import ./account { Account }
 
 pub spec data Marking { object: Object, reason: Reason }
 

@@ -1,8 +1,8 @@
 // Why undoing the cuts of two objects' classes, the latest first, finds what parted them.
 import ../../partition { Class }
-import ./account { Account }
 import ../history { Contrast }
 import ../objects { LinkName }
+import ./account { Account }
 import ./timeline { Timeline }
 
 // What a path's cuts did to the left object, as against the right: they parted the two, or moved

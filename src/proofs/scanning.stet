@@ -1,11 +1,11 @@
 // Which marks a scan should find, and why those are true and leave the round complete.
 import ../../partition { Class }
-import ./account { Account }
 import ../history { Contrast, Step }
-import ./markings { Marking }
 import ../objects { LinkEnd, Object }
-import ./rewinding { cut }
 import ../scanner { Extent, Reason }
+import ./account { Account }
+import ./markings { Marking }
+import ./rewinding { cut }
 import ./stability { Live, RoundTimes }
 import ./timeline { Stage }
 

@@ -1,6 +1,6 @@
 // What each round of the refinement achieves, and why the last one leaves nothing to split.
-import ./account { Account }
 import ../objects { LinkEnd, LinkName, Object }
+import ./account { Account }
 import ./timeline { Stage }
 import ./world { World }
 
