@@ -46,6 +46,8 @@ type Findings {
   has_unlisted: Bool = false,  // Whether an object has odd links besides the one that's listed.
   all: ProofOnly<List<Marking>> = proof_only([]),
 }
+  // However many links one object has, a share never holds more than it was allowed.
+  claim @cost() <= @budget
   claim every each in @all {
     @marks.get(each.reason) is some(objects) and objects.has(each.object)
   }

@@ -1,5 +1,6 @@
 // Fails if building and refining a graph takes more than a fixed amount of memory for each object
 // and link. A process has just one peak, so every graph here has about the same number of those.
+import random
 import refinery { Builder }
 import unix { Process }
 
@@ -37,12 +38,38 @@ fn hubs_and_profiles(hubs: Int, options: Int) -> Builder {
   builder
 }
 
-fn check(graph: Str, take builder: Builder, class_count: Int) {
-  if refinery.refine(builder.build()).count() != class_count { panic("the classes are known") }
+// Every object is one of a pair, and its links lead to any pairs at all, so no layout is shared.
+fn random_twins(links_each: Int) -> Builder {
+  var builder = Builder(), rng = random.new(1)
+  pairs = objects_and_links / (2 + 2 * links_each)
+  for object in 0..2 * pairs { _ = builder.add("kind {object / 2 % 3}") }
+  for pair in 0..u32(pairs) {
+    for link in 0..links_each {
+      to = u32(rng.below(pairs))
+      for twin in 0..u32(2) { builder.link(2 * pair + twin, "link {link}", 2 * to + twin) }
+    }
+  }
+
+  builder
+}
+
+// Returns the number of classes.
+fn check(graph: Str, take builder: Builder) -> Size {
+  count = refinery.refine(builder.build()).count()
   :ok(_, _, peak) = Process.resource_usage() else panic("a process can read its own usage")
   bytes_each = peak / objects_and_links
   if bytes_each > max_bytes_each { fail TooMuchMemory { graph, bytes_each } }
   Console.print("{graph}: the peak so far is {bytes_each} bytes for each object and link")
+  count
 }
 
-fn main() { check("twin hubs", hubs_and_profiles(2, 16), (1 << 16) + 2) }
+// The links go from being spread over all the objects to being on just two.
+fn main() {
+  for links in [1, 4, 30, 1_000] { _ = check("twins with {links} links", random_twins(links)) }
+  for hubs in [100_000, 1_000, 4, 3, 2] {
+    for options in [12, 16] {
+      count = check("{hubs} hubs and {options} options", hubs_and_profiles(hubs, options))
+      if count != (1 << options) + 2 { panic("only the hubs share a class") }
+    }
+  }
+}
