@@ -323,8 +323,6 @@ fn Round.examine(
 
   claim terminates
 
-  if findings.cost() > findings.budget { fail OverBudget {} }
-
   var is_marked = false
   for at, link in @links.from(object) {
     invariant findings.only_adds(old findings, object, scan)
@@ -393,8 +391,10 @@ inline fn Round.mark_cuts(
     or every earlier in 0..at { not scan.is_odd(object, earlier) }
   claim findings.only_adds(old findings, object, scan)
     and findings.has_unlisted == old findings.has_unlisted
-  claim findings.all.get(start)?.reason.name == name
-    and scan.has_marks(findings.all[start..], object, at, 0)
+  claim if succeeds {
+    findings.all.get(start)?.reason.name == name
+      and scan.has_marks(findings.all[start..], object, at, 0)
+  }
 
   spec members = (scan.link(object, at).object, u32.wrap(scan.usual_target(object, at)))
   prove usual < @end and members.1 == scan.usual_target(object, at)
@@ -423,9 +423,12 @@ inline fn Round.mark_cuts(
   }
 }
 
-fn Findings.add(edit self, reason: Reason, object: Object) {
-  claim @all == old @all + [Marking { object, reason }] and @has_unlisted == old @has_unlisted
+// Fails unless the budget has room for a mark with a new reason.
+fn Findings.add(edit self, reason: Reason, object: Object) fails OverBudget {
+  claim @all == if succeeds { old @all + [Marking { object, reason }] } else { old @all }
+  claim @has_unlisted == old @has_unlisted
 
+  if @cost() + 1 + marks_per_reason > @budget { fail OverBudget {} }
   if @marks.is_empty() or @marks.key_at(@latest) != reason {
     @latest = @marks.position_or_insert(reason, [])
   }
