@@ -17,4 +17,5 @@
 - Giving the very same link twice is the same as giving it once, except that both count toward `Full`.
 - If several objects have an ambiguous link, `build` reports the lowest.
 - Kinds and link names are compared byte for byte, and may be empty.
+- A printed Difference puts a name in quotes, with escapes, if it could be misread: if it's empty, or has a stray space, a quote, a control character, a word that ends in `:`, or one of the words `->`, `vs` and `(missing)`. Other characters are printed as they are, even those that look alike.
 - The same calls always give the same class numbers, order of members and paths. Which those are, among equally right ones, may change with a new version.

@@ -13,9 +13,37 @@ pub data Difference { path: List<Text>, left_kind: Text?, right_kind: Text? }
 
 Difference is Shown {
   fn text(self) -> Text {
-    kinds = "{@left_kind else "(missing)"} vs {@right_kind else "(missing)"}"
-    if @path.is_empty() { kinds } else { "{@path.join(" -> ")}: {kinds}" }
+    kinds = "{show_kind(@left_kind)} vs {show_kind(@right_kind)}"
+    path = @path.map(name => show_name(name)).join(" -> ")
+    if @path.is_empty() { kinds } else { "{path}: {kinds}" }
   }
+}
+
+fn show_kind(kind: Text?) -> Text {
+  if kind is some(name) { show_name(name) } else { "(missing)" }
+}
+
+// A name is put in quotes if it could otherwise be misread.
+fn show_name(name: Str) -> Text {
+  if name.split(' ').all(word => is_plain(word)) { return name }
+
+  var escaped = ""
+  for char in name.chars {
+    match char {
+      '"' | '\\' => escaped.add("\\{char}")
+      _ if char.is_unsafe_to_print() => escaped.add("\\u\{{Int(char).hex(1)}}")
+      else => escaped.push_char(char)
+    }
+  }
+
+  "\"{escaped}\""
+}
+
+// Whether a word can be seen, and can't be taken for the punctuation of a printed Difference.
+fn is_plain(word: Str) -> Bool {
+  word is not "" | "->" | "vs" | "(missing)"
+    and not word.ends_with(":")
+    and not word.chars.any(char => char == '"' or char.is_unsafe_to_print())
 }
 
 // Whether the path really leads from these objects to the two kinds, and they really differ.

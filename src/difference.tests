@@ -1,3 +1,13 @@
+test show_name {
+  "disk.0"     => "disk.0"
+  "web server" => "web server"
+  `C:\données` => `C:\données`
+  ""           => `""`
+  "disk "      => `"disk "`
+  `19" \ rack` => `"19\" \\ rack"`
+  "disk\r"     => `"disk\u{d}"`
+}
+
 // What a printed Difference is made of, and what could hide or escape a part of one.
 const pieces: List<Text> = ["a", " ", "vs", "->", ":", "(missing)", "\"", "\\", "\n"]
 
