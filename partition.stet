@@ -142,6 +142,8 @@ internal fn Partition.is_alone(self, item: Item) -> Bool {
 pub fn Partition.stretch(self, class: Size) -> Stretch {
   require class < @class_count()
 
+  claim @items[result.start..result.end] == @members(class)
+
   Stretch { start: @classes[class].start, end: @classes[class].end }
 }
 
@@ -149,6 +151,7 @@ pub fn Partition.stretch(self, class: Size) -> Stretch {
 pub fn Partition.members(self, class: Size) -> [Item] {
   require class < @class_count()
 
+  claim result.size > 0 and result.all_distinct(item => item)
   claim every item in result { @class_of(item) == class }
   claim every item in @items {
     if @class_of(item) == class { result.has(item) }
@@ -214,7 +217,7 @@ internal fn Partition.prefetch_class_of(self, item: Item) {
 // Calls on_split(kept, made) for each class that was cut in two. Apart from those calls, it takes
 // time in proportion to the marked items.
 pub fn Partition.split(edit self, on_split: fn(Class, Class)) {
-  claim @items.size == old @items.size
+  claim @items.size == old @items.size and @lies_within(old self)
   claim @marked_count() == 0 and @has_no_marks()
 
   // The only items that a split visits are the members of its new classes.
@@ -231,7 +234,7 @@ pub fn Partition.split(edit self, on_split: fn(Class, Class)) {
   }
 
   while @touched.last() is some(class) {
-    invariant @splits_like(old self)
+    invariant @splits_like(old self) and @lies_within(old self)
     invariant every item in 0..@items.size {
       is_moved = @class_at(item) != (old self).class_at(item)
       @class_size(item) * (if is_moved { 2 } else { 1 }) <= (old self).class_size(item)

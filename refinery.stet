@@ -87,6 +87,7 @@ pub fn Classes.difference(self, left: Object, right: Object) -> Difference? {
   require left < @graph.object_count(), right < @graph.object_count()
 
   claim (result is none) == (@class_of(left) == @class_of(right))
+  claim (result is none) == @are_interchangeable(left, right)
   claim if result is some(found) { found.shows(@graph, left, right) }
   claim never panics
   claim terminates
