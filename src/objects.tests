@@ -155,6 +155,21 @@ test "the lowest ambiguous object is reported, even if its first link was packed
   expect builder.build() fails AmbiguousLink { from: 7, name: "next" }
 }
 
+test "of two ambiguous objects the lower is reported, in one block, one wave or two" {
+  // A link from `last` packs block 0, and `build` packs the other two together.
+  last = u32(2 * block_size)
+  (first, second) = (each(u32(1), 2, block_size, last), each(u32(1), 2, block_size, last))
+  var builder = Builder()
+  for _ in 0..=last { _ = builder.add("node") }
+  for object in [first, second] {
+    builder.link(object, "next", 0)
+    builder.link(object, "next", 1)
+  }
+
+  builder.link(last, "other", 0)
+  expect builder.build() fails AmbiguousLink { from: min(first, second), name: "next" }
+}
+
 // Each object has links of the same names to the same kinds, so only their targets can differ.
 test "objects of one shape keep their own targets, both near and far" {
   size = 10 * block_size
