@@ -63,7 +63,7 @@ fn main() {
   - src/follower.stet takes over after a dozen rounds, or if a scan needs too many marks. It indexes the links, and follows them back from each new class.
 - src/history.stet keeps each split's parent class and path, and src/difference.stet spells that out when it's asked for. The follower's splits only keep a path's first link, and the rest is found by walking the graph.
 
-`link`, `build` and `refine` use several cores on a large graph. The answers are the same on any number of them.
+`link`, `build` and `refine` use several cores on a large graph, except inside a server's request or a `tasks.isolated` call, where Stet gives them one. The answers are the same on any number of them.
 
 ## Speed
 test/sites.stet adds 10 million objects and 35 million links in 10,000 sites, refines them, lists the 4 million classes and asks for a million paths. These are its best times on a shared Xeon server, where a busy spell can double them. Its memory peaks at 250 MB.
@@ -98,17 +98,19 @@ These hold for every graph, of every call that returns. None of them rests on te
 **The classes and the paths**
 - If two objects share a class, every sequence of link names leads them to matching kinds, or is missing from both.
 - For any two that don't, `difference` returns a path, which really leads to the two kinds that it reports, and those differ. So interchangeable objects are never in different classes.
+- `are_interchangeable` is true exactly when `difference` returns none.
 - `difference` always ends, and never panics on objects that exist.
 - Each object is listed once, in the class that `class_of` gives. No class is empty or lists anything else.
 - The follower's rounds come to an end, and each lists for following up just the classes that the round before it made.
+- No share of a scan holds more marks than the budget that it was given.
 
 **Every Partition,** whether it's yours or the one inside `refine`
 - The array holds each item exactly once, and a class's stretch holds all of its members and nothing else.
 - Marking an item marks no other, and changes nobody's class.
-- After a split, two items share a class exactly when they did before and both or neither were marked. No marks are left.
+- After a split, two items share a class exactly when they did before and both or neither were marked. No marks are left, and no item has left the stretch that its class had.
 - A split's new class is never the larger half, and a split moves no more items to new classes than were marked.
 
-The claims that say this are on the `pub` functions and types of refinery.stet, src/objects.stet and partition.stet, apart from those on the follower's rounds. The other claims are steps toward them, and src/proofs/ has their terms and lemmas. In outline, each cut is added to an *account* that only the proofs keep, which has to show that the cut is true. Each round leaves nothing that an earlier class could split, so the last one leaves nothing at all. `stet doc FILE --code` prints a file without its proofs.
+The claims that say this are on the `pub` functions and types of refinery.stet, src/objects.stet and partition.stet, apart from those on the follower's rounds and a scan's budget. The other claims are steps toward them, and src/proofs/ has their terms and lemmas. In outline, each cut is added to an *account* that only the proofs keep, which has to show that the cut is true. Each round leaves nothing that an earlier class could split, so the last one leaves nothing at all. `stet doc FILE --code` prints a file without its proofs.
 
 Proving it all takes about 70 s on four cores. A project that uses the package proves some of these claims again, which takes about as long the first time.
 
@@ -116,7 +118,9 @@ Proving it all takes about 70 s on four cores. A project that uses the package p
 - That `add`, `link`, `build` and `refine` do return. Their indexes and arithmetic are checked at run time where they aren't proved safe, so a bug there would be a panic.
 - That a path is a shortest one. This, and all that's proved of the classes, is compared with a plain model for every pair of objects, in generated worlds and in every world of up to three objects, two kinds and two link names. Worlds of up to 80,000 objects, some with 40 links, are compared with a plain refinement. test/sites.stet and test/scale.stet check their classes and some of their paths.
 - Running times. The proved bound on a split counts the items that it moves, and not its steps. A test checks that an object is only followed up again once its class has halved, and test/growth.stet fails if the time for each object grows with their number.
+- That memory is in proportion to the objects and links. test/memory.stet allows 200 bytes for each, in graphs that range from one link for each object to nearly all the links on two.
+- That a Partition's `split` calls its closure once for each cut, with the right two classes.
 - That the same calls give the same class numbers, order and paths on any number of cores, by test/cores.sh.
-- That `build` reports the lowest ambiguous object, and how a Difference and the failures are printed.
+- That `build` reports the lowest ambiguous object, and how a Difference and the failures are printed, including that no two Differences are printed as the same text.
 
 No test builds a graph of 2^32 objects or links. They reach `Full` by lowering the limit.
