@@ -159,6 +159,8 @@ fn find_starts(members: [Rows<Item>], class_count: Size) -> (List<Stretch>, List
   var starts = members.map(_ => List.filled(class_count, u32(0)))
   for class in 0..class_count {
     invariant end == if class == 0 { 0 } else { stretches[class - 1].end }
+
+    // Each stretch so far is as long as its class's members in all the shares.
     invariant have_room(stretches, members, class)
 
     invariant starts.size == members.size and every share, own in starts {
@@ -191,6 +193,7 @@ fn add_starts(edit places: [Place], bounds: [Int], starts: [List<u32>]) {
   }
 
   parallel.parts(edit places, bounds, (share, edit own) => {
+    // The later shares haven't been moved yet.
     invariant every item in bounds[share]..places.size { places[item] == (old places)[item] }
 
     move_share(edit own, starts[share])

@@ -241,6 +241,8 @@ pub inline fn History.parting(self, classes: Pair) -> Parting {
 
   loop {
     decreases Int(pair.left.class) + pair.right.class
+
+    // The cuts that are left have contrasts, and each object was once in its side's class.
     invariant pair.later() < @contrasted_count() and if @had_members(classes) { @had_members(pair) }
 
     if @undo_cut(edit pair) is some(contrast) and pair.is_joined() { return :contrast(contrast) }

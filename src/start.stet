@@ -110,6 +110,7 @@ fn shapes_in_use(layouts: Layouts) -> List<ShapeNumber> {
 
   var shapes = List<ShapeNumber>()
   for shape in 0..u32(layouts.shape_count()) {
+    // The list has just the earlier shapes that are in use.
     invariant every each in shapes { each < shape and used.has(each) }
     invariant every each in used { each >= shape or shapes.has(each) }
 

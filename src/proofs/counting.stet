@@ -79,6 +79,8 @@ pub proof fn keeps_order(keys: [u32], a: Int, b: Int) {
   }
 
   place(keys, a)
+
+  // If their keys are the same, the later input has more of that key before it.
   if a < b { tallies_rise(keys, a, b) }
 }
 
