@@ -1,23 +1,27 @@
 # Notes
 
 ## Open questions about the spec
-- **Can an object have two links of one name?** The spec has a sequence of names lead to one kind or to nothing, so we take it that it can't. Two links of one name to different objects are refused, and neither is picked. Name the items of a list apart, as `disk.0` and `disk.1`.
-- **Which path is "the" path that distinguishes two objects?** There are usually many. We return one of the shortest.
-- **Does "always following up the smaller half" allow a few passes over all the links?** We take it as a bound on the time, which is O(n + m log n) either way. But the splits by kind and by one link count objects that look the same that far as one, so they can follow up the half with more objects. And up to a dozen rounds of a large graph find their marks by reading every link, however few those marks are. Keeping to the letter would mean giving up both, which are there for speed.
+- **May groups join the `refinery` module in a later version?** Programs without groups have to work without edits, and in Stet a pattern names every field and a `fails` list every failure. So a new field in `Difference` or `AmbiguousLink`, or a new failure of `build`, would stop some of them from compiling. Groups therefore have a module of their own, `refinery/grouped`, with the same calls. Joining the two would cost those programs a small edit each.
 
 ## Rules that must always hold
-1. Objects in one class are interchangeable: every sequence of link names leads to matching kinds, or is missing from both.
-2. Interchangeable objects are never put in different classes.
-3. Any two objects in different classes get a path, and following it really shows a difference.
-4. No object is lost or listed twice: each is in one class, and each class is one stretch of one array.
-5. A split costs work in proportion to the marked members, however large their class is.
-6. Only the smaller half of a split is followed up, apart from the two cases in the question above. So millions of objects take seconds, whatever shape their links have.
-7. A Graph has just the kinds and the links that its Builder was given.
-8. Memory is in proportion to the objects and links, however many of the links one object has.
+Two objects are *alike to depth 0* if their kinds match. They're *alike to depth k + 1* if their kinds match, each link name is missing from both or leads to objects alike to depth k, and for each group name their members can be paired off one to one, each pair alike to depth k.
+
+1. Objects in one class are alike to every depth. Without groups, that means that every sequence of link names leads to matching kinds, or is missing from both.
+2. Objects that are alike to every depth are never put in different classes, whatever order their members were added or put in.
+3. Any two objects in different classes get a path, and following it really shows a difference. If they first differ at depth k, it has k steps, and each leads to a pair that first differs one depth lower.
+4. A path only names a member that's *left over*: at a step from objects that first differ at depth d, its own group has more members alike to it to depth d - 1 than the other side's has. Only the last step may name no member, and only for the side with the smaller group.
+5. No object is lost or listed twice: each is in one class, and each class is one stretch of one array.
+6. A split costs work in proportion to the marked members, however large their class is.
+7. Refining takes no longer than following up the smaller half of each split would, apart from a fixed number of passes over all the links. So millions of objects take seconds, whatever shape their links and groups have.
+8. A path may take time for the members of the groups that it enters, but not for the rest of the graph.
+9. A Graph has just the kinds, the links and the members that its Builder was given.
+10. Memory is in proportion to the objects, links and memberships, however many of them one object has.
+11. Programs that use no groups work without edits, and a graph without groups gets the same answers from either module.
 
 ## Other rules
-- Giving the very same link twice is the same as giving it once, except that both count toward `Full`.
-- If several objects have an ambiguous link, `build` reports the lowest.
-- Kinds and link names are compared byte for byte, and may be empty.
+- Giving the very same link or member twice is the same as giving it once, except that both count toward `Full`.
+- If several objects have an ambiguous link, or use one name for both a link and a group, `build` reports the lowest. If that object has both faults, it reports the ambiguous link.
+- A link and a group of one name, on different objects, have nothing to do with each other.
+- Kinds and the names of links and groups are compared byte for byte, and may be empty.
 - A printed Difference puts a name in quotes, with escapes, if it could be misread: if it's empty, or has a stray space, a quote, a control character, a word that ends in `:`, or one of the words `->`, `vs` and `(missing)`. Other characters are printed as they are, even those that look alike.
 - The same calls always give the same class numbers, order of members and paths. Which those are, among equally right ones, may change with a new version.
