@@ -41,7 +41,11 @@ const max_wave = 32
 // next, so a block is packed soon after the links have moved on from it, and its list is used
 // again. Any links that come for it later wait until `build`.
 pub type Builder {
-  graph: Graph = Graph { kind_names: Names(), link_names: Names(), layouts: Layouts() },
+  internal readonly graph: Graph = Graph {
+    kind_names: Names(),
+    link_names: Names(),
+    layouts: Layouts(),
+  },
   unlinked: List<Layout> = [],  // For each kind, the layout of an object that has no links.
   links_and_kinds: u32 = 0,
   capacity: u32 = u32.max_value(),  // Only tests lower this.
@@ -51,6 +55,7 @@ pub type Builder {
   next_wave_at: Size = 2,  // A link from this block or a later one sets off the next wave.
   conflict: Conflict? = none,
   given: ProofOnly<List<Link>> = proof_only([]),
+  internal readonly memberships: ProofOnly<u32> = proof_only(0),  // These count as links.
 }
   // Each link that's packed or waiting was given, and each that was given is one or the other.
   claim packing.has_only(@graph.layouts, @given)
@@ -69,7 +74,7 @@ pub type Builder {
       and pattern.shape.kind == kind
       and pattern.targets.is_empty()
   }
-  claim @links_and_kinds == @given.size + @unlinked.size
+  claim @links_and_kinds == @given.size + @memberships + @unlinked.size
   // So the layouts' numbers can't run out before the Builder is Full.
   claim @graph.layouts.count() + @waiting.sum(links => links.size) <= @links_and_kinds
 
@@ -134,6 +139,18 @@ pub inline fn Builder.link(edit self, from: Object, name: Str, to: Object) fails
   if block >= @next_wave_at { @pack_next_wave() }
 }
 
+// Takes up the room of one link, for a member of a group. src/groups.stet keeps those.
+internal fn Builder.count_membership(edit self) fails Full {
+  claim fails == (old self).is_full_for_links()
+  claim if fails { identical(self, old self) }
+  claim if succeeds { @memberships == old @memberships + 1 }
+  claim @kinds() == (old self).kinds() and @links() == (old self).links()
+
+  if @links_and_kinds >= @capacity { fail :links }
+  @links_and_kinds += 1
+  @memberships = proof_only(@memberships + 1)
+}
+
 // The first waves are small, since they're mostly new layouts, which only one core can add. A wave
 // stops a block short of the newest link, so as not to cut through the site that's being added.
 fn Builder.pack_next_wave(edit self) {
@@ -196,6 +213,15 @@ pub fn Builder.build(take self) -> Graph fails AmbiguousLink {
     }
   }
 
+  @pack_the_rest()
+  if @conflict is some((from, name)) { fail AmbiguousLink { from, name: @graph.link_name(name) } }
+  @graph
+}
+
+// After this, `graph` has each object's link names, even those that are ambiguous.
+internal fn Builder.pack_the_rest(edit self) {
+  claim @was_given_same(old self) and every links in @waiting { links.is_empty() }
+
   var start: Size = 0
   while start < @waiting.size {
     invariant every block, links in @waiting { block >= start or links.is_empty() }
@@ -203,9 +229,6 @@ pub fn Builder.build(take self) -> Graph fails AmbiguousLink {
     _ = @pack(start, min(start + max_wave, @waiting.size))
     start += max_wave
   }
-
-  if @conflict is some((from, name)) { fail AmbiguousLink { from, name: @graph.link_name(name) } }
-  @graph
 }
 
 // The claims above are written in these terms.
@@ -222,7 +245,9 @@ spec fn named(links: [Link], names: [Text]) -> [NamedLink] {
   links.map(link => NamedLink { from: link.from, name: names.get(link.name) else "", to: link.to })
 }
 
-spec fn Builder.is_full_for(self, kind: Str) -> Bool {
+internal spec fn Builder.is_full_for_links(self) -> Bool { @links_and_kinds >= @capacity }
+
+internal spec fn Builder.is_full_for(self, kind: Str) -> Bool {
   @object_count() >= @capacity
     or (@links_and_kinds >= @capacity and not @graph.kind_names.texts().has(kind))
 }
@@ -324,5 +349,7 @@ internal fn Graph.kind_count(self) -> Size { @kind_names.count() }
 internal fn Graph.link_name_count(self) -> Size { @link_names.count() }
 
 internal fn Graph.link_name(self, name: LinkName) -> Str { @link_names.text(name) }
+
+internal fn Graph.find_link_name(self, name: Str) -> LinkName? { @link_names.number(name) }
 
 internal fn Graph.kind_name(self, kind: Kind) -> Str { @kind_names.text(kind) }

@@ -224,3 +224,6 @@ test "late links are kept in every block, over several waves" {
     expect graph.follow(first, "early") == first + 1 and graph.follow(first, "late") == first + 2
   }
 }
+
+// For the tests of src/groups.stet.
+pub fn builder_with_capacity(capacity: u32) -> Builder { Builder { capacity } }
