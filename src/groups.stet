@@ -1,9 +1,14 @@
 // Objects that have named groups as well as links, and a builder that collects them.
 import ./names { Names }
-import ./objects { AmbiguousLink, Full, Object }
+import ./objects { AmbiguousLink, Full, LinkEnd, Object }
+import ./packing { Link }
 
 // A group's name is stored as its number in a Names.
 pub type GroupName = u32
+
+// Numbers the link names, and then the group names. Each was used by a link or a membership, so the
+// Builder's limit keeps them within 32 bits.
+pub type Label = u32
 
 pub data Membership { owner: Object, name: GroupName, member: Object }
 
@@ -116,4 +121,24 @@ fn Graph.members_by_number(self, owner: Object, name: GroupName) -> List<Object>
   start = @memberships.partition_point(each => (each.owner, each.name) < (owner, name))
   end = @memberships.partition_point(each => (each.owner, each.name) <= (owner, name))
   @memberships[start..end].map(each => each.member)
+}
+
+internal fn Graph.has_groups(self) -> Bool { not @memberships.is_empty() }
+
+internal fn Graph.label_count(self) -> Size { @plain.link_name_count() + @group_names.count() }
+
+// Every link and every membership. A membership is a link from its owner, and a Label is its name.
+internal fn Graph.edges(self) -> List<Link> {
+  var edges = List<Link>(), ends = List<LinkEnd>()
+  for from in 0..u32(@object_count()) {
+    ends.clear()
+    @plain.layouts.append_links(from, edit ends)
+    for end in ends { edges.push(Link { from, name: end.name, to: end.object }) }
+  }
+
+  for Membership { owner, name, member } in @memberships {
+    edges.push(Link { from: owner, name: u32(@plain.link_name_count() + name), to: member })
+  }
+
+  edges
 }

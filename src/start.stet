@@ -166,7 +166,7 @@ fn cut_by_kind(edit cutter: Cutter, graph: Graph, shapes: [ShapeNumber]) {
   cutter.finish_path(none, proof_only(plan))
 }
 
-fn items_by_kind(kinds: [Kind], kind_count: Size) -> Rows<Item> {
+pub fn items_by_kind(kinds: [Kind], kind_count: Size) -> Rows<Item> {
   claim every kind in 0..kind_count {
     every item in 0..u32(kinds.size) {
       result.row_or_empty(kind).has(item) == (kinds[item] == kind)

@@ -98,3 +98,70 @@ pub fn add_switches(edit world: List<PlainObject>, edit rng: random.Rng) {
     world.push(switch)
   }
 }
+
+// Reads a world from the digits of a number, with two kinds, the link "a" and the group "b".
+pub fn numbered_world_with_groups(size: Int, number: Int) -> List<PlainObject> {
+  var world = List<PlainObject>(), digits = number
+  for _ in 0..size {
+    var object = PlainObject { kind: "{digits % 2}" }
+    digits /= 2
+    if digits % (size + 1) < size { object.links["a"] = digits % (size + 1) }
+    digits /= size + 1
+    for member in 0..size {
+      if digits % 2 == 1 { object.groups.get_or_insert("b", []).push(member) }
+      digits /= 2
+    }
+
+    world.push(object)
+  }
+
+  world
+}
+
+// Copies of a random site, whose links and members lead into any of the copies, with a few objects
+// changed. So classes are large, differences are distant, and a group has several alike members.
+pub fn world_with_groups(seed: u32, max_copies: Int = 5) -> List<PlainObject> {
+  var rng = random.new(seed)
+  size = 1 + rng.below(7)
+  copies = 1 + rng.below(max_copies)
+  var world = random_world(edit rng, size).repeat(copies)
+  for role in 0..size {
+    // An object without "link 0" may have a group of that name.
+    for name in ["group 0", "group 1", "link 0"] {
+      if world[role].links.has(name) or rng.below(3) == 0 { continue }
+      roles = List.filled_by(rng.below(5), _ => rng.below(size))
+      for object in role..world.size by size {
+        offset = rng.below(copies)
+        world[object].groups[name] =
+          List.filled_by(roles.size, at => roles[at] + size * ((offset + at) % copies))
+      }
+    }
+  }
+
+  for edit object in world {
+    for name in object.links.keys() { object.links[name] += size * rng.below(copies) }
+  }
+
+  for _ in 0..rng.below(4) {
+    edit object = world[rng.below(size * copies)]
+    edit members = object.groups.get_or_insert("group 0", [])
+    if rng.below(2) == 0 { _ = members.pop() }
+    if rng.below(2) == 0 { members.push(rng.below(size * copies)) }
+    if rng.below(4) == 0 { object.kind = "odd" }
+  }
+
+  world
+}
+
+// Objects of one kind, which only differ in how many members of each sort their groups have.
+pub fn world_of_peers(seed: u32) -> List<PlainObject> {
+  var rng = random.new(seed)
+  size = 2 + rng.below(20)
+  usual = 1 + rng.below(size - 1)
+  var all = List.filled_by(size, object => object)
+  List.filled_by(size, _ => {
+    rng.shuffle(edit all)
+    count = usual - Int(rng.below(8) == 0)
+    PlainObject { kind: "node", groups: Map.of_pairs([("peers", copy all[..count])]) }
+  })
+}

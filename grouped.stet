@@ -1,0 +1,56 @@
+// Finds which objects are interchangeable, where they may have named groups as well as links. The
+// members of a group have no order.
+//
+// This has the calls of refinery.stet, and `put` and `members` besides. Its types are its own,
+// since a new field or failure in those would break callers who name them all.
+
+pub module
+
+import ./partition
+import ./src/counter { Refinement }
+import ./src/groups
+import ./src/objects
+
+pub type AmbiguousLink = objects.AmbiguousLink
+pub type Builder = groups.Builder
+pub type Class = partition.Class
+pub type Full = objects.Full
+pub type Graph = groups.Graph
+pub type NameClash = groups.NameClash
+pub type Object = objects.Object
+
+// A graph's objects, in classes that are numbered from 0. Two objects share a class exactly when
+// they're alike to every depth.
+//
+// They're alike to depth 0 if their kinds match. They're alike to depth k + 1 if their kinds match,
+// each link name is missing from both or leads to objects alike to depth k, and for each group name
+// their members can be paired off one to one, each pair alike to depth k.
+pub type Classes { pub readonly graph: Graph, refinement: Refinement }
+
+// Takes O(n + m log n) time and O(n + m) memory for n objects, and m links and memberships. A graph
+// without groups gets just the answers of refinery.stet, in the same time.
+pub fn refine(take graph: Graph) -> Classes {
+  refinement = counter.refine(graph)
+  Classes { graph, refinement }
+}
+
+pub fn Classes.count(self) -> Size { @refinement.partition.class_count() }
+
+pub fn Classes.class_of(self, object: Object) -> Class {
+  require object < @graph.object_count()
+
+  @refinement.partition.class_of(object)
+}
+
+// A class's objects, in no particular order. There's always at least one.
+pub fn Classes.members(self, class: Size) -> [Object] {
+  require class < @count()
+
+  @refinement.partition.members(class)
+}
+
+pub fn Classes.are_interchangeable(self, left: Object, right: Object) -> Bool {
+  require left < @graph.object_count(), right < @graph.object_count()
+
+  @class_of(left) == @class_of(right)
+}
