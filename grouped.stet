@@ -10,14 +10,17 @@ import ./partition
 import ./src/counter { Refinement }
 import ./src/groups
 import ./src/objects
+import ./src/steps
 
 pub type AmbiguousLink = objects.AmbiguousLink
 pub type Builder = groups.Builder
 pub type Class = partition.Class
+pub type Difference = steps.Difference
 pub type Full = objects.Full
 pub type Graph = groups.Graph
 pub type NameClash = groups.NameClash
 pub type Object = objects.Object
+pub type Step = steps.Step
 
 // A graph's objects, in classes that are numbered from 0. Two objects share a class exactly when
 // they're alike to every depth.
@@ -53,4 +56,13 @@ pub fn Classes.are_interchangeable(self, left: Object, right: Object) -> Bool {
   require left < @graph.object_count(), right < @graph.object_count()
 
   @class_of(left) == @class_of(right)
+}
+
+// Returns a shortest path that tells two objects apart, or none if they're interchangeable. It
+// takes at most logarithmic time for each step, and for each member of the groups that it enters.
+pub fn Classes.difference(self, left: Object, right: Object) -> Difference? {
+  require left < @graph.object_count(), right < @graph.object_count()
+
+  if @are_interchangeable(left, right) { return none }
+  steps.find(@graph, @refinement, left, right)
 }

@@ -47,3 +47,73 @@ test "rings of any length are interchangeable, but a pair isn't a ring" {
 
   expect classes_of(["node"; 9], peers).listed() == [[0, 1, 2, 3, 4, 5, 6], [7, 8]]
 }
+
+fn Classes.printed(self, left: Object, right: Object) -> Text {
+  @difference(left, right)?.text() else "alike"
+}
+
+test "a path only names members that are left over" {
+  classes = classes_of(
+    ["pool", "pool", "ssd", "ssd", "tape", "ssd", "tape", "tape"],
+    [(0, "disks", [2, 3, 4]), (1, "disks", [5, 6, 7])],
+  )
+
+  expect classes.difference(0, 1) is some(Difference {
+    path: [:group("disks", 2 | 3, 6 | 7)],
+    left_kind: "ssd",
+    right_kind: "tape",
+  })
+
+  expect classes.printed(2, 5) == "alike" and classes.printed(0, 2) == "pool vs ssd"
+}
+
+test "the side with the smaller group may name no member" {
+  classes =
+    classes_of(["pool", "pool", "pool", "ssd", "tape"], [(0, "disks", [3]), (1, "disks", [3, 4])])
+  expect classes.printed(0, 1) == "disks (none vs #4): (missing) vs tape"
+  expect classes.printed(0, 2) == "disks (#3 vs none): ssd vs (missing)"
+}
+
+test "a path can follow a link back, and then enter a group" {
+  classes = classes_of(
+    ["site", "site", "server", "server", "server", "server", "ssd", "tape", "nvme"],
+    [(0, "servers", [2, 3]), (1, "servers", [4, 5])],
+    [
+      (2, "site", 0),
+      (3, "site", 0),
+      (4, "site", 1),
+      (5, "site", 1),
+      (2, "disk", 6),
+      (3, "disk", 7),
+      (4, "disk", 6),
+      (5, "disk", 8),
+    ],
+  )
+
+  expect classes.count() == 9
+  expect classes.printed(0, 1) == "servers (#3 vs #5) -> disk: tape vs nvme"
+  expect classes.printed(2, 4) == "site -> servers (#3 vs #5) -> disk: tape vs nvme"
+  expect classes.difference(2, 4)?.path == [:link("site"), :group("servers", 3, 5), :link("disk")]
+}
+
+test "a web server is never set against a database" {
+  // The second site lists its database first, or last.
+  (web, db) = each((u32(4), u32(5)), (5, 4))
+  var kinds = ["site", "site", "web", "db", "db", "db", "ssd", "tape"]
+  kinds[web] = "web"
+  classes = classes_of(
+    kinds,
+    [(0, "servers", [2, 3]), (1, "servers", [4, 5])],
+    [(2, "disk", 6), (3, "disk", 7), (web, "disk", 7), (db, "disk", 6)],
+  )
+
+  expect [
+    "servers (#2 vs #{web}) -> disk: ssd vs tape",
+    "servers (#3 vs #{db}) -> disk: tape vs ssd",
+  ].has(classes.printed(0, 1))
+}
+
+test "a link isn't a group of one" {
+  classes = classes_of(["server", "server", "ssd"], [(1, "disk", [2])], [(0, "disk", 2)])
+  expect classes.printed(0, 1) is "disk: ssd vs (missing)" | "disk (none vs #2): (missing) vs ssd"
+}

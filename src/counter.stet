@@ -35,6 +35,11 @@ pub data Refinement {
   class_counts: List<Class>,  // How many there were at each depth, if the graph has groups.
 }
 
+// Two objects have the same class at a depth exactly when they're alike to that depth.
+pub fn Refinement.class_at(self, depth: Size, object: Object) -> Class {
+  @history.ancestor_before(@partition.class_of(object), @class_counts[depth])
+}
+
 pub fn refine(graph: Graph) -> Refinement {
   if graph.has_groups() { return run_rounds(graph) }
   (partition, history) = hopcroft.refine(graph.plain, hopcroft.usual_tuning(graph.object_count()))

@@ -13,10 +13,14 @@ pub data Difference { path: List<Text>, left_kind: Text?, right_kind: Text? }
 
 Difference is Shown {
   fn text(self) -> Text {
-    kinds = "{show_kind(@left_kind)} vs {show_kind(@right_kind)}"
-    path = @path.map(name => show_name(name)).join(" -> ")
-    if @path.is_empty() { kinds } else { "{path}: {kinds}" }
+    show(@path.map(name => show_name(name)), @left_kind, @right_kind)
   }
+}
+
+// The steps have been printed already.
+pub fn show(steps: [Text], left_kind: Text?, right_kind: Text?) -> Text {
+  kinds = "{show_kind(left_kind)} vs {show_kind(right_kind)}"
+  if steps.is_empty() { kinds } else { "{steps.join(" -> ")}: {kinds}" }
 }
 
 fn show_kind(kind: Text?) -> Text {
@@ -24,7 +28,7 @@ fn show_kind(kind: Text?) -> Text {
 }
 
 // A name is put in quotes if it could otherwise be misread.
-fn show_name(name: Str) -> Text {
+pub fn show_name(name: Str) -> Text {
   if name.split(' ').all(word => is_plain(word)) { return name }
 
   var escaped = ""
@@ -106,7 +110,7 @@ fn target(graph: Graph, from: Object, name: LinkName) -> Object {
   graph.layouts.target(from, name) else never
 }
 
-fn origin(partition: Finished, object: Object) -> Origin {
+pub fn origin(partition: Finished, object: Object) -> Origin {
   Origin { class: partition.class_of(object), parent: partition.note_of(object) }
 }
 

@@ -12,7 +12,7 @@ test show_name {
 const pieces: List<Text> = ["a", " ", "vs", "->", ":", "(missing)", "\"", "\\", "\n"]
 
 // Each name of up to three pieces, and each piece as a word or at the end of one.
-fn awkward_names() -> List<Text> {
+pub fn awkward_names() -> List<Text> {
   var names = Set<Text>()
   optional = pieces + [""]
   for first in optional {

@@ -127,6 +127,19 @@ internal fn Graph.has_groups(self) -> Bool { not @memberships.is_empty() }
 
 internal fn Graph.label_count(self) -> Size { @plain.link_name_count() + @group_names.count() }
 
+// The group name that a label stands for, or none if it stands for a link name.
+internal fn Graph.group_of(self, label: Label) -> GroupName? {
+  u32.of(label - @plain.link_name_count())
+}
+
+internal fn Graph.group_name(self, name: GroupName) -> Str { @group_names.text(name) }
+
+// The members of an object's group, or the target of its link.
+internal fn Graph.targets(self, from: Object, label: Label) -> List<Object> {
+  if @group_of(label) is some(name) { return @members_by_number(from, name) }
+  if @plain.layouts.target(from, label) is some(to) { [to] } else { [] }
+}
+
 // Every link and every membership. A membership is a link from its owner, and a Label is its name.
 internal fn Graph.edges(self) -> List<Link> {
   var edges = List<Link>(), ends = List<LinkEnd>()

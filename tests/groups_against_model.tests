@@ -1,6 +1,7 @@
 // Compares refinery/grouped with the model, on every pair of objects in many worlds.
+import random
 import refinery
-import refinery/grouped { Classes }
+import refinery/grouped { Classes, Object }
 import ./model { PlainObject }
 import ./worlds
 
@@ -11,15 +12,51 @@ fn check_classes(classes: Classes, labels: [Int]) {
   expect all.all(object => classes.members(classes.class_of(object)).has(object))
 }
 
+fn first_difference(levels: [List<Int>], left: Int, right: Int) -> Int? {
+  levels.find_where(labels => labels[left] != labels[right])
+}
+
+// A side may only name a member that's left over, or else none if its group is the smaller.
+fn may_name(member: Object?, own: [Int], other: [Int], labels: [Int]) -> Bool {
+  named = member else return own.size < other.size
+  own.has(named)
+    and own.count(each => labels[each] == labels[named])
+      > other.count(each => labels[each] == labels[named])
+}
+
+fn check_pair(classes: Classes, world: [PlainObject], levels: [List<Int>], left: Int, right: Int) {
+  depth = first_difference(levels, left, right)
+  expect classes.are_interchangeable(u32(left), u32(right)) == (depth is none)
+  difference = classes.difference(u32(left), u32(right))
+  expect difference?.path.size == depth
+  found = difference else return
+
+  var ends: (Int?, Int?) = (left, right)
+  for done, step in found.path {
+    (some(a), some(b)) = ends else panic("only the last step may lead to nothing")
+    expect first_difference(levels, a, b) == found.path.size - done
+    match step {
+      :link(name) => ends = (world[a].links.get(name), world[b].links.get(name))
+      :group(name, x, y) => {
+        (own, other) = (world[a].members(name), world[b].members(name))
+        labels = levels[found.path.size - done - 1]
+        expect may_name(x, own, other, labels) and may_name(y, other, own, labels)
+        ends = (x.map(member => Int(member)), y.map(member => Int(member)))
+      }
+    }
+  }
+
+  expect found.left_kind == ends.0.map(object => copy world[object].kind)
+  expect found.right_kind == ends.1.map(object => copy world[object].kind)
+  expect found.left_kind != found.right_kind
+}
+
 fn check(world: [PlainObject], order: u32 = 0) {
   classes = grouped.refine(model.to_grouped_graph(world, order))
   levels = model.labels_by_distance(world)
   check_classes(classes, levels[levels.size - 1])
-  for left in 0..u32(world.size) {
-    for right in 0..u32(world.size) {
-      depth = levels.find_where(labels => labels[left] != labels[right])
-      expect classes.are_interchangeable(left, right) == (depth is none)
-    }
+  for left in 0..world.size {
+    for right in 0..world.size { check_pair(classes, world, levels, left, right) }
   }
 }
 
@@ -54,6 +91,25 @@ test "peers that only differ in their numbers" (seed: u32, order: u32) {
   check(worlds.world_of_peers(seed), order)
 }
 
+test "thousands of objects in sites, with groups of their neighbors" (seed: u32) {
+  set_time_limit(120s)
+  var world = worlds.world_of_sites(seed), rng = random.new(seed)
+  worlds.turn_links_into_groups(edit world)
+  classes = grouped.refine(model.to_grouped_graph(world, seed))
+  levels = model.labels_by_distance(world)
+  check_classes(classes, levels[levels.size - 1])
+
+  // Each pair is alike up to some depth, since most random ones would differ at once.
+  for labels in levels {
+    alike = List.filled_by(world.size, object => object).group_by(object => labels[object])
+    for _ in 0..200 {
+      left = rng.below(world.size)
+      right = rng.choice(alike[labels[left]]) else panic("an object is like itself")
+      check_pair(classes, world, levels, left, right)
+    }
+  }
+}
+
 test "a graph without groups gets the same answers from both modules" (seed: u32, is_large: Bool) {
   set_time_limit(120s)
   world = if is_large { worlds.world_of_sites(seed) } else { worlds.interwoven_world(seed) }
@@ -61,4 +117,11 @@ test "a graph without groups gets the same answers from both modules" (seed: u32
   classes = grouped.refine(model.to_grouped_graph(world))
   expect classes.count() == before.count()
   for class in 0..classes.count() { expect classes.members(class) == before.members(class) }
+
+  var rng = random.new(seed)
+  for _ in 0..200 {
+    (left, right) = (u32(rng.below(world.size)), u32(rng.below(world.size)))
+    found = classes.difference(left, right)
+    expect found?.text() == before.difference(left, right)?.text()
+  }
 }

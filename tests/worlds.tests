@@ -165,3 +165,11 @@ pub fn world_of_peers(seed: u32) -> List<PlainObject> {
     PlainObject { kind: "node", groups: Map.of_pairs([("peers", copy all[..count])]) }
   })
 }
+
+// Moves the targets of "link 0", "link 1" and "link 2" into one group.
+pub fn turn_links_into_groups(edit world: [PlainObject]) {
+  for edit object in world {
+    members = ["link 0", "link 1", "link 2"].filter_map(name => object.links.swap_remove(name))
+    object.groups["neighbors"] = members
+  }
+}
