@@ -2,6 +2,7 @@
 // visited its whole class or the larger half were followed up. Either would make a large job's
 // objects take 64 times as long as a small one's.
 import refinery { Builder }
+import refinery/grouped
 import refinery/partition { Partition }
 
 const small_size = 500
@@ -47,6 +48,16 @@ fn chain_and_hub(size: u32) -> Size {
   refinery.refine(builder.build()).count()
 }
 
+// A chain of groups, all in one hub's group, which a round mustn't count again.
+fn chain_in_group(size: u32) -> Size {
+  var builder = grouped.Builder()
+  for _ in 0..size { _ = builder.add("node") }
+  for object in 2..size { builder.put(object - 1, "next", object) }
+  for object in 1..size { builder.put(0, "all", object) }
+  graph = builder.build() catch grouped.NameClash(_) { panic("there are no links") }
+  grouped.refine(graph).count()
+}
+
 // The time that it takes to do `large_size` objects, in jobs of this size.
 fn time(size: u32, job: fn(u32) -> Size fails refinery.Full | refinery.AmbiguousLink) -> Duration {
   start = Clock.monotonic()
@@ -76,4 +87,5 @@ fn main() {
   check("peel", peel)
   check("chain", chain)
   check("chain and hub", chain_and_hub)
+  check("chain in a group", chain_in_group)
 }

@@ -1,8 +1,10 @@
 // Fails if building and refining a graph takes more than a fixed amount of memory for each object
-// and link. A process has just one peak, so every graph here has about the same number of those.
+// and link. A process has just one peak, so every graph here has about the same number of those. A
+// membership counts as a link.
 import random
 import refinery { Builder }
 import unix { Process }
+import refinery/grouped
 
 const objects_and_links = 2_000_000
 
@@ -53,14 +55,33 @@ fn random_twins(links_each: Int) -> Builder {
   builder
 }
 
+// Each owner has some groups, whose members are drawn from as many objects as it has members.
+fn owners_and_members(owners: Int, groups_each: Int) -> grouped.Builder {
+  var builder = grouped.Builder(), rng = random.new(1)
+  members_each = (objects_and_links - owners) / (owners + 1)
+  size = owners + members_each
+  for object in 0..size { _ = builder.add("kind {object / 2 % 3}") }
+  for owner in 0..u32(owners) {
+    for at in 0..members_each {
+      builder.put(owner, "group {at % groups_each}", u32(rng.below(size)))
+    }
+  }
+
+  builder
+}
+
 // Returns the number of classes.
 fn check(graph: Str, take builder: Builder) -> Size {
   count = refinery.refine(builder.build()).count()
+  check_peak(graph)
+  count
+}
+
+fn check_peak(graph: Str) {
   :ok(_, _, peak) = Process.resource_usage() else panic("a process can read its own usage")
   bytes_each = peak / objects_and_links
   if bytes_each > max_bytes_each { fail TooMuchMemory { graph, bytes_each } }
   Console.print("{graph}: the peak so far is {bytes_each} bytes for each object and link")
-  count
 }
 
 // The links go from being spread over all the objects to being on just two.
@@ -70,6 +91,16 @@ fn main() {
     for options in [12, 16] {
       count = check("{hubs} hubs and {options} options", hubs_and_profiles(hubs, options))
       if count != (1 << options) + 2 { panic("only the hubs share a class") }
+    }
+  }
+
+  for owners in [500_000, 1_000, 2] {
+    for groups_each in [1, objects_and_links] {
+      classes = grouped.refine(owners_and_members(owners, groups_each).build())
+      _ = classes.difference(0, 1)
+      check_peak(
+        "{owners} owners with {if groups_each == 1 { "one group" } else { "many groups" }}"
+      )
     }
   }
 }
