@@ -19,6 +19,7 @@ pub type Difference = steps.Difference
 pub type Full = objects.Full
 pub type Graph = groups.Graph
 pub type NameClash = groups.NameClash
+pub type NamedLink = objects.NamedLink  // Only claims use this.
 pub type Object = objects.Object
 pub type Step = steps.Step
 

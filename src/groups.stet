@@ -1,6 +1,6 @@
 // Objects that have named groups as well as links, and a builder that collects them.
 import ./names { Names }
-import ./objects { AmbiguousLink, Full, LinkEnd, Object }
+import ./objects { AmbiguousLink, Full, LinkEnd, NamedLink, Object }
 import ./packing { Link }
 
 // A group's name is stored as its number in a Names.
@@ -29,16 +29,39 @@ pub type Builder {
   group_names: Names = Names(),
   memberships: List<Membership> = [],
 }
+  claim are_within(@memberships, @plain.object_count(), @group_names.count())
 
-pub fn Builder.new() -> Builder { Builder {} }
+pub fn Builder.new() -> Builder {
+  claim result.kinds().is_empty() and result.links().is_empty() and result.puts().is_empty()
+
+  Builder {}
+}
 
 pub fn Builder.object_count(self) -> Size { @plain.object_count() }
 
-pub inline fn Builder.add(edit self, kind: Str) -> Object fails Full { @plain.add(kind) }
+pub inline fn Builder.add(edit self, kind: Str) -> Object fails Full {
+  claim fails == (old @plain).is_full_for(kind)
+  claim if fails { identical(self, old self) }
+  claim if succeeds {
+    result == (old self).object_count() and @kinds() == (old self).kinds() + [kind]
+  }
+
+  claim @links() == (old self).links() and @puts() == (old self).puts()
+
+  @plain.add(kind)
+}
 
 // Links two objects that have been added. Links may come in any order, and may form cycles.
 pub inline fn Builder.link(edit self, from: Object, name: Str, to: Object) fails Full {
   require from < @object_count(), to < @object_count()
+
+  claim fails == (old @plain).is_full_for_links()
+  claim if fails { identical(self, old self) }
+  claim if succeeds {
+    @links() == (old self).links() + [NamedLink { from, name, to }]
+  }
+
+  claim @kinds() == (old self).kinds() and @puts() == (old self).puts()
 
   @plain.link(from, name, to)
 }
@@ -48,16 +71,53 @@ pub inline fn Builder.link(edit self, from: Object, name: Str, to: Object) fails
 pub inline fn Builder.put(edit self, owner: Object, name: Str, member: Object) fails Full {
   require owner < @object_count(), member < @object_count()
 
+  claim fails == (old @plain).is_full_for_links()
+  claim if fails { identical(self, old self) }
+  claim if succeeds {
+    @puts() == (old self).puts() + [NamedLink { from: owner, name, to: member }]
+  }
+
+  claim @kinds() == (old self).kinds() and @links() == (old self).links()
+
   @plain.count_membership()
   @memberships.push(Membership { owner, name: @group_names.intern(name), member })
 }
 
 // If several objects are at fault, it fails with the lowest.
 pub fn Builder.build(take self) -> Graph fails AmbiguousLink | NameClash {
+  // The Graph has just the kinds, the links and the members that were given.
+  claim if succeeds { result.kinds() == @kinds() }
+  claim if succeeds {
+    every link: NamedLink {
+      result.has(link) == @links().has(link) and result.has_member(link) == @puts().has(link)
+    }
+  }
+
+  // It's refused if a link and a group clash, and only for a fault that the object really has.
+  claim if succeeds {
+    every link in @links() {
+      every put in @puts() { link.from != put.from or link.name != put.name }
+    }
+  }
+
+  claim if fails NameClash { object, name } {
+    uses_name(@links(), object, name) and uses_name(@puts(), object, name)
+  }
+
+  claim if fails AmbiguousLink { from, name } {
+    any a in @links() {
+      any b in @links() {
+        a.from == from and b.from == from and a.name == name and b.name == name and a.to != b.to
+      }
+    }
+  }
+
   Builder { plain: collected, group_names, memberships: given } = take self
+  spec unsorted = given
   var builder = collected, memberships = given
   memberships.sort()
   memberships.dedup()
+  proof have_same_names(memberships, unsorted, group_names.texts())
 
   builder.pack_the_rest()
   clash = first_clash(builder.graph, group_names, memberships)
@@ -71,6 +131,21 @@ pub fn Builder.build(take self) -> Graph fails AmbiguousLink | NameClash {
 }
 
 fn first_clash(plain: objects.Graph, group_names: Names, memberships: [Membership]) -> NameClash? {
+  proved require are_within(memberships, plain.object_count(), group_names.count())
+  claim if result is some(clash) {
+    uses_name(named(memberships, group_names.texts()), clash.object, clash.name)
+      and plain.target(clash.object, clash.name) is some(to)
+      and plain.has(NamedLink { from: clash.object, name: clash.name, to })
+  }
+
+  claim if result is none {
+    every each in memberships {
+      every to: Object {
+        not plain.has(NamedLink { from: each.owner, name: group_names.texts()[each.name], to })
+      }
+    }
+  }
+
   link_names =
     List.filled_by(group_names.count(), name => plain.find_link_name(group_names.text(u32(name))))
   found = try memberships.first_where(each => {
@@ -85,13 +160,19 @@ fn first_clash(plain: objects.Graph, group_names: Names, memberships: [Membershi
 pub type Graph {
   internal readonly plain: objects.Graph,
   group_names: Names,
-  memberships: List<Membership>,  // These are sorted, and none is repeated.
+  memberships: List<Membership>,
 }
+  claim are_within(@memberships, @plain.object_count(), @group_names.count())
+  claim every later, each in @memberships {
+    every earlier in 0..later { @memberships[earlier] < each }
+  }
 
 pub fn Graph.object_count(self) -> Size { @plain.object_count() }
 
 pub fn Graph.kind(self, object: Object) -> Str {
   require object < @object_count()
+
+  claim result == @kinds()[object]
 
   @plain.kind(object)
 }
@@ -100,12 +181,16 @@ pub fn Graph.kind(self, object: Object) -> Str {
 pub fn Graph.follow(self, from: Object, name: Str) -> Object? {
   require from < @object_count()
 
+  claim every to: Object { (result == to) == @has(NamedLink { from, name, to }) }
+
   @plain.follow(from, name)
 }
 
 // The kind that a sequence of link names leads to, or none if a link on the way is missing.
 pub fn Graph.kind_at(self, from: Object, path: [Text]) -> Str? {
   require from < @object_count()
+
+  claim result == @plain.kind_reached(from, path)
 
   @plain.kind_at(from, path)
 }
@@ -114,10 +199,22 @@ pub fn Graph.kind_at(self, from: Object, path: [Text]) -> Str? {
 pub fn Graph.members(self, owner: Object, name: Str) -> List<Object> {
   require owner < @object_count()
 
+  claim every to: Object {
+    result.has(to) == @has_member(NamedLink { from: owner, name, to })
+  }
+
+  claim rises(result)
+
   @members_by_number(owner, @group_names.number(name) else return [])
 }
 
 fn Graph.members_by_number(self, owner: Object, name: GroupName) -> List<Object> {
+  claim every member: Object {
+    result.has(member) == @memberships.has(Membership { owner, name, member })
+  }
+
+  claim rises(result)
+
   start = @memberships.partition_point(each => (each.owner, each.name) < (owner, name))
   end = @memberships.partition_point(each => (each.owner, each.name) <= (owner, name))
   @memberships[start..end].map(each => each.member)
@@ -154,4 +251,50 @@ internal fn Graph.edges(self) -> List<Link> {
   }
 
   edges
+}
+
+// The claims above are written in these terms.
+
+pub spec fn Builder.kinds(self) -> [Text] { @plain.kinds() }
+
+pub spec fn Builder.links(self) -> [NamedLink] { @plain.links() }
+
+// Each membership that has been given, as a link from its owner.
+pub spec fn Builder.puts(self) -> [NamedLink] { named(@memberships, @group_names.texts()) }
+
+pub spec fn Graph.kinds(self) -> [Text] { @plain.kinds() }
+
+pub spec fn Graph.has(self, link: NamedLink) -> Bool { @plain.has(link) }
+
+pub spec fn Graph.has_member(self, put: NamedLink) -> Bool {
+  named(@memberships, @group_names.texts()).has(put)
+}
+
+spec fn named(memberships: [Membership], names: [Text]) -> [NamedLink] {
+  memberships.map(each => NamedLink {
+    from: each.owner,
+    name: names.get(each.name) else "",
+    to: each.member,
+  })
+}
+
+spec fn uses_name(links: [NamedLink], object: Object, name: Str) -> Bool {
+  any link in links { link.from == object and link.name == name }
+}
+
+spec fn are_within(memberships: [Membership], object_count: Int, name_count: Int) -> Bool {
+  every each in memberships {
+    max(each.owner, each.member) < object_count and each.name < name_count
+  }
+}
+
+spec fn rises(objects: [Object]) -> Bool {
+  every later, object in objects {
+    every earlier in 0..later { objects[earlier] < object }
+  }
+}
+
+proof fn have_same_names(a: [Membership], b: [Membership], names: [Text]) {
+  require every each in a { b.has(each) }, every each in b { a.has(each) }
+  claim every put: NamedLink { named(a, names).has(put) == named(b, names).has(put) }
 }

@@ -204,6 +204,8 @@ pub fn Builder.build(take self) -> Graph fails AmbiguousLink {
     every link: NamedLink { result.has(link) == @links().has(link) }
   }
 
+  claim if @has_conflict() { fails }
+
   // It's only refused if the reported name does lead two ways.
   claim if fails AmbiguousLink { from, name } {
     any a in @links() {
@@ -220,7 +222,11 @@ pub fn Builder.build(take self) -> Graph fails AmbiguousLink {
 
 // After this, `graph` has each object's link names, even those that are ambiguous.
 internal fn Builder.pack_the_rest(edit self) {
+  claim if (old self).has_conflict() { @has_conflict() }
   claim @was_given_same(old self) and every links in @waiting { links.is_empty() }
+  claim every link: NamedLink {
+    if @graph.has(link) { @links().has(link) } else { @has_conflict() or not @links().has(link) }
+  }
 
   var start: Size = 0
   while start < @waiting.size {
@@ -244,6 +250,9 @@ pub spec fn Builder.links(self) -> [NamedLink] { named(@given, @graph.link_names
 spec fn named(links: [Link], names: [Text]) -> [NamedLink] {
   links.map(link => NamedLink { from: link.from, name: names.get(link.name) else "", to: link.to })
 }
+
+// Whether an ambiguous link has been found yet.
+internal spec fn Builder.has_conflict(self) -> Bool { @conflict is not none }
 
 internal spec fn Builder.is_full_for_links(self) -> Bool { @links_and_kinds >= @capacity }
 
