@@ -10,6 +10,7 @@ import ./partition
 import ./src/counter { Refinement }
 import ./src/groups
 import ./src/objects
+import ./src/proofs/likeness
 import ./src/steps
 
 pub type AmbiguousLink = objects.AmbiguousLink
@@ -30,10 +31,13 @@ pub type Step = steps.Step
 // each link name is missing from both or leads to objects alike to depth k, and for each group name
 // their members can be paired off one to one, each pair alike to depth k.
 pub type Classes { pub readonly graph: Graph, refinement: Refinement }
+  claim @refinement.is_of(@graph)
 
 // Takes O(n + m log n) time and O(n + m) memory for n objects, and m links and memberships. A graph
 // without groups gets just the answers of refinery.stet, in the same time.
 pub fn refine(take graph: Graph) -> Classes {
+  claim identical(result.graph, graph)
+
   refinement = counter.refine(graph)
   Classes { graph, refinement }
 }
@@ -43,6 +47,8 @@ pub fn Classes.count(self) -> Size { @refinement.partition.class_count() }
 pub fn Classes.class_of(self, object: Object) -> Class {
   require object < @graph.object_count()
 
+  claim result < @count()
+
   @refinement.partition.class_of(object)
 }
 
@@ -50,11 +56,27 @@ pub fn Classes.class_of(self, object: Object) -> Class {
 pub fn Classes.members(self, class: Size) -> [Object] {
   require class < @count()
 
+  // Each object is listed once, in the class that `class_of` gives, and nothing else is listed.
+  claim result.size > 0 and result.all_distinct(object => object)
+  claim every object in result {
+    object < @graph.object_count() and @class_of(object) == class
+  }
+
+  claim every object in 0..u32(@graph.object_count()) {
+    if @class_of(object) == class { result.has(object) }
+  }
+
   @refinement.partition.members(class)
 }
 
 pub fn Classes.are_interchangeable(self, left: Object, right: Object) -> Bool {
   require left < @graph.object_count(), right < @graph.object_count()
+
+  claim if @graph.has_groups() {
+    result == every depth: Size { likeness.are_alike(@graph, depth, left, right) }
+  } by {
+    counter.ends_exact(@graph, @refinement)
+  }
 
   @class_of(left) == @class_of(right)
 }

@@ -53,6 +53,7 @@ pub fn Batch.add(edit self, arrival: Arrival) {
 pub fn Batch.drain_by_name(edit self, edit grouped: List<Arrival>) {
   claim every arrival in grouped { (old @arrivals).has(arrival) }
   claim every arrival in old @arrivals { grouped.has(arrival) }
+  claim is_permutation(grouped, old @arrivals)
   claim if are_by_splitter(old @arrivals) { are_in_runs(grouped) }
 
   // Each name's count becomes the position of its next arrival.
@@ -141,6 +142,10 @@ proof fn sorting_groups(batch: Batch, grouped: [Arrival]) {
   }
 
   claim every arrival in grouped { batch.arrivals.has(arrival) }
+  claim is_permutation(grouped, batch.arrivals) by {
+    counting.permutes(keys, batch.arrivals, grouped)
+  }
+
   claim if are_by_splitter(batch.arrivals) { are_in_runs(grouped) }
 
   prove every at, arrival in grouped {

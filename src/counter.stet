@@ -8,14 +8,21 @@
 //
 // A round's splitters are the classes that the last round made, as they were when it ended. So
 // after round k, two objects share a class exactly when they're alike to depth k.
-import ../partition { Class, Finished, Partition }
-import ./batch { Arrival, Batch }
+part proofs/rounds
+
+import ../partition { Class, Finished, Partition, are_all_alone, has_few_classes }
+import ./batch { Arrival, Batch, are_by_splitter, are_in_runs }
+import ./difference
 import ./groups { Graph, Label }
 import ./history { History }
 import ./hopcroft
 import ./objects { LinkEnd, Object }
+import ./packing { Link }
+import ./proofs/counting
+import ./proofs/likeness
+import ./proofs/timeline
 import ./rows { Rows }
-import ./start
+import ./start { items_by_kind }
 
 // How many steps ahead of its use something is prefetched.
 const lookahead = 12
@@ -27,6 +34,10 @@ type Counter {
   counts: List<u32>,           // How many members each object has in the splitter, under one label.
   counted: List<Object> = [],  // The objects whose count isn't 0.
 }
+  claim @history.class_count() == @partition.class_count() and @counts.size == @partition.items.size
+  claim @counted.all_distinct(object => object)
+    and every object in @counted { object < @counts.size }
+  claim every object in 0..u32(@counts.size) { (@counts[object] > 0) == @counted.has(object) }
 
 // The classes, and how they came about.
 pub data Refinement {
@@ -37,10 +48,14 @@ pub data Refinement {
 
 // Two objects have the same class at a depth exactly when they're alike to that depth.
 pub fn Refinement.class_at(self, depth: Size, object: Object) -> Class {
+  claim if @class_counts[depth] > 0 { @classes_at(depth).get(object) == result }
+
   @history.ancestor_before(@partition.class_of(object), @class_counts[depth])
 }
 
 pub fn refine(graph: Graph) -> Refinement {
+  claim result.is_of(graph)
+
   if graph.has_groups() { return run_rounds(graph) }
   (partition, history) = hopcroft.refine(graph.plain, hopcroft.usual_tuning(graph.object_count()))
   finish(partition, history, [])
@@ -51,10 +66,16 @@ fn finish(
   take history: History,
   take class_counts: List<Class>,
 ) -> Refinement {
+  claim identical(result.partition.original, partition) and identical(result.history, history)
+  claim result.class_counts == class_counts and result.notes_parents()
+
   Refinement { partition: partition.finish(class => history.parent(class)), history, class_counts }
 }
 
 fn run_rounds(graph: Graph) -> Refinement {
+  proved require graph.has_groups()
+  claim result.is_of(graph)
+
   size = graph.object_count()
   incoming = index(graph)
   var counter = Counter { partition: Partition(u32(size)), counts: List.filled(size, u32(0)) }
@@ -63,37 +84,134 @@ fn run_rounds(graph: Graph) -> Refinement {
   var batch = Batch(graph.label_count()), arrivals = List<Arrival>()
   var class_counts = List<Class>(), first: Size = 0
   loop {
+    invariant counter.is_idle() and batch.arrivals.is_empty() and counter.counts.size == size
+    invariant first == (class_counts.last() else 0)
+    invariant are_depths(graph, counter.partition, counter.history, class_counts)
+    invariant likeness.is_exact(graph, class_counts.size, counter.partition.item_classes())
+
+    spec depth = class_counts.size
+    spec before = counter
     end = counter.partition.class_count()
+    proof adds_depth(graph, counter.partition, counter.history, class_counts)
     class_counts.push(u32(end))
     if end == first or end == size {
+      proof nothing_is_left(graph, counter.partition, counter.history, class_counts)
       return finish(counter.partition, counter.history, class_counts)
     }
 
-    for splitter in first..end {
-      collect(edit batch, incoming, counter.partition.members(splitter), u32(splitter))
-    }
-
+    collect(edit batch, incoming, counter.partition, first, proof_only(graph))
     batch.drain_by_name(edit arrivals)
+    prove are_counted(arrivals, graph, before.partition.item_classes(), first, end)
     counter.split_by(arrivals)
+    proof round_deepens(graph, before, counter, arrivals, class_counts[..depth], first)
+    proof keeps_depths(graph, before, counter, class_counts)
     first = end
   }
 }
 
 // A row for each object, of the other ends of the edges that lead to it.
 fn index(graph: Graph) -> Rows<LinkEnd> {
+  claim is_index(result, graph)
+
   edges = graph.edges()
-  rows.group(
+  spec keys = edges.map(edge => edge.to)
+  incoming = rows.group(
     edges,
     graph.object_count(),
     edge => edge.to,
     (_, edge) => LinkEnd { name: edge.name, object: edge.from },
-    proof_only(edges.map(edge => edge.to)),
+    proof_only(keys),
   )
+
+  prove every to in 0..u32(graph.object_count()) {
+    leads_to(incoming.row_or_empty(to), graph, to)
+  } by {
+    row_leads_to(incoming, edges, graph, to)
+  }
+
+  incoming
 }
 
-fn collect(edit batch: Batch, incoming: Rows<LinkEnd>, members: [Object], splitter: Class) {
-  for member in members {
-    for end in incoming.row(member) {
+// Adds the edges that lead into the classes from `first` on.
+fn collect(
+  edit batch: Batch,
+  incoming: Rows<LinkEnd>,
+  partition: Partition,
+  first: Size,
+  graph: ProofOnly<Graph>,
+) {
+  spec classes = partition.item_classes()
+
+  proved require is_index(incoming, graph) and partition.items.size == graph.object_count()
+  proved require batch.arrivals.is_empty() and first <= partition.class_count()
+  claim are_counted(batch.arrivals, graph, classes, first, partition.class_count())
+  claim are_by_splitter(batch.arrivals)
+
+  for splitter in first..partition.class_count() {
+    invariant are_counted(batch.arrivals, graph, classes, first, splitter)
+    invariant are_by_splitter(batch.arrivals)
+    invariant every arrival in batch.arrivals { arrival.splitter < splitter }
+
+    members = partition.members(splitter)
+    collect_splitter(edit batch, incoming, members, u32(splitter), graph)
+    prove every from: Object {
+      every label: Label {
+        members.count(to => graph.leads(from, label, to))
+          == likeness.count_in(graph, classes, from, label, splitter)
+      }
+    } by {
+      counts_members(graph, classes, members, from, label, splitter)
+    }
+  }
+}
+
+inline fn collect_splitter(
+  edit batch: Batch,
+  incoming: Rows<LinkEnd>,
+  members: [Object],
+  splitter: Class,
+  graph: ProofOnly<Graph>,
+) {
+  spec before = old batch.arrivals
+
+  proved require is_index(incoming, graph)
+    and every member in members { member < graph.object_count() }
+  claim only_adds(batch.arrivals, before, splitter)
+  claim every each: Arrival {
+    batch.arrivals.count_of(each)
+      == before.count_of(each)
+        + if each.splitter == splitter {
+          members.count(to => graph.leads(each.from, each.name, to))
+        } else {
+          0
+        }
+  }
+
+  for at, member in members {
+    invariant only_adds(batch.arrivals, before, splitter)
+    invariant every each: Arrival {
+      batch.arrivals.count_of(each)
+        == before.count_of(each)
+          + if each.splitter == splitter {
+            members[..at].count(to => graph.leads(each.from, each.name, to))
+          } else {
+            0
+          }
+    }
+
+    spec so_far = batch.arrivals
+    ends = incoming.row(member)
+    prove leads_to(ends, graph, member)
+    for done, end in ends {
+      invariant only_adds(batch.arrivals, before, splitter)
+      invariant every each: Arrival {
+        batch.arrivals.count_of(each)
+          == so_far.count_of(each) + Int(
+            each.splitter == splitter
+              and ends[..done].has(LinkEnd { name: each.name, object: each.from })
+          )
+      }
+
       batch.add(Arrival { from: end.object, name: end.name, splitter })
     }
   }
@@ -101,17 +219,47 @@ fn collect(edit batch: Batch, incoming: Rows<LinkEnd>, members: [Object], splitt
 
 // A path needs no label to tell two kinds apart, so these cuts are all recorded under the first.
 fn Counter.split_by_kind(edit self, graph: Graph) {
+  proved require @is_idle() and @counts.size == graph.object_count()
+  proved require every object in 0..@counts.size { @partition.class_at(object) == 0 }
+  claim @is_idle() and @counts.size == graph.object_count()
+  claim likeness.is_exact(graph, 0, @partition.item_classes())
+
   kinds = List.filled_by(graph.object_count(), object => graph.plain.layouts.kind_of(u32(object)))
-  by_kind = start.items_by_kind(kinds, graph.plain.kind_count())
+  by_kind = items_by_kind(kinds, graph.plain.kind_count())
   for kind in 0..graph.plain.kind_count() {
+    invariant @is_idle() and @counts.size == kinds.size
+    invariant every a in 0..u32(kinds.size) {
+      every b in 0..u32(kinds.size) {
+        @partition.are_together(a, b) == (min(kinds[a], kind) == min(kinds[b], kind))
+      }
+    }
+
     @partition.mark_each(by_kind.row(kind))
     @split_marked(0)
+  }
+
+  prove every a in 0..u32(kinds.size) {
+    every b in 0..u32(kinds.size) { likeness.are_alike(graph, 0, a, b) == (kinds[a] == kinds[b]) }
+  } by {
+    unfold likeness.are_alike(graph, 0, a, b)
   }
 }
 
 // Splits once for each run of arrivals that have the same label and splitter.
 fn Counter.split_by(edit self, arrivals: [Arrival]) {
+  proved require @is_idle() and are_in_runs(arrivals)
+  claim @is_idle() and @continues(old self) and @is_split_by(arrivals, old self)
+
+  spec var first = 0
   for at, arrival in arrivals {
+    invariant @partition.has_no_marks() and @continues(old self)
+    invariant 0 <= first <= at and @is_split_by(arrivals[..first], old self)
+    invariant is_run_start(arrivals, first)
+      and every i in first..at { at < arrivals.size and arrivals[i].is_like(arrivals[at]) }
+    invariant every object, count in @counts {
+      count == arrivals[first..at].count(each => each.from == object)
+    }
+
     if arrivals.get(at + lookahead) is some(soon) {
       @counts.prefetch(soon.from)
       @partition.prefetch_item(soon.from)
@@ -121,23 +269,131 @@ fn Counter.split_by(edit self, arrivals: [Arrival]) {
     @counts[arrival.from] += 1
     if arrivals.get(at + 1) is some(next) and next.is_like(arrival) { continue }
 
+    spec counts = @counts
+    prove every a in 0..u32(counts.size) {
+      every b in 0..u32(counts.size) {
+        arrive_alike(arrivals[..at + 1], a, b)
+          == (arrive_alike(arrivals[..first], a, b) and counts[a] == counts[b])
+      }
+    } by {
+      adds_run(arrivals, first, at + 1, a, b)
+    }
+
     @split_by_count(arrival.name)
+    spec first = at + 1
   }
 }
 
 // Parts the objects that have at least one member from the rest, then those that have at least two,
 // and so on. That takes one mark for each member that was counted, and leaves every count at 0.
 fn Counter.split_by_count(edit self, label: Label) {
+  proved require @partition.has_no_marks()
+  claim @is_idle() and @continues(old self) and @splits_like(old self)
+
   while not @counted.is_empty() {
+    invariant @partition.has_no_marks() and @continues(old self) and @splits_like(old self)
+
     @partition.mark_each(@counted)
     @split_marked(label)
-    for object in @counted { @counts[object] -= 1 }
+    spec before = @counts
+    for at, object in @counted {
+      invariant @counts.size == before.size and every each in 0..u32(before.size) {
+        @counts[each] == before[each] - Int(@counted[..at].has(each))
+      }
+
+      @counts[object] -= 1
+    }
+
     @counted.retain(object => @counts[object] > 0)
   }
 }
 
 fn Counter.split_marked(edit self, label: Label) {
-  while @partition.split_next() is some(split) {
-    if split.is_cut { @history.add_class_by_link(split.kept, label) }
+  claim @partition.has_no_marks() and @continues(old self)
+  claim @counts == old @counts and @counted == old @counted
+  claim every a in 0..@counts.size {
+    every b in 0..@counts.size {
+      @partition.are_together(a, b) == (old @partition).stay_together(a, b)
+    }
   }
+
+  loop {
+    invariant @continues(old self)
+    invariant every a in 0..@counts.size {
+      every b in 0..@counts.size {
+        @partition.stay_together(a, b) == (old @partition).stay_together(a, b)
+      }
+    }
+
+    split = @partition.split_next() else break
+    if split.is_cut {
+      proof timeline.keeps_ancestors(@history.all_parents(), split.kept)
+      @history.add_class_by_link(split.kept, label)
+    }
+  }
+}
+
+// The claims above are written in these terms.
+
+// Whether these are the classes of this graph, and their history is true.
+pub spec fn Refinement.is_of(self, graph: Graph) -> Bool {
+  classes = @partition.original
+  classes.items.size == graph.object_count()
+    and if graph.has_groups() {
+      @notes_parents()
+        and are_depths(graph, classes, @history, @class_counts)
+        and @class_counts.last() == classes.class_count()
+        and is_final(graph, classes)
+    } else {
+      difference.are_true_of(graph.plain, @partition, @history)
+    }
+}
+
+pub spec fn Refinement.classes_at(self, depth: Int) -> [Class] {
+  classes_before(@partition.original, @history, @class_counts.get(depth) else 0)
+}
+
+pub spec fn Refinement.notes_parents(self) -> Bool {
+  every object, note in @partition.notes() {
+    @history.all_parents().get(@partition.original.class_at(object)) == note
+  }
+}
+
+// Each object's class, when there were only this many.
+pub spec fn classes_before(partition: Partition, history: History, count: Int) -> [Class] {
+  partition.item_classes().map(class => timeline.ancestor(history.all_parents(), class, count))
+}
+
+// Whether the classes were exact for each depth, when there were as many as `class_counts` gives.
+pub spec fn are_depths(
+  graph: Graph,
+  partition: Partition,
+  history: History,
+  class_counts: [Class],
+) -> Bool {
+  every depth, count in class_counts {
+    0 < count <= partition.class_count()
+      and likeness.is_exact(graph, depth, classes_before(partition, history, count))
+  }
+}
+
+// Whether the members of each class are alike to every depth.
+pub spec fn is_final(graph: Graph, partition: Partition) -> Bool {
+  every depth: Size {
+    every a in 0..partition.items.size {
+      every b in 0..partition.items.size {
+        if partition.are_together(a, b) { likeness.are_alike(graph, depth, a, b) }
+      }
+    }
+  }
+}
+
+// Two objects of different classes aren't alike to the last depth.
+pub proof fn ends_exact(graph: Graph, refinement: Refinement) {
+  spec classes = refinement.partition.original
+
+  require graph.has_groups(), refinement.is_of(graph)
+
+  claim refinement.classes_at(refinement.class_counts.size - 1) == classes.item_classes()
+  claim likeness.is_exact(graph, refinement.class_counts.size - 1, classes.item_classes())
 }

@@ -220,7 +220,7 @@ fn Graph.members_by_number(self, owner: Object, name: GroupName) -> List<Object>
   @memberships[start..end].map(each => each.member)
 }
 
-internal fn Graph.has_groups(self) -> Bool { not @memberships.is_empty() }
+pub fn Graph.has_groups(self) -> Bool { not @memberships.is_empty() }
 
 internal fn Graph.label_count(self) -> Size { @plain.link_name_count() + @group_names.count() }
 
@@ -239,14 +239,37 @@ internal fn Graph.targets(self, from: Object, label: Label) -> List<Object> {
 
 // Every link and every membership. A membership is a link from its owner, and a Label is its name.
 internal fn Graph.edges(self) -> List<Link> {
+  claim @has_edges(result)
+
   var edges = List<Link>(), ends = List<LinkEnd>()
   for from in 0..u32(@object_count()) {
+    invariant edges.all_distinct(edge => edge) and every edge: Link {
+      edges.has(edge) == (edge.from < from and @plain.layouts.links_of(edge.from).has(edge.end()))
+    }
+
     ends.clear()
     @plain.layouts.append_links(from, edit ends)
-    for end in ends { edges.push(Link { from, name: end.name, to: end.object }) }
+    spec before = edges
+    for at, end in ends {
+      invariant edges.all_distinct(edge => edge) and every edge: Link {
+        edges.has(edge) == (before.has(edge) or (edge.from == from and ends[..at].has(edge.end())))
+      }
+
+      edges.push(Link { from, name: end.name, to: end.object })
+    }
   }
 
-  for Membership { owner, name, member } in @memberships {
+  spec links = edges
+  for at, Membership { owner, name, member } in @memberships {
+    invariant edges.all_distinct(edge => edge) and every edge: Link {
+      edges.has(edge)
+        == if @group_of(edge.name) is some(group) {
+          @memberships[..at].has(Membership { owner: edge.from, name: group, member: edge.to })
+        } else {
+          links.has(edge)
+        }
+    }
+
     edges.push(Link { from: owner, name: u32(@plain.link_name_count() + name), to: member })
   }
 
@@ -268,6 +291,22 @@ pub spec fn Graph.has(self, link: NamedLink) -> Bool { @plain.has(link) }
 
 pub spec fn Graph.has_member(self, put: NamedLink) -> Bool {
   named(@memberships, @group_names.texts()).has(put)
+}
+
+// Whether an object's link leads to another, or its group has that as a member.
+pub spec fn Graph.leads(self, from: Int, label: Label, to: Int) -> Bool {
+  opaque
+
+  any end in @plain.layouts.links_of(from) { end.name == label and end.object == to }
+    or any each in @memberships {
+      each.owner == from and @plain.link_name_count() + each.name == label and each.member == to
+    }
+}
+
+// Whether these are just its links and memberships, once each.
+internal spec fn Graph.has_edges(self, edges: [Link]) -> Bool {
+  edges.all_distinct(edge => edge)
+    and every edge: Link { edges.has(edge) == @leads(edge.from, edge.name, edge.to) }
 }
 
 spec fn named(memberships: [Membership], names: [Text]) -> [NamedLink] {

@@ -41,6 +41,8 @@ Difference is Shown {
 // Explains two objects of different classes. Each step leads to two that first differ one depth
 // lower, so no other path is shorter.
 pub fn find(graph: Graph, refinement: Refinement, left: Object, right: Object) -> Difference {
+  proved require refinement.is_of(graph) and are_apart(refinement, left, right)
+
   if not graph.has_groups() { return find_by_links(graph, refinement, left, right) }
 
   var path = List<Step>(), ends: (Object?, Object?) = (left, right)
@@ -62,6 +64,10 @@ pub fn find(graph: Graph, refinement: Refinement, left: Object, right: Object) -
 }
 
 fn find_by_links(graph: Graph, refinement: Refinement, left: Object, right: Object) -> Difference {
+  proved require refinement.is_of(graph)
+    and not graph.has_groups()
+    and are_apart(refinement, left, right)
+
   found = difference.find(graph.plain, refinement.partition, refinement.history, left, right)
   difference.Difference { path: names, left_kind, right_kind } = take found
   var path = List<Step>()
@@ -83,6 +89,8 @@ fn first_difference(refinement: Refinement, left: Object, right: Object) -> Size
 // The label of the cut that parted two objects. Having it means that a path never reads their other
 // links and groups.
 fn parting_label(refinement: Refinement, left: Object, right: Object) -> Label {
+  proved require refinement.notes_parents()
+
   pair = Pair {
     left: difference.origin(refinement.partition, left),
     right: difference.origin(refinement.partition, right),
@@ -120,4 +128,11 @@ fn left_over(
   })
 
   (a, b)
+}
+
+// The claims above are written in these terms.
+
+spec fn are_apart(refinement: Refinement, a: Object, b: Object) -> Bool {
+  classes = refinement.partition.original
+  max(a, b) < classes.items.size and not classes.are_together(a, b)
 }

@@ -124,3 +124,38 @@ pub proof fn fills_with_key(keys: [u32], key: Int, at: Int) {
   input = source(keys, at)
   place(keys, input)
 }
+
+// The sort neither loses an input nor repeats one.
+pub proof fn permutes<T: Exact>(keys: [u32], inputs: [T], sorted: [T]) {
+  require inputs.size == keys.size, sorted.size == keys.size
+  require every at, input in inputs {
+    sorted.get(position(keys, at)) is some(value) and identical(value, input)
+  }
+
+  claim is_permutation(sorted, inputs)
+
+  all = range_list(0, keys.size)
+  positions = all.map(input => position(keys, input))
+  never_collides(keys)
+  prove every at in 0..keys.size { positions.has(at) } by {
+    fills(keys, at)
+    prove positions[source(keys, at)] == at
+  }
+
+  prove all.all_distinct(at => at) and positions.all_distinct(at => at)
+  prove every at in 0..keys.size { all.count_of(at) == 1 and positions.count_of(at) == 1 } by {
+    prove all[at] == at
+    counts_once(all, at)
+    counts_once(positions, at)
+  }
+
+  prove is_permutation(all, positions)
+  permutation_map(all, positions, at => sorted[at])
+  prove identical(all.map(at => sorted[at]), sorted)
+    and identical(positions.map(at => sorted[at]), inputs)
+}
+
+proof fn counts_once(numbers: [Int], number: Int) {
+  require numbers.all_distinct(each => each)
+  claim numbers.count_of(number) == Int(numbers.has(number))
+}

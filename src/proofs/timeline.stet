@@ -172,6 +172,37 @@ pub spec fn ancestor(parents: [Class], class: Class, limit: Int) -> Class {
   }
 }
 
+pub proof fn ancestor_is_earlier(parents: [Class], class: Class, limit: Int) {
+  require class < parents.size, limit > 0, every each in 1..parents.size { parents[each] < each }
+  decreases class
+  claim ancestor(parents, class, limit) < limit
+
+  if class >= limit { ancestor_is_earlier(parents, parents[class], limit) }
+}
+
+// A new class changes no other's ancestors, and has those of its parent.
+pub proof fn keeps_ancestors(parents: [Class], parent: Class) {
+  require parent < parents.size
+  claim every class: Class {
+    every limit in 1..parents.size + 1 {
+      if class <= parents.size {
+        ancestor(parents + [parent], class, limit)
+          == ancestor(parents, if class < parents.size { class } else { parent }, limit)
+      }
+    }
+  } by {
+    keeps_ancestor(parents, parent, if class < parents.size { class } else { parent }, limit)
+  }
+}
+
+proof fn keeps_ancestor(parents: [Class], parent: Class, class: Class, limit: Int) {
+  require class < parents.size
+  decreases class
+  claim ancestor(parents + [parent], class, limit) == ancestor(parents, class, limit)
+
+  if parents[class] < class { keeps_ancestor(parents, parent, parents[class], limit) }
+}
+
 pub proof fn was_in_ancestor(timeline: Timeline, earlier: Int, time: Int, object: Int) {
   require 0 <= earlier <= time <= timeline.now(), 0 <= object < timeline.size
   decreases time
