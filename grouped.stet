@@ -86,6 +86,9 @@ pub fn Classes.are_interchangeable(self, left: Object, right: Object) -> Bool {
 pub fn Classes.difference(self, left: Object, right: Object) -> Difference? {
   require left < @graph.object_count(), right < @graph.object_count()
 
+  claim (result is none) == @are_interchangeable(left, right)
+  claim if @graph.has_groups() and result is some(found) { found.shows(@graph, left, right) }
+
   if @are_interchangeable(left, right) { return none }
   steps.find(@graph, @refinement, left, right)
 }

@@ -30,6 +30,7 @@ pub type Builder {
   memberships: List<Membership> = [],
 }
   claim are_within(@memberships, @plain.object_count(), @group_names.count())
+  claim @group_names.count() <= @memberships.size == @plain.memberships
 
 pub fn Builder.new() -> Builder {
   claim result.kinds().is_empty() and result.links().is_empty() and result.puts().is_empty()
@@ -163,6 +164,7 @@ pub type Graph {
   memberships: List<Membership>,
 }
   claim are_within(@memberships, @plain.object_count(), @group_names.count())
+  claim @plain.link_name_count() + @group_names.count() <= u32.max_value()
   claim every later, each in @memberships {
     every earlier in 0..later { @memberships[earlier] < each }
   }
@@ -183,6 +185,10 @@ pub fn Graph.follow(self, from: Object, name: Str) -> Object? {
 
   claim every to: Object { (result == to) == @has(NamedLink { from, name, to }) }
 
+  claim every to: Object {
+    (result == to) == (@link_label(name) is some(label) and @leads(from, label, to))
+  }
+
   @plain.follow(from, name)
 }
 
@@ -201,6 +207,10 @@ pub fn Graph.members(self, owner: Object, name: Str) -> List<Object> {
 
   claim every to: Object {
     result.has(to) == @has_member(NamedLink { from: owner, name, to })
+  }
+
+  claim every to: Object {
+    result.has(to) == (@group_label(name) is some(label) and @leads(owner, label, to))
   }
 
   claim rises(result)
@@ -233,6 +243,8 @@ internal fn Graph.group_name(self, name: GroupName) -> Str { @group_names.text(n
 
 // The members of an object's group, or the target of its link.
 internal fn Graph.targets(self, from: Object, label: Label) -> List<Object> {
+  claim @are_targets(result, from, label)
+
   if @group_of(label) is some(name) { return @members_by_number(from, name) }
   if @plain.layouts.target(from, label) is some(to) { [to] } else { [] }
 }
@@ -293,6 +305,12 @@ pub spec fn Graph.has_member(self, put: NamedLink) -> Bool {
   named(@memberships, @group_names.texts()).has(put)
 }
 
+pub spec fn Graph.link_label(self, name: Str) -> Label? { u32(try @plain.link_texts().find(name)) }
+
+pub spec fn Graph.group_label(self, name: Str) -> Label? {
+  u32.of(@plain.link_name_count() + try @group_names.texts().find(name))
+}
+
 // Whether an object's link leads to another, or its group has that as a member.
 pub spec fn Graph.leads(self, from: Int, label: Label, to: Int) -> Bool {
   opaque
@@ -307,6 +325,13 @@ pub spec fn Graph.leads(self, from: Int, label: Label, to: Int) -> Bool {
 internal spec fn Graph.has_edges(self, edges: [Link]) -> Bool {
   edges.all_distinct(edge => edge)
     and every edge: Link { edges.has(edge) == @leads(edge.from, edge.name, edge.to) }
+}
+
+// Whether these are just the objects that a label leads to, once each.
+internal spec fn Graph.are_targets(self, targets: [Object], from: Object, label: Label) -> Bool {
+  targets.all_distinct(to => to)
+    and every to in targets { to < @object_count() }
+    and every to in 0..u32(@object_count()) { targets.has(to) == @leads(from, label, to) }
 }
 
 spec fn named(memberships: [Membership], names: [Text]) -> [NamedLink] {
@@ -336,4 +361,11 @@ spec fn rises(objects: [Object]) -> Bool {
 proof fn have_same_names(a: [Membership], b: [Membership], names: [Text]) {
   require every each in a { b.has(each) }, every each in b { a.has(each) }
   claim every put: NamedLink { named(a, names).has(put) == named(b, names).has(put) }
+}
+
+pub proof fn link_leads(graph: Graph, from: Object, name: Text, label: Label) {
+  require graph.link_label(name) == label
+  claim every to: Object {
+    graph.leads(from, label, to) == (graph.plain.target(from, name) == to)
+  }
 }

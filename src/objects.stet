@@ -60,6 +60,7 @@ pub type Builder {
   // Each link that's packed or waiting was given, and each that was given is one or the other.
   claim packing.has_only(@graph.layouts, @given)
   claim every block, links in @waiting { packing.are_of_block(links, block, @given) }
+  claim @graph.link_name_count() <= @given.size
   claim every link in @given { link.name < @graph.link_name_count() }
   claim if @conflict is some(conflict) { packing.is_among(conflict, @given) }
   claim if @conflict is none {
@@ -204,7 +205,9 @@ pub fn Builder.build(take self) -> Graph fails AmbiguousLink {
     every link: NamedLink { result.has(link) == @links().has(link) }
   }
 
+  // These two are for src/groups.stet.
   claim if @has_conflict() { fails }
+  claim if succeeds { result.link_name_count() + @memberships <= u32.max_value() }
 
   // It's only refused if the reported name does lead two ways.
   claim if fails AmbiguousLink { from, name } {
@@ -263,6 +266,7 @@ internal spec fn Builder.is_full_for(self, kind: Str) -> Bool {
 
 spec fn Builder.was_given_same(self, other: Builder) -> Bool {
   @given == other.given
+    and @memberships == other.memberships
     and @graph.layouts.object_kinds == other.graph.layouts.object_kinds
     and identical(@graph.kind_names, other.graph.kind_names)
     and identical(@graph.link_names, other.graph.link_names)
