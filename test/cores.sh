@@ -7,7 +7,7 @@ trap 'rm -rf "$folder"' EXIT
 stet build tests/fingerprint.stet -o "$folder/fingerprint"
 
 STET_CORES=1 "$folder/fingerprint" > "$folder/expected"
-test "$(wc -l < "$folder/expected")" -eq 6
+test "$(wc -l < "$folder/expected")" -eq 7
 for cores in 1 2 3 4 16; do
   echo "with STET_CORES=$cores"
   STET_CORES=$cores "$folder/fingerprint" > "$folder/found"

@@ -2,6 +2,7 @@
 // large enough to be shared among the cores at every step. test/cores.sh compares its runs.
 import random
 import refinery { Builder, Classes, Graph }
+import refinery/grouped
 
 const site_size = 100
 const site_count = 6_000
@@ -45,9 +46,36 @@ fn fingerprint(classes: Classes) -> Text {
   "{classes.count()} classes, numbers {numbers}, order {order}, paths {paths}"
 }
 
+// The same objects with groups, each of which has the targets of two links.
+fn fingerprint_with_groups(graph: Graph) -> Text {
+  var builder = grouped.Builder()
+  for object in 0..u32(size) { _ = builder.add(graph.kind(object)) }
+  for object in 0..u32(size) {
+    if graph.follow(object, "next") is some(to) { builder.link(object, "next", to) }
+    for name in ["owner", "peer"] {
+      if graph.follow(object, name) is some(member) { builder.put(object, "peers", member) }
+    }
+  }
+
+  classes = grouped.refine(builder.build())
+  var order: u64 = 1, paths: u64 = 1
+  for class in 0..classes.count() {
+    for object in classes.members(class) { mix(edit order, object) }
+  }
+
+  for left in 0..u32(20_000) {
+    found = classes.difference(left, left + site_size) else continue
+    for byte in found.text().bytes { mix(edit paths, byte) }
+  }
+
+  "{classes.count()} classes, order {order}, paths {paths}"
+}
+
 fn main() {
   for rarity in [20_000, 500, 3] {
     Console.print(fingerprint(refinery.refine(sites(["next"], rarity))))
     Console.print(fingerprint(refinery.refine(sites(["next", "owner", "peer"], rarity))))
   }
+
+  Console.print(fingerprint_with_groups(sites(["next", "owner", "peer"], 20_000)))
 }
