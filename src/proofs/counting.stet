@@ -142,20 +142,9 @@ pub proof fn permutes<T: Exact>(keys: [u32], inputs: [T], sorted: [T]) {
     prove positions[source(keys, at)] == at
   }
 
-  prove all.all_distinct(at => at) and positions.all_distinct(at => at)
-  prove every at in 0..keys.size { all.count_of(at) == 1 and positions.count_of(at) == 1 } by {
-    prove all[at] == at
-    counts_once(all, at)
-    counts_once(positions, at)
-  }
+  prove every at in 0..keys.size { all.count_of(at) == 1 and positions.count_of(at) == 1 }
 
   prove is_permutation(all, positions)
-  permutation_map(all, positions, at => sorted[at])
   prove identical(all.map(at => sorted[at]), sorted)
     and identical(positions.map(at => sorted[at]), inputs)
-}
-
-proof fn counts_once(numbers: [Int], number: Int) {
-  require numbers.all_distinct(each => each)
-  claim numbers.count_of(number) == Int(numbers.has(number))
 }
