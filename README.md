@@ -1,6 +1,6 @@
 # refinery
 
-A Stet package that finds which of millions of objects are really interchangeable. An object has a kind and named links to other objects, possibly in cycles. Two objects share a class exactly when every sequence of link names leads to matching kinds, or is missing from both. For any other two, the package gives a shortest link path that tells them apart.
+A Stet package that finds which of millions of objects are really interchangeable. An object has a kind and named links to other objects, possibly in cycles. Two objects share a class exactly when every sequence of link names leads to matching kinds, or is missing from both. For any other two, the package gives a shortest link path that tells them apart. Objects may also have [groups](#groups), whose members have no order.
 
 ## Using it
 Add it to your project with `stet add DIR acme/refinery`, where DIR is this folder and `acme` is a scope of your choice.
@@ -54,6 +54,48 @@ fn main() {
 }
 ```
 
+## Groups
+A site's servers and a pool's disks have no order, so put them in a named *group*. For that, import `refinery/grouped` in place of `refinery`.
+
+```stet
+import acme/refinery/grouped { Builder }
+
+fn main() {
+  var builder = Builder()
+  alder = builder.add("pool")
+  birch = builder.add("pool")
+  cedar = builder.add("pool")
+  for kind in ["ssd", "tape"] { builder.put(alder, "disks", builder.add(kind)) }
+  for kind in ["tape", "ssd"] { builder.put(birch, "disks", builder.add(kind)) }
+  for kind in ["ssd", "ssd"] { builder.put(cedar, "disks", builder.add(kind)) }
+
+  classes = grouped.refine(builder.build())
+  Console.print("{classes.are_interchangeable(alder, birch)}")  // true
+  if classes.difference(alder, cedar) is some(difference) {
+    Console.print("{difference}")  // disks (#4 vs #7): tape vs ssd
+    for step in difference.path {
+      if step is :group(name, some(member), _) { Console.print("see {member} in {name}") }
+    }
+  }
+}
+```
+
+Two objects are *alike to depth 0* if their kinds match. They're *alike to depth k + 1* if their kinds match, each link name is missing from both or leads to objects alike to depth k, and for each group name their members can be paired off one to one, each pair alike to depth k. So two disks aren't three. Objects share a class exactly when they're alike to every depth.
+
+The module has all the calls above, with these additions and changes.
+
+| Call | What it does |
+|-|-|
+| `builder.put(owner, name, member)` | Puts any object into a group of any object, in any order, cycles included. Twice is the same as once, but each call counts toward `Full` as a link does. |
+| `builder.build()` | Also fails with `NameClash` if an object uses one name for both a link and a group. It reports the lowest object that has either fault. |
+| `graph.members(owner, name)` | Lists a group's members in rising order. An empty group is the same as none. `follow` and `kind_at` never enter a group. |
+| `graph.has_groups()` | Says whether any group has a member. If none has, the answers and the speed are those of `refinery`. |
+| `classes.difference(a, b)` | Its `path` is a list of steps. Each is `:link(name)`, or `:group(name, left, right)` with a member of each side. It takes time for the members of the groups that it enters, and not for the rest of the graph. |
+
+Two objects that first differ at depth k get a path of k steps, each of which leads to a pair that first differs one depth lower. It only names a member that's *left over*: at a step from objects that first differ at depth d, its own group has more members alike to it to depth d - 1 than the other side's has. In the last step, a side with the smaller group names none, as in `disks (none vs #4): (missing) vs tape`.
+
+Groups have their own module so that programs which use `refinery` need no edits. A new field in its `Difference`, or a new failure of its `build`, would break any that name them all.
+
 ## How it works
 - partition.stet keeps each class in one stretch of a permutation array. A mark swaps an item to the front of its stretch, and a split cuts there and makes the smaller half a new class.
 - src/layouts.stet and src/packing.stet store the graph, so that objects which repeat a pattern share their links and take four bytes each.
@@ -62,6 +104,9 @@ fn main() {
   - src/scanner.stet finds the next rounds' marks by reading all the links in order, on all cores.
   - src/follower.stet takes over after a dozen rounds, or if a scan needs too many marks. It indexes the links, and follows them back from each new class.
 - src/history.stet keeps each split's parent class and path, and src/difference.stet spells that out when it's asked for. The follower's splits only keep a path's first link, and the rest is found by walking the graph.
+- src/groups.stet keeps the memberships in one sorted list, beside a graph of the links.
+  - src/counter.stet refines a graph that has any. It follows links and memberships back from each new class, and parts objects by how many members they have there. It runs on one core.
+  - src/steps.stet finds a path. The history says which link or group to enter, and which class each member had at each depth.
 
 `link`, `build` and `refine` use several cores on a large graph, except inside a server's request or a `tasks.isolated` call, where Stet gives them one. The answers are the same on any number of them.
 
@@ -85,10 +130,21 @@ A graph that repeats no pattern takes more time and memory. These are the times 
 | A ring that spells the Fibonacci word, the method's worst case | 5 million | 0.1 s | 2.7 s |
 | Two hubs with 2.5 million link names | 10 million | 2.7 s | 1.3 s |
 
+These are the times of test/groups.stet, on a day when that server took about twice as long as above. Its memory peaks at 650 MB.
+
+| Graph with groups | Objects | Links and memberships | Building | Refining |
+|-|-:|-:|-:|-:|
+| 10,000 shuffled copies of a site | 9 million | 10 million | 1.0 s | 2.0 s |
+| Two pools of disks | 4 million | 4 million | 0.4 s | 0.3 s |
+| One chain of groups | 1 million | 1 million | 0.03 s | 0.15 s |
+| Twins with random members | 3 million | 12 million | 0.9 s | 4.3 s |
+
+A graph with any group does without the shortcuts for repeated patterns. Adding one to the graph of test/sites.stet took its refining from 0.7 s to 8 s that day, and its memory to 1.4 GB.
+
 A graph of a dozen objects takes about 4 microseconds in all.
 
 ## What's proved
-These hold for every graph, of every call that returns. None of them rests on testing an answer at run time.
+These hold for every graph, of every call that returns. None of them rests on testing an answer at run time, except where it says so. The first two lists are about the module `refinery`.
 
 **The graph**
 - A Graph has just the kinds and the links that its Builder was given, in whatever order they came, and `kind`, `follow` and `kind_at` read those.
@@ -104,23 +160,33 @@ These hold for every graph, of every call that returns. None of them rests on te
 - The follower's rounds come to an end, and each lists for following up just the classes that the round before it made.
 - No share of a scan holds more marks than the budget that it was given.
 
+**Groups,** in `refinery/grouped`
+- A Graph has just the kinds, the links and the members that its Builder was given. `members` lists a group's once each, in rising order, and `follow` reads only links.
+- `build` fails exactly when a name leads two ways or is used for both a link and a group of one object, and it reports such an object and name.
+- `add`, `link` and `put` fail exactly when the Builder is at its limit, which counts each `put` as a link, and then change nothing.
+- Each object is listed once, in the class that `class_of` gives, and `are_interchangeable` is true exactly when `difference` returns none.
+- In a graph that has a group, two objects share a class exactly when they're alike to every depth. The claim words "can be paired off" as having equal numbers of members alike to any object.
+- In such a graph, any path that's returned keeps the rules under [Groups](#groups): it has the right number of steps, each leads one depth lower, each member is left over, only a smaller group names none, and it ends at the two different kinds that it reports. That the group it enters has members to name is checked on every call, which would panic otherwise.
+
 **Every Partition,** whether it's yours or the one inside `refine`
 - The array holds each item exactly once, and a class's stretch holds all of its members and nothing else.
 - Marking an item marks no other, and changes nobody's class.
 - After a split, two items share a class exactly when they did before and both or neither were marked. No marks are left, and no item has left the stretch that its class had.
 - A split's new class is never the larger half, and a split moves no more items to new classes than were marked.
 
-The claims that say this are on the `pub` functions and types of refinery.stet, src/objects.stet and partition.stet, apart from those on the follower's rounds and a scan's budget. The other claims are steps toward them, and src/proofs/ has their terms and lemmas. In outline, each cut is added to an *account* that only the proofs keep, which has to show that the cut is true. Each round leaves nothing that an earlier class could split, so the last one leaves nothing at all. `stet doc FILE --code` prints a file without its proofs.
+The claims that say this are on the `pub` functions and types of refinery.stet, grouped.stet, src/objects.stet, src/groups.stet and partition.stet, apart from those on the follower's rounds and a scan's budget. The other claims are steps toward them, and src/proofs/ has their terms and lemmas. In outline, each cut is added to an *account* that only the proofs keep, which has to show that the cut is true. Each round leaves nothing that an earlier class could split, so the last one leaves nothing at all. With groups, the classes after round k are exact for depth k. `stet doc FILE --code` prints a file without its proofs.
 
 Proving it all takes about 70 s on four cores. A project that uses the package proves some of these claims again, which takes about as long the first time.
 
 ## What's only tested
 - That `add`, `link`, `build` and `refine` do return. Their indexes and arithmetic are checked at run time where they aren't proved safe, so a bug there would be a panic.
 - That a path is a shortest one. This, and all that's proved of the classes, is compared with a plain model for every pair of objects, in generated worlds and in every world of up to three objects, two kinds and two link names. Worlds of up to 80,000 objects, some with 40 links, are compared with a plain refinement. test/sites.stet and test/scale.stet check their classes and some of their paths.
-- Running times. The proved bound on a split counts the items that it moves, and not its steps. A test checks that an object is only followed up again once its class has halved, and test/growth.stet fails if the time for each object grows with their number.
-- That memory is in proportion to the objects and links. test/memory.stet allows 200 bytes for each, in graphs that range from one link for each object to nearly all the links on two.
+- That `put`, and the other calls of `refinery/grouped`, do return. That includes its `difference`, which relies on the history to name the right link or group. Its classes and every step of its paths are compared with a plain model, for every pair of objects in generated worlds and in every world of up to three objects, two kinds, a link name and a group name, and for sampled pairs in worlds of thousands. The model is compared with pairing members off one by one.
+- That `refinery/grouped` gives a graph without groups the same classes and paths as `refinery`. It passes such a graph to the same code.
+- Running times. The proved bound on a split counts the items that it moves, and not its steps. A test checks that an object is only followed up again once its class has halved, and test/growth.stet fails if the time for each object grows with their number. test/groups.stet runs millions of memberships, and asks for paths beside huge groups that they don't enter.
+- That memory is in proportion to the objects, links and memberships. test/memory.stet allows 200 bytes for each, in graphs that range from one link for each object to nearly all the links on two.
 - That a Partition's `split` calls its closure once for each cut, with the right two classes.
 - That the same calls give the same class numbers, order and paths on any number of cores, by test/cores.sh.
-- That `build` reports the lowest ambiguous object, and how a Difference and the failures are printed, including that no two Differences are printed as the same text.
+- That `build` reports the lowest object at fault, and how a Difference and the failures are printed, including that no two Differences are printed as the same text.
 
-No test builds a graph of 2^32 objects or links. They reach `Full` by lowering the limit.
+No test builds a graph of 2^32 objects, links or memberships. They reach `Full` by lowering the limit.
