@@ -176,7 +176,7 @@ These hold for every graph, of every call that returns. None of them rests on te
 
 The claims that say this are on the `pub` functions and types of refinery.stet, grouped.stet, src/objects.stet, src/groups.stet and partition.stet, apart from those on the follower's rounds and a scan's budget. The other claims are steps toward them, and src/proofs/ has their terms and lemmas. In outline, each cut is added to an *account* that only the proofs keep, which has to show that the cut is true. Each round leaves nothing that an earlier class could split, so the last one leaves nothing at all. With groups, the classes after round k are exact for depth k. `stet doc FILE --code` prints a file without its proofs.
 
-Proving it all takes about 70 s on four cores. A project that uses the package proves some of these claims again, which takes about as long the first time.
+Proving it all takes about three minutes on four shared cores, and groups account for a quarter of that. A project that uses the package proves some of these claims again, which takes about as long the first time.
 
 ## What's only tested
 - That `add`, `link`, `build` and `refine` do return. Their indexes and arithmetic are checked at run time where they aren't proved safe, so a bug there would be a panic.
