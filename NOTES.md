@@ -1,7 +1,7 @@
 # Notes
 
 ## Open questions about the spec
-- **May groups join the `refinery` module in a later version?** Programs without groups have to work without edits, and in Stet a pattern names every field and a `fails` list every failure. So a new field in `Difference` or `AmbiguousLink`, or a new failure of `build`, would stop some of them from compiling. Groups therefore have a module of their own, `refinery/grouped`, with the same calls. Joining the two would cost those programs a small edit each.
+- **Is "the lowest number" meant among the members that show the difference?** Taken among all of a side's own members, it would sometimes break rules 3 and 4, so those come first. A pool with ssd #2 and tape #3, against one with ssd #4, names #3 and not #2. And where the two sides' lowest can't be set against each other, such as a web server and a database, the left gets its lowest, and the right its lowest that goes with that one. So swapping the two objects may name another pair. Groups with nothing in common have always been treated this way.
 
 ## Rules that must always hold
 Two objects are *alike to depth 0* if their kinds match. They're *alike to depth k + 1* if their kinds match, each link name is missing from both or leads to objects alike to depth k, and for each group name their members can be paired off one to one, each pair alike to depth k.
@@ -16,7 +16,8 @@ Two objects are *alike to depth 0* if their kinds match. They're *alike to depth
 8. A path may take time for the members of the groups that it enters, but not for the rest of the graph.
 9. A Graph has just the kinds, the links and the members that its Builder was given.
 10. Memory is in proportion to the objects, links and memberships, however many of them one object has.
-11. Programs that use no groups work without edits, and a graph without groups gets the same answers from either module.
+11. Programs that use no groups work without edits, and a graph without groups gets the same answers from either module. Groups stay in `refinery/grouped`, and the two modules won't be joined.
+12. A step never names a member that both of its groups hold, wherever it comes in a path. That means the very same object, in the two groups that the step compares. Being in some other group doesn't count.
 
 ## Other rules
 - Giving the very same link or member twice is the same as giving it once, except that both count toward `Full`.
@@ -24,4 +25,5 @@ Two objects are *alike to depth 0* if their kinds match. They're *alike to depth
 - A link and a group of one name, on different objects, have nothing to do with each other.
 - Kinds and the names of links and groups are compared byte for byte, and may be empty.
 - A printed Difference puts a name in quotes, with escapes, if it could be misread: if it's empty, or has a stray space, a quote, a control character, a word that ends in `:`, or one of the words `->`, `vs` and `(missing)`. Other characters are printed as they are, even those that look alike.
-- The same calls always give the same class numbers, order of members and paths. Which those are, among equally right ones, may change with a new version.
+- Of the members that rules 3, 4 and 12 allow, a step names the left side's lowest, and then the right side's lowest that can go with it.
+- The same calls always give the same class numbers, order of members and paths. The numbers, the order, and which of several equally right links or groups a path enters, may change with a new version.
