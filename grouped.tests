@@ -58,11 +58,8 @@ test "a path only names members that are left over" {
     [(0, "disks", [2, 3, 4]), (1, "disks", [5, 6, 7])],
   )
 
-  expect classes.difference(0, 1) is some(Difference {
-    path: [:group("disks", 2 | 3, 6 | 7)],
-    left_kind: "ssd",
-    right_kind: "tape",
-  })
+  expect classes.difference(0, 1)
+    is some(Difference { path: [:group("disks", 2, 6)], left_kind: "ssd", right_kind: "tape" })
 
   expect classes.printed(2, 5) == "alike" and classes.printed(0, 2) == "pool vs ssd"
 }
@@ -107,10 +104,8 @@ test "a web server is never set against a database" {
     [(2, "disk", 6), (3, "disk", 7), (web, "disk", 7), (db, "disk", 6)],
   )
 
-  expect [
-    "servers (#2 vs #{web}) -> disk: ssd vs tape",
-    "servers (#3 vs #{db}) -> disk: tape vs ssd",
-  ].has(classes.printed(0, 1))
+  expect classes.printed(0, 1) == "servers (#2 vs #{web}) -> disk: ssd vs tape"
+  expect classes.difference(1, 0)?.path[0] == :group("servers", 4, if web == 4 { 2 } else { 3 })
 }
 
 test "a link isn't a group of one" {

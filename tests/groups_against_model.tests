@@ -24,6 +24,24 @@ fn may_name(member: Object?, own: [Int], other: [Int], labels: [Int]) -> Bool {
       > other.count(each => labels[each] == labels[named])
 }
 
+// The lowest of all the pairs that a step to this depth may name, going by the left member first.
+fn lowest_pair(own: [Int], other: [Int], levels: [List<Int>], depth: Int) -> (Object?, Object?)? {
+  for x in choices(own, other, levels[depth]) {
+    for y in choices(other, own, levels[depth]) {
+      if x is some(a) and y is some(b) and first_difference(levels, a, b) != depth { continue }
+      return (x, y)
+    }
+  }
+
+  none
+}
+
+fn choices(own: [Int], other: [Int], labels: [Int]) -> List<Object?> {
+  var all: List<Object?> = [none]
+  for member in own.sorted() { all.push(u32(member)) }
+  all.filter(member => may_name(member, own, other, labels))
+}
+
 fn check_pair(classes: Classes, world: [PlainObject], levels: [List<Int>], left: Int, right: Int) {
   depth = first_difference(levels, left, right)
   expect classes.are_interchangeable(u32(left), u32(right)) == (depth is none)
@@ -39,8 +57,9 @@ fn check_pair(classes: Classes, world: [PlainObject], levels: [List<Int>], left:
       :link(name) => ends = (world[a].links.get(name), world[b].links.get(name))
       :group(name, x, y) => {
         (own, other) = (world[a].members(name), world[b].members(name))
-        labels = levels[found.path.size - done - 1]
-        expect may_name(x, own, other, labels) and may_name(y, other, own, labels)
+        below = found.path.size - done - 1
+        expect may_name(x, own, other, levels[below]) and may_name(y, other, own, levels[below])
+        expect lowest_pair(own, other, levels, below) == (x, y)
         ends = (x.map(member => Int(member)), y.map(member => Int(member)))
       }
     }
