@@ -112,3 +112,85 @@ test "a link isn't a group of one" {
   classes = classes_of(["server", "server", "ssd"], [(1, "disk", [2])], [(0, "disk", 2)])
   expect classes.printed(0, 1) is "disk: ssd vs (missing)" | "disk (none vs #2): (missing) vs ssd"
 }
+
+test "the member that one site has been given is named, and not those that both have" {
+  classes = classes_of(
+    ["site", "site", "dns", "dns", "dns"],
+    [(0, "resolvers", [2, 3]), (1, "resolvers", [2, 3, 4])],
+  )
+
+  expect classes.printed(0, 1) == "resolvers (none vs #4): (missing) vs dns"
+  expect classes.printed(1, 0) == "resolvers (#4 vs none): dns vs (missing)"
+}
+
+test "a member that was swapped is set against its replacement" {
+  classes =
+    classes_of(["pool", "pool", "ssd", "ssd", "tape"], [(0, "disks", [2, 3]), (1, "disks", [2, 4])])
+  expect classes.printed(0, 1) == "disks (#3 vs #4): ssd vs tape"
+}
+
+test "a side names the lowest of its own members" {
+  classes = classes_of(
+    ["pool", "pool", "ssd", "ssd", "ssd", "ssd"],
+    [(0, "disks", [2, 4]), (1, "disks", [5, 4, 3, 2])],
+  )
+
+  expect classes.printed(0, 1) == "disks (none vs #3): (missing) vs ssd"
+}
+
+test "every step passes over the members that its groups share" {
+  classes = classes_of(
+    ["site", "site", "server", "server", "server", "ssd", "ssd", "tape"],
+    [
+      (0, "servers", [2, 3]),
+      (1, "servers", [2, 4]),
+      (2, "disks", [5, 6]),
+      (3, "disks", [5, 6]),
+      (4, "disks", [5, 7]),
+    ],
+  )
+
+  expect classes.printed(0, 1) == "servers (#3 vs #4) -> disks (#6 vs #7): ssd vs tape"
+  expect classes.difference(0, 1)?.path == [:group("servers", 3, 4), :group("disks", 6, 7)]
+  expect classes.difference(1, 0)?.path == [:group("servers", 4, 3), :group("disks", 7, 6)]
+}
+
+test "a member that's shared with a third object may be named" {
+  classes = classes_of(
+    ["pool", "pool", "pool", "ssd", "ssd", "ssd"],
+    [(0, "disks", [3, 4]), (1, "disks", [5]), (2, "disks", [3])],
+  )
+
+  expect classes.printed(0, 1) == "disks (#3 vs none): ssd vs (missing)"
+  expect classes.printed(0, 2) == "disks (#4 vs none): ssd vs (missing)"
+  expect classes.are_interchangeable(1, 2)
+}
+
+test "a member that the other object holds under another name may be named" {
+  classes = classes_of(
+    ["pool", "pool", "ssd", "ssd", "ssd"],
+    [(0, "disks", [2, 3]), (1, "disks", [4]), (0, "spares", [2]), (1, "spares", [2])],
+  )
+
+  expect classes.printed(0, 1) == "disks (#2 vs none): ssd vs (missing)"
+}
+
+test "a side's lowest member of its own is passed over if it isn't left over" {
+  classes = classes_of(
+    ["pool", "pool", "tape", "ssd", "ssd", "tape"],
+    [(0, "disks", [2, 3, 5]), (1, "disks", [2, 4])],
+  )
+
+  expect classes.printed(0, 1) == "disks (#5 vs none): tape vs (missing)"
+}
+
+test "the right side's lowest is passed over if it doesn't go with the left's" {
+  classes = classes_of(
+    ["site", "site", "web", "web", "db", "db", "web", "ssd", "tape"],
+    [(0, "servers", [2, 3, 4]), (1, "servers", [2, 5, 6])],
+    [(2, "disk", 7), (3, "disk", 7), (4, "disk", 8), (5, "disk", 7), (6, "disk", 8)],
+  )
+
+  expect classes.printed(0, 1) == "servers (#3 vs #6) -> disk: ssd vs tape"
+  expect classes.printed(1, 0) == "servers (#5 vs #4) -> disk: ssd vs tape"
+}

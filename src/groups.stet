@@ -241,7 +241,7 @@ internal fn Graph.group_of(self, label: Label) -> GroupName? {
 
 internal fn Graph.group_name(self, name: GroupName) -> Str { @group_names.text(name) }
 
-// The members of an object's group, or the target of its link.
+// The members of an object's group in rising order, or the target of its link.
 internal fn Graph.targets(self, from: Object, label: Label) -> List<Object> {
   claim @are_targets(result, from, label)
 

@@ -15,6 +15,9 @@ import ./proofs/likeness
 // A member is only named if it's *left over*: at a step from objects that first differ at depth d,
 // its own group has more members alike to it to depth d - 1 than the other side's has. In a path's
 // last step, a side with the smaller group names none.
+//
+// A member that both groups hold is never named. If there's a choice among the rest, the left side
+// names its lowest, and the right side its lowest that first differs from that one at depth d - 1.
 pub type Step = link(Text) | group(Text, Object?, Object?)
 
 Step is Shown {
@@ -139,7 +142,8 @@ fn parting_label(refinement: Refinement, left: Object, right: Object) -> Label {
   label
 }
 
-// Picks a member of each object's group that's left over at this depth, or none of a smaller group.
+// Picks a member of each object's group that's left over at this depth and isn't in the other's, or
+// none of a smaller group. Shared members cancel out, so a class with a surplus always has one.
 fn left_over(
   graph: Graph,
   refinement: Refinement,
@@ -175,8 +179,9 @@ fn left_over(
   proof sizes_targets(graph, rights, right, label)
   var a: Object? = none, b: Object? = none
   if lefts.size >= rights.size {
-    a = lefts.first_where(member => surplus[refinement.class_at(depth, member)] > 0)
-      else panic("the groups that parted two objects can't be paired off")
+    a = lefts.first_where(member => {
+      surplus[refinement.class_at(depth, member)] > 0 and not holds(rights, member)
+    }) else panic("the groups that parted two objects can't be paired off")
   }
 
   // The groups pair off one depth lower, so the right has a member that's like `a` to that depth
@@ -184,6 +189,7 @@ fn left_over(
   if rights.size >= lefts.size {
     b = rights.first_where(member => {
       surplus[refinement.class_at(depth, member)] < 0
+        and not holds(lefts, member)
         and (depth == 0
           or (a is some(partner)
             and refinement.class_at(depth - 1, partner) == refinement.class_at(depth - 1, member)))
@@ -192,6 +198,11 @@ fn left_over(
 
   prove depth == 0 or likeness.is_exact(graph, depth - 1, refinement.classes_at(depth - 1))
   (a, b)
+}
+
+// The members have to be in rising order.
+fn holds(members: [Object], object: Object) -> Bool {
+  members.get(members.partition_point(member => member < object)) == object
 }
 
 // Adds the weight to each member's class at this depth.

@@ -73,6 +73,24 @@ fn check_pools(classes: Classes) {
   ensure(found.left_kind == "ssd" and found.right_kind == "tape", "ssd vs tape")
 }
 
+// Two pools hold the very same disks, and the second has one more.
+fn shared_pools() -> Builder {
+  var builder = with_objects(2, "pool")
+  for _ in 0..pool_size {
+    disk = builder.add("ssd")
+    for pool in 0..u32(2) { builder.put(pool, "disks", disk) }
+  }
+
+  builder.put(1, "disks", builder.add("ssd"))
+  builder
+}
+
+fn check_shared_pools(classes: Classes) {
+  (forward, back) = (path_between(classes, 0, 1), path_between(classes, 1, 0))
+  ensure(forward.text() == "disks (none vs #2000002): (missing) vs ssd", "the right's own disk")
+  ensure(back.text() == "disks (#2000002 vs none): ssd vs (missing)", "the left's own disk")
+}
+
 const chain_size = 1_000_000
 
 // It takes a round for each object.
@@ -172,6 +190,7 @@ fn run<E>(title: Str, fill: fn() -> Builder fails E, check: fn(Classes) fails Wr
 fn main() {
   run("sites", sites, check_sites)
   run("pools", pools, check_pools)
+  run("shared pools", shared_pools, check_shared_pools)
   run("chain", chain, check_chain)
   run("hubs", hubs, check_hubs)
   run("stairs", stairs, check_stairs)

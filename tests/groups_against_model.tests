@@ -16,10 +16,11 @@ fn first_difference(levels: [List<Int>], left: Int, right: Int) -> Int? {
   levels.find_where(labels => labels[left] != labels[right])
 }
 
-// A side may only name a member that's left over, or else none if its group is the smaller.
+// A side may only name a left-over member of its own, or else none if its group is the smaller.
 fn may_name(member: Object?, own: [Int], other: [Int], labels: [Int]) -> Bool {
   named = member else return own.size < other.size
   own.has(named)
+    and not other.has(named)
     and own.count(each => labels[each] == labels[named])
       > other.count(each => labels[each] == labels[named])
 }
