@@ -244,6 +244,7 @@ internal fn Graph.group_name(self, name: GroupName) -> Str { @group_names.text(n
 // The members of an object's group in rising order, or the target of its link.
 internal fn Graph.targets(self, from: Object, label: Label) -> List<Object> {
   claim @are_targets(result, from, label)
+  claim rises(result)
 
   if @group_of(label) is some(name) { return @members_by_number(from, name) }
   if @plain.layouts.target(from, label) is some(to) { [to] } else { [] }
@@ -352,7 +353,7 @@ spec fn are_within(memberships: [Membership], object_count: Int, name_count: Int
   }
 }
 
-spec fn rises(objects: [Object]) -> Bool {
+internal spec fn rises(objects: [Object]) -> Bool {
   every later, object in objects {
     every earlier in 0..later { objects[earlier] < object }
   }

@@ -45,8 +45,8 @@ Difference is Shown {
 }
 
 // Whether the path has a step for each depth to which the objects are alike, leads to a pair that
-// first differs one depth lower each time, names only members that it may, and ends at the two
-// kinds.
+// first differs one depth lower each time, names the lowest members that it may, and ends at the
+// two kinds.
 pub spec fn Difference.shows(self, graph: Graph, left: Object, right: Object) -> Bool {
   (a, b) = reached(graph, left, right, @path)
   are_fair(graph, left, right, @path, @path.size)
@@ -158,6 +158,7 @@ fn left_over(
   claim may_name(graph, depth, label, result.0, left, right)
   claim may_name(graph, depth, label, result.1, right, left)
   claim differ_at(graph, depth, result)
+  claim are_lowest(graph, depth, label, result, left, right)
 
   spec classes = refinement.classes_at(depth)
   (lefts, rights) = (graph.targets(left, label), graph.targets(right, label))
@@ -197,11 +198,23 @@ fn left_over(
   }
 
   prove depth == 0 or likeness.is_exact(graph, depth - 1, refinement.classes_at(depth - 1))
+  prove every member in lefts {
+    if member < (a else 0) { not may_name(graph, depth, label, member, left, right) }
+  }
+
+  prove every member in rights {
+    if member < (b else 0) and may_name(graph, depth, label, member, right, left) {
+      not differ_at(graph, depth, (a, member))
+    }
+  }
+
   (a, b)
 }
 
-// The members have to be in rising order.
 fn holds(members: [Object], object: Object) -> Bool {
+  proved require groups.rises(members)
+  claim result == members.has(object)
+
   members.get(members.partition_point(member => member < object)) == object
 }
 
@@ -272,8 +285,8 @@ spec fn differ_at(graph: Graph, depth: Int, ends: (Object?, Object?)) -> Bool {
   }
 }
 
-// Whether a member of the owner's group is left over at this depth, or if there's none, whether
-// that group is the smaller.
+// Whether a member is in the owner's group but not the other's, and is left over at this depth, or
+// if there's none, whether the owner's group is the smaller.
 spec fn may_name(
   graph: Graph,
   depth: Int,
@@ -284,8 +297,25 @@ spec fn may_name(
 ) -> Bool {
   named = member else return size_of(graph, owner, label) < size_of(graph, other, label)
   graph.leads(owner, label, named)
+    and not graph.leads(other, label, named)
     and likeness.count_like(graph, depth, owner, label, named)
       > likeness.count_like(graph, depth, other, label, named)
+}
+
+// Whether the left may name no lower member, and the right none lower that goes with the left's.
+spec fn are_lowest(
+  graph: Graph,
+  depth: Int,
+  label: Label,
+  named: (Object?, Object?),
+  left: Object,
+  right: Object,
+) -> Bool {
+  every lower in 0..(named.0 else 0) { not may_name(graph, depth, label, lower, left, right) }
+    and every lower in 0..(named.1 else 0) {
+      not (may_name(graph, depth, label, lower, right, left)
+        and differ_at(graph, depth, (named.0, lower)))
+    }
 }
 
 spec fn size_of(graph: Graph, owner: Object, label: Label) -> Int {
@@ -305,5 +335,6 @@ spec fn are_fair(graph: Graph, left: Object, right: Object, path: [Step], length
       graph.group_label(name) is some(label)
         and may_name(graph, depth, label, x, a, b)
         and may_name(graph, depth, label, y, b, a)
+        and are_lowest(graph, depth, label, (x, y), a, b)
     }
 }

@@ -18,6 +18,7 @@ proof fn takes_step(
     and differ_at(graph, depth + 1, (a, b))
     and may_name(graph, depth, label, ends.0, a, b)
     and may_name(graph, depth, label, ends.1, b, a)
+    and are_lowest(graph, depth, label, ends, a, b)
   require if step is :group(_, x, y) { (x, y) == ends }
 
   claim reached(graph, left, right, path + [step]) == ends
