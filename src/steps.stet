@@ -285,8 +285,8 @@ spec fn differ_at(graph: Graph, depth: Int, ends: (Object?, Object?)) -> Bool {
   }
 }
 
-// Whether a member is in the owner's group but not the other's, and is left over at this depth, or
-// if there's none, whether the owner's group is the smaller.
+// An owner with the smaller group names none. Any other names a member that's left over at this
+// depth, and that the other's group doesn't hold.
 spec fn may_name(
   graph: Graph,
   depth: Int,
@@ -295,8 +295,10 @@ spec fn may_name(
   owner: Object,
   other: Object,
 ) -> Bool {
-  named = member else return size_of(graph, owner, label) < size_of(graph, other, label)
-  graph.leads(owner, label, named)
+  is_smaller = size_of(graph, owner, label) < size_of(graph, other, label)
+  named = member else return is_smaller
+  not is_smaller
+    and graph.leads(owner, label, named)
     and not graph.leads(other, label, named)
     and likeness.count_like(graph, depth, owner, label, named)
       > likeness.count_like(graph, depth, other, label, named)
