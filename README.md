@@ -94,6 +94,8 @@ The module has all the calls above, with these additions and changes.
 
 Two objects that first differ at depth k get a path of k steps, each of which leads to a pair that first differs one depth lower. It only names a member that's *left over*: at a step from objects that first differ at depth d, its own group has more members alike to it to depth d - 1 than the other side's has. In the last step, a side with the smaller group names none, as in `disks (none vs #4): (missing) vs tape`.
 
+A step never names an object that both of its groups hold. So a site with the resolvers #2 and #3 differs from one with #2, #3 and #4 at `resolvers (none vs #4): (missing) vs dns`. If there's a choice among its own left-over members, the left side names its lowest. The right side then names its lowest that first differs from that one at depth d - 1, or just its lowest if the left names none.
+
 Groups have their own module so that programs which use `refinery` need no edits. A new field in its `Difference`, or a new failure of its `build`, would break any that name them all.
 
 ## How it works
@@ -136,6 +138,7 @@ These are the times of test/groups.stet, on a day when that server took about tw
 |-|-:|-:|-:|-:|
 | 10,000 shuffled copies of a site | 9 million | 10 million | 1.0 s | 2.0 s |
 | Two pools of disks | 4 million | 4 million | 0.4 s | 0.3 s |
+| Two pools that share their disks | 2 million | 4 million | 0.4 s | 0.2 s |
 | One chain of groups | 1 million | 1 million | 0.03 s | 0.15 s |
 | Twins with random members | 3 million | 12 million | 0.9 s | 4.3 s |
 
@@ -166,7 +169,7 @@ These hold for every graph, of every call that returns. None of them rests on te
 - `add`, `link` and `put` fail exactly when the Builder is at its limit, which counts each `put` as a link, and then change nothing.
 - Each object is listed once, in the class that `class_of` gives, and `are_interchangeable` is true exactly when `difference` returns none.
 - In a graph that has a group, two objects share a class exactly when they're alike to every depth. The claim words "can be paired off" as having equal numbers of members alike to any object.
-- In such a graph, any path that's returned keeps the rules under [Groups](#groups): it has the right number of steps, each leads one depth lower, each member is left over, only a smaller group names none, and it ends at the two different kinds that it reports. That the group it enters has members to name is checked on every call, which would panic otherwise.
+- In such a graph, any path that's returned keeps the rules under [Groups](#groups): it has the right number of steps, each leads one depth lower, each member is left over and isn't in the other side's group, it's the lowest that those rules allow, a side names none exactly when its group is the smaller, and the path ends at the two different kinds that it reports. That the group it enters has members to name is checked on every call, which would panic otherwise.
 
 **Every Partition,** whether it's yours or the one inside `refine`
 - The array holds each item exactly once, and a class's stretch holds all of its members and nothing else.
@@ -183,7 +186,7 @@ Proving it all takes about three minutes on four shared cores, and groups accoun
 - That a path is a shortest one. This, and all that's proved of the classes, is compared with a plain model for every pair of objects, in generated worlds and in every world of up to three objects, two kinds and two link names. Worlds of up to 80,000 objects, some with 40 links, are compared with a plain refinement. test/sites.stet and test/scale.stet check their classes and some of their paths.
 - That `put`, and the other calls of `refinery/grouped`, do return. That includes its `difference`, which relies on the history to name the right link or group. Its classes and every step of its paths are compared with a plain model, for every pair of objects in generated worlds and in every world of up to three objects, two kinds, a link name and a group name, and for sampled pairs in worlds of thousands. The model is compared with pairing members off one by one.
 - That `refinery/grouped` gives a graph without groups the same classes and paths as `refinery`. It passes such a graph to the same code.
-- Running times. The proved bound on a split counts the items that it moves, and not its steps. A test checks that an object is only followed up again once its class has halved, and test/growth.stet fails if the time for each object grows with their number. test/groups.stet runs millions of memberships, and asks for paths beside huge groups that they don't enter.
+- Running times. The proved bound on a split counts the items that it moves, and not its steps. A test checks that an object is only followed up again once its class has halved, and test/growth.stet fails if the time for each object grows with their number. test/groups.stet runs millions of memberships, and asks for paths through groups that share two million members, and beside huge groups that they don't enter.
 - That memory is in proportion to the objects, links and memberships. test/memory.stet allows 200 bytes for each, in graphs that range from one link for each object to nearly all the links on two.
 - That a Partition's `split` calls its closure once for each cut, with the right two classes.
 - That the same calls give the same class numbers, order and paths on any number of cores, by test/cores.sh.
