@@ -147,29 +147,36 @@ A graph with any group does without the shortcuts for repeated patterns. Adding 
 A graph of a dozen objects takes about 4 microseconds in all.
 
 ## What's proved
-These hold for every graph, of every call that returns. None of them rests on testing an answer at run time, except where it says so. The first two lists are about the module `refinery`.
+These hold for every graph, whenever a call returns. Except where it says so, it isn't proved that a call does return, or how long it takes.
 
-**The graph**
+**The graph,** in `refinery`
 - A Graph has just the kinds and the links that its Builder was given, in whatever order they came, and `kind`, `follow` and `kind_at` read those.
 - `build` fails exactly when some name leads from an object to two others, and it reports such an object and name.
-- `add` and `link` fail exactly when the Builder is at its limit, and then change nothing. The layouts' numbers can't run out before that.
+- `add` and `link` fail exactly when the Builder is at its limit, and then change nothing.
 
-**The classes and the paths**
+**The classes and the paths,** in `refinery`
 - If two objects share a class, every sequence of link names leads them to matching kinds, or is missing from both.
-- For any two that don't, `difference` returns a path, which really leads to the two kinds that it reports, and those differ. So interchangeable objects are never in different classes.
+- For any two that don't, `difference` returns a path, which really leads to the two kinds that it reports, and those differ. So interchangeable objects are never in different classes. That the path is a shortest one is only tested.
 - `are_interchangeable` is true exactly when `difference` returns none.
 - `difference` always ends, and never panics on objects that exist.
 - Each object is listed once, in the class that `class_of` gives. No class is empty or lists anything else.
-- The follower's rounds come to an end, and each lists for following up just the classes that the round before it made.
-- No share of a scan holds more marks than the budget that it was given.
 
-**Groups,** in `refinery/grouped`
-- A Graph has just the kinds, the links and the members that its Builder was given. `members` lists a group's once each, in rising order, and `follow` reads only links.
+**The graph and its lists of classes,** in `refinery/grouped`
+- A Graph has just the kinds, the links and the members that its Builder was given. `members` lists a group's members once each, in rising order, and `follow` reads only links.
 - `build` fails exactly when a name leads two ways or is used for both a link and a group of one object, and it reports such an object and name.
-- `add`, `link` and `put` fail exactly when the Builder is at its limit, which counts each `put` as a link, and then change nothing.
-- Each object is listed once, in the class that `class_of` gives, and `are_interchangeable` is true exactly when `difference` returns none.
-- In a graph that has a group, two objects share a class exactly when they're alike to every depth. The claim words "can be paired off" as having equal numbers of members alike to any object.
-- In such a graph, any path that's returned keeps the rules under [Groups](#groups): it has the right number of steps, each leads one depth lower, each member is left over and isn't in the other side's group, it's the lowest that those rules allow, a side names none exactly when its group is the smaller, and the path ends at the two different kinds that it reports. That the group it enters has members to name is checked on every call, which would panic otherwise.
+- `add`, `link` and `put` fail exactly when the Builder is at its limit, which counts each `put` as a link, and then change nothing. How high that limit is isn't proved for this module, though its tests put in millions.
+- Each object is listed once, in the class that `class_of` gives.
+- `are_interchangeable` is true exactly when `difference` returns none.
+
+**Which objects are alike, and the paths,** in `refinery/grouped`
+
+These are proved for a graph whose `has_groups()` is true. That call itself is only tested, and so are this module's classes and paths for a graph without groups.
+- Two objects share a class exactly when they're alike to every depth. The proof takes "can be paired off" to mean that, for any object, the two groups have equally many members alike to it.
+- Two objects that first differ at depth k get a path of k steps. Each step leads one depth lower, and the path ends at the two different kinds that it reports.
+- A step only names a member that's left over, and never one that both of its groups hold. It names the lowest that the rules under [Groups](#groups) allow.
+- A side names none exactly when its group is the smaller.
+
+That each step has a member or a link to name isn't proved. It's checked on every call, and `difference` would panic rather than give a wrong path.
 
 **Every Partition,** whether it's yours or the one inside `refine`
 - The array holds each item exactly once, and a class's stretch holds all of its members and nothing else.
@@ -177,15 +184,20 @@ These hold for every graph, of every call that returns. None of them rests on te
 - After a split, two items share a class exactly when they did before and both or neither were marked. No marks are left, and no item has left the stretch that its class had.
 - A split's new class is never the larger half, and a split moves no more items to new classes than were marked.
 
-The claims that say this are on the `pub` functions and types of refinery.stet, grouped.stet, src/objects.stet, src/groups.stet and partition.stet, apart from those on the follower's rounds and a scan's budget. The other claims are steps toward them, and src/proofs/ has their terms and lemmas. In outline, each cut is added to an *account* that only the proofs keep, which has to show that the cut is true. Each round leaves nothing that an earlier class could split, so the last one leaves nothing at all. With groups, the classes after round k are exact for depth k. `stet doc FILE --code` prints a file without its proofs.
+The claims that say this are on the `pub` functions and types of refinery.stet, grouped.stet, src/objects.stet, src/groups.stet and partition.stet. The other claims are about the [inner workings](#how-it-works), and src/proofs/ has their terms and lemmas. They include these three, which don't amount to a bound on the time or the memory of `refine`:
+- The follower's rounds come to an end, and each takes up just the classes that the round before it made.
+- No part of a scan holds more marks than the budget that it was given. The size of that budget isn't proved.
+- A Builder can't run out of numbers for its layouts before it's `Full`.
+
+In outline, each cut is added to an *account* that only the proofs keep, which has to show that the cut is true. Each round leaves nothing that an earlier class could split, so the last one leaves nothing at all. With groups, the classes after round k are exact for depth k. `stet doc FILE --code` prints a file without its proofs.
 
 Proving it all takes about three minutes on four shared cores, and groups account for a quarter of that. A project that uses the package proves some of these claims again, which takes about as long the first time.
 
 ## What's only tested
 - That `add`, `link`, `build` and `refine` do return. Their indexes and arithmetic are checked at run time where they aren't proved safe, so a bug there would be a panic.
-- That a path is a shortest one. This, and all that's proved of the classes, is compared with a plain model for every pair of objects, in generated worlds and in every world of up to three objects, two kinds and two link names. Worlds of up to 80,000 objects, some with 40 links, are compared with a plain refinement. test/sites.stet and test/scale.stet check their classes and some of their paths.
+- That a path from `refinery` is a shortest one. This, and all that's proved of the classes, is compared with a plain model for every pair of objects, in generated worlds and in every world of up to three objects, two kinds and two link names. Worlds of up to 80,000 objects, some with 40 links, are compared with a plain refinement. test/sites.stet and test/scale.stet check their classes and some of their paths.
 - That `put`, and the other calls of `refinery/grouped`, do return. That includes its `difference`, which relies on the history to name the right link or group. Its classes and every step of its paths are compared with a plain model, for every pair of objects in generated worlds and in every world of up to three objects, two kinds, a link name and a group name, and for sampled pairs in worlds of thousands. The model is compared with pairing members off one by one.
-- That `refinery/grouped` gives a graph without groups the same classes and paths as `refinery`. It passes such a graph to the same code.
+- That `refinery/grouped` tells whether a graph has groups, and gives one without any the same classes and paths as `refinery`. It passes such a graph to the same code.
 - Running times. The proved bound on a split counts the items that it moves, and not its steps. A test checks that an object is only followed up again once its class has halved, and test/growth.stet fails if the time for each object grows with their number. test/groups.stet runs millions of memberships, and asks for paths through groups that share two million members, and beside huge groups that they don't enter.
 - That memory is in proportion to the objects, links and memberships. test/memory.stet allows 200 bytes for each, in graphs that range from one link for each object to nearly all the links on two.
 - That a Partition's `split` calls its closure once for each cut, with the right two classes.
