@@ -1,7 +1,7 @@
 # Notes
 
 ## Open questions about the spec
-- **Is "the lowest number" meant among the members that show the difference?** Taken among all of a side's own members, it would sometimes break rules 3 and 4, so those come first. A pool with ssd #2 and tape #3, against one with ssd #4, names #3 and not #2. And where the two sides' lowest can't be set against each other, such as a web server and a database, the left gets its lowest, and the right its lowest that goes with that one. So swapping the two objects may name another pair. Groups with nothing in common have always been treated this way.
+None.
 
 ## Rules that must always hold
 Two objects are *alike to depth 0* if their kinds match. They're *alike to depth k + 1* if their kinds match, each link name is missing from both or leads to objects alike to depth k, and for each group name their members can be paired off one to one, each pair alike to depth k.
@@ -25,5 +25,5 @@ Two objects are *alike to depth 0* if their kinds match. They're *alike to depth
 - A link and a group of one name, on different objects, have nothing to do with each other.
 - Kinds and the names of links and groups are compared byte for byte, and may be empty.
 - A printed Difference puts a name in quotes, with escapes, if it could be misread: if it's empty, or has a stray space, a quote, a control character, a word that ends in `:`, or one of the words `->`, `vs` and `(missing)`. Other characters are printed as they are, even those that look alike.
-- Of the members that rules 3, 4 and 12 allow, a step names the left side's lowest, and then the right side's lowest that can go with it.
+- Of the members that rules 3, 4 and 12 allow, a step names the left side's lowest, and then the right side's lowest that can go with it. So a pool with ssd #2 and tape #3, against one with ssd #4, names #3 and not #2, and swapping two objects may name another pair.
 - The same calls always give the same class numbers, order of members and paths. The numbers, the order, and which of several equally right links or groups a path enters, may change with a new version.

@@ -96,6 +96,8 @@ Two objects that first differ at depth k get a path of k steps, each of which le
 
 A step never names an object that both of its groups hold. So a site with the resolvers #2 and #3 differs from one with #2, #3 and #4 at `resolvers (none vs #4): (missing) vs dns`. If there's a choice among its own left-over members, the left side names its lowest. The right side then names its lowest that first differs from that one at depth d - 1, or just its lowest if the left names none.
 
+A link never matches a group, even one of the same name with one member. So a missing link may be there as a group of that name, or the reverse: a server with a link `disk` and one with a group `disk` may differ at `disk: ssd vs (missing)`.
+
 Groups have their own module so that programs which use `refinery` need no edits. A new field in its `Difference`, or a new failure of its `build`, would break any that name them all.
 
 ## How it works
