@@ -6,6 +6,7 @@ import ./objects { Graph, LinkName, Object }
 import ./proofs/rewinding
 import ./proofs/stability
 import ./proofs/timeline { Stage }
+import ./quoting { is_visible }
 
 // Following `path` from each of two objects leads to these kinds, which differ. A kind is none if
 // the path's last link is missing on that side. The path is empty if the objects' own kinds differ.
@@ -13,14 +14,26 @@ pub data Difference { path: List<Text>, left_kind: Text?, right_kind: Text? }
 
 Difference is Shown {
   fn text(self) -> Text {
+    claim is_visible(result)
+
     show(@path.map(name => show_name(name)), @left_kind, @right_kind)
   }
 }
 
 // The steps have been printed already.
 pub fn show(steps: [Text], left_kind: Text?, right_kind: Text?) -> Text {
-  kinds = "{show_kind(left_kind)} vs {show_kind(right_kind)}"
-  if steps.is_empty() { kinds } else { "{steps.join(" -> ")}: {kinds}" }
+  proved require steps.all(step => is_visible(step))
+  claim is_visible(result)
+
+  var path = ""
+  for at, step in steps {
+    invariant is_visible(path)
+
+    path.add(step)
+    path.add(if at + 1 < steps.size { " -> " } else { ": " })
+  }
+
+  "{path}{show_kind(left_kind)} vs {show_kind(right_kind)}"
 }
 
 fn show_kind(kind: Text?) -> Text {
@@ -29,6 +42,8 @@ fn show_kind(kind: Text?) -> Text {
 
 // A name is put in quotes if it could otherwise be misread.
 pub fn show_name(name: Str) -> Text {
+  claim is_visible(result)
+
   if name.split(' ').all(word => is_plain(word)) { return name }
 
   var escaped = ""

@@ -8,6 +8,19 @@ test show_name {
   "disk\r"     => `"disk\u{d}"`
 }
 
+test "a name is escaped for each character that has to be, and for no other" {
+  set_time_limit(120s)
+  for code in 0..=u32(0x10ffff) {
+    char = Char.of(code) else continue
+    name = "a{char}z"
+    if quoting.must_escape(code) {
+      expect show_name(name) == "\"a\\u\{{Int(code).hex(1)}}z\""
+    } else if char != '"' {
+      expect show_name(name) == name
+    }
+  }
+}
+
 // What a printed Difference is made of, and what could hide or escape a part of one.
 const pieces: List<Text> = ["a", " ", "vs", "->", ":", "(missing)", "\"", "\\", "\n"]
 

@@ -8,6 +8,7 @@ import ./groups { Graph, Label }
 import ./history { Pair }
 import ./objects { Object }
 import ./proofs/likeness
+import ./quoting { is_visible }
 
 // A step into a group has the group's name, and then a member of the left side's and of the
 // right's.
@@ -22,6 +23,8 @@ pub type Step = link(Text) | group(Text, Object?, Object?)
 
 Step is Shown {
   fn text(self) -> Text {
+    claim is_visible(result)
+
     match self {
       :link(name) => difference.show_name(name)
       :group(name, left, right) =>
@@ -40,6 +43,8 @@ pub data Difference { path: List<Step>, left_kind: Text?, right_kind: Text? }
 
 Difference is Shown {
   fn text(self) -> Text {
+    claim is_visible(result)
+
     difference.show(@path.map(step => step.text()), @left_kind, @right_kind)
   }
 }

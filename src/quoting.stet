@@ -1,0 +1,15 @@
+// Keeps the characters that a reader couldn't see out of what's printed.
+import unicode
+
+// Whether a character could garble a terminal, or make a name look like another without being seen
+// itself. The range is that of the separate accents.
+pub fn is_hidden(char: Char) -> Bool {
+  char.is_unsafe_to_print()
+    or (char.is_space() and char != ' ')
+    or unicode.is_default_ignorable(char)
+    or char is '\u{300}'..='\u{36f}'
+}
+
+pub spec fn is_visible(text: Str) -> Bool {
+  every char in text.chars { not is_hidden(char) }
+}
