@@ -18,12 +18,13 @@ Two objects are *alike to depth 0* if their kinds match. They're *alike to depth
 10. Memory is in proportion to the objects, links and memberships, however many of them one object has.
 11. Programs that use no groups work without edits, and a graph without groups gets the same answers from either module. Groups stay in `refinery/grouped`, and the two modules won't be joined.
 12. A step never names a member that both of its groups hold, wherever it comes in a path. That means the very same object, in the two groups that the step compares. Being in some other group doesn't count.
+13. No printed difference holds a raw *hidden character*: a control character, one that Unicode calls default ignorable, white space other than the ordinary space, or a separate accent from U+0300 to U+036F.
 
 ## Other rules
 - Giving the very same link or member twice is the same as giving it once, except that both count toward `Full`.
 - If several objects have an ambiguous link, or use one name for both a link and a group, `build` reports the lowest. If that object has both faults, it reports the ambiguous link.
 - A link and a group of one name, on different objects, have nothing to do with each other.
 - Kinds and the names of links and groups are compared byte for byte, and may be empty.
-- A printed Difference puts a name in quotes, with escapes, if it could be misread: if it's empty, or has a stray space, a quote, a control character, a word that ends in `:`, or one of the words `->`, `vs` and `(missing)`. Other characters are printed as they are, even those that look alike.
+- A printed Difference puts a name in quotes, with escapes, if it could be misread: if it's empty, or has a stray space, a quote, a hidden character, a word that ends in `:`, or one of the words `->`, `vs` and `(missing)`.
 - Of the members that rules 3, 4 and 12 allow, a step names the left side's lowest, and then the right side's lowest that can go with it. So a pool with ssd #2 and tape #3, against one with ssd #4, names #3 and not #2, and swapping two objects may name another pair.
 - The same calls always give the same class numbers, order of members and paths. The numbers, the order, and which of several equally right links or groups a path enters, may change with a new version.

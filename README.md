@@ -100,6 +100,17 @@ A link never matches a group, even one of the same name with one member. So a mi
 
 Groups have their own module so that programs which use `refinery` need no edits. A new field in its `Difference`, or a new failure of its `build`, would break any that name them all.
 
+## Printed names
+Names are compared byte for byte, and a difference's fields hold them just as they were given. When it's printed, a kind, a link name or a group name is put in quotes if it could be misread, as it could with a stray space or a *hidden character*. These are hidden:
+- control characters
+- those that Unicode calls default ignorable, such as a byte-order mark, a zero-width space or a soft hyphen
+- all white space except the ordinary space
+- the separate accents, U+0300 to U+036F
+
+Inside the quotes, each of those is escaped by its number, and a quote or a backslash gets a backslash before it. So you see `ssd vs "\u{feff}ssd"`, or `café vs "cafe\u{301}"`.
+
+Other characters are printed as they are, so two different names can still look alike, as with a Latin and a Cyrillic `a`.
+
 ## How it works
 - partition.stet keeps each class in one stretch of a permutation array. A mark swaps an item to the front of its stretch, and a split cuts there and makes the smaller half a new class.
 - src/layouts.stet and src/packing.stet store the graph, so that objects which repeat a pattern share their links and take four bytes each.

@@ -6,7 +6,7 @@ import ./objects { Graph, LinkName, Object }
 import ./proofs/rewinding
 import ./proofs/stability
 import ./proofs/timeline { Stage }
-import ./quoting { is_visible }
+import ./quoting { is_hidden, is_visible }
 
 // Following `path` from each of two objects leads to these kinds, which differ. A kind is none if
 // the path's last link is missing on that side. The path is empty if the objects' own kinds differ.
@@ -44,13 +44,16 @@ fn show_kind(kind: Text?) -> Text {
 pub fn show_name(name: Str) -> Text {
   claim is_visible(result)
 
-  if name.split(' ').all(word => is_plain(word)) { return name }
+  needs_escapes = name.chars.any(char => char == '"' or is_hidden(char))
+  if not needs_escapes and name.split(' ').all(word => is_plain(word)) { return name }
 
   var escaped = ""
   for char in name.chars {
+    invariant is_visible(escaped)
+
     match char {
       '"' | '\\' => escaped.add("\\{char}")
-      _ if char.is_unsafe_to_print() => escaped.add("\\u\{{Int(char).hex(1)}}")
+      _ if is_hidden(char) => escaped.add("\\u\{{Int(char).hex(1)}}")
       else => escaped.push_char(char)
     }
   }
@@ -58,11 +61,9 @@ pub fn show_name(name: Str) -> Text {
   "\"{escaped}\""
 }
 
-// Whether a word can be seen, and can't be taken for the punctuation of a printed Difference.
+// Whether a word isn't empty, and can't be taken for the punctuation of a printed Difference.
 fn is_plain(word: Str) -> Bool {
-  word is not "" | "->" | "vs" | "(missing)"
-    and not word.ends_with(":")
-    and not word.chars.any(char => char == '"' or char.is_unsafe_to_print())
+  word is not "" | "->" | "vs" | "(missing)" and not word.ends_with(":")
 }
 
 // Whether the path really leads from these objects to the two kinds, and they really differ.
