@@ -52,3 +52,32 @@ test "the names of links and groups are escaped too" {
   expect classes.difference(0, 2)?.text() == `"disk\u{200b}": ssd vs (missing)`
   expect classes.difference(1, 2)?.text() == `"my\u{3000}disks" (#3 vs none): ssd vs (missing)`
 }
+
+test "an ambiguous link's name is escaped in the message, and kept as it was in the failure" {
+  (name, quoted) =
+    each(("disk\r", `"disk\u{d}"`), (`19" \ rack`, `"19\" \\ rack"`), ("disk", `"disk"`))
+  var plain = refinery.Builder(), with_groups = grouped.Builder()
+  for kind in ["server", "ssd", "tape"] { _ = (plain.add(kind), with_groups.add(kind)) }
+  for to in 1..u32(3) {
+    plain.link(0, name, to)
+    with_groups.link(0, name, to)
+  }
+
+  expect plain.build() fails refinery.AmbiguousLink(failure)
+    and failure.name == name
+    and "{failure}" == "object 0 has links named {quoted} to different objects"
+  expect with_groups.build() fails grouped.AmbiguousLink(failure)
+    and failure.name == name
+    and "{failure}" == "object 0 has links named {quoted} to different objects"
+}
+
+test "a clashing name is escaped in the message, and kept as it was in the failure" {
+  (name, quoted) = each(("\u{feff}disk\n", `"\u{feff}disk\u{a}"`), ("", `""`))
+  var builder = grouped.Builder()
+  (server, ssd) = (builder.add("server"), builder.add("ssd"))
+  builder.link(server, name, ssd)
+  builder.put(server, name, ssd)
+  expect builder.build() fails grouped.NameClash(failure)
+    and failure.name == name
+    and "{failure}" == "object 0 has both a link and a group named {quoted}"
+}
