@@ -2,6 +2,7 @@
 import ./names { Names }
 import ./objects { AmbiguousLink, Full, LinkEnd, NamedLink, Object }
 import ./packing { Link }
+import ./quoting { is_visible }
 
 // A group's name is stored as its number in a Names.
 pub type GroupName = u32
@@ -19,6 +20,8 @@ pub data NameClash { object: Object, name: Text }
 
 NameClash is Shown {
   fn text(self) -> Text {
+    claim is_visible(result)
+
     "object {@object} has both a link and a group named \"{@name}\""
   }
 }

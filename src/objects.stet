@@ -3,6 +3,7 @@ import ./layouts { Layout, Layouts, Shape }
 import ./names { Names }
 import ./packing { Conflict, Link, block_size }
 import ./proofs/world { World }
+import ./quoting { is_visible }
 
 // Objects are numbered from 0, in the order in which they were added.
 pub type Object = u32
@@ -17,6 +18,8 @@ pub type Full = objects | links
 
 Full is Shown {
   fn text(self) -> Text {
+    claim is_visible(result)
+
     counted = if self is :objects { "objects" } else { "links and kinds together" }
     "a graph can't have more than {u32.max_value()} {counted}"
   }
@@ -27,6 +30,8 @@ pub data AmbiguousLink { from: Object, name: Text }
 
 AmbiguousLink is Shown {
   fn text(self) -> Text {
+    claim is_visible(result)
+
     "object {@from} has links named \"{@name}\" to different objects"
   }
 }
