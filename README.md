@@ -109,6 +109,8 @@ Names are compared byte for byte, and a difference's fields hold them just as th
 
 Inside the quotes, each of those is escaped by its number, and a quote or a backslash gets a backslash before it. So you see `ssd vs "\u{feff}ssd"`, or `café vs "cafe\u{301}"`.
 
+The message of an `AmbiguousLink` or a `NameClash` always quotes its name, with the same escapes, as in `object 0 has links named "disk\u{d}" to different objects`. The failure's `name` is as it was given.
+
 Other characters are printed as they are, so two different names can still look alike, as with a Latin and a Cyrillic `a`.
 
 ## How it works

@@ -6,7 +6,7 @@ import ./objects { Graph, LinkName, Object }
 import ./proofs/rewinding
 import ./proofs/stability
 import ./proofs/timeline { Stage }
-import ./quoting { is_hidden, is_visible }
+import ./quoting { is_hidden, is_visible, quote }
 
 // Following `path` from each of two objects leads to these kinds, which differ. A kind is none if
 // the path's last link is missing on that side. The path is empty if the objects' own kinds differ.
@@ -46,19 +46,7 @@ pub fn show_name(name: Str) -> Text {
 
   needs_escapes = name.chars.any(char => char == '"' or is_hidden(char))
   if not needs_escapes and name.split(' ').all(word => is_plain(word)) { return name }
-
-  var escaped = ""
-  for char in name.chars {
-    invariant is_visible(escaped)
-
-    match char {
-      '"' | '\\' => escaped.add("\\{char}")
-      _ if is_hidden(char) => escaped.add("\\u\{{Int(char).hex(1)}}")
-      else => escaped.push_char(char)
-    }
-  }
-
-  "\"{escaped}\""
+  quote(name)
 }
 
 // Whether a word isn't empty, and can't be taken for the punctuation of a printed Difference.

@@ -2,7 +2,7 @@
 import ./names { Names }
 import ./objects { AmbiguousLink, Full, LinkEnd, NamedLink, Object }
 import ./packing { Link }
-import ./quoting { is_visible }
+import ./quoting { is_visible, quote }
 
 // A group's name is stored as its number in a Names.
 pub type GroupName = u32
@@ -22,7 +22,7 @@ NameClash is Shown {
   fn text(self) -> Text {
     claim is_visible(result)
 
-    "object {@object} has both a link and a group named \"{@name}\""
+    "object {@object} has both a link and a group named {quote(@name)}"
   }
 }
 

@@ -3,7 +3,7 @@ import ./layouts { Layout, Layouts, Shape }
 import ./names { Names }
 import ./packing { Conflict, Link, block_size }
 import ./proofs/world { World }
-import ./quoting { is_visible }
+import ./quoting { is_visible, quote }
 
 // Objects are numbered from 0, in the order in which they were added.
 pub type Object = u32
@@ -32,7 +32,7 @@ AmbiguousLink is Shown {
   fn text(self) -> Text {
     claim is_visible(result)
 
-    "object {@from} has links named \"{@name}\" to different objects"
+    "object {@from} has links named {quote(@name)} to different objects"
   }
 }
 

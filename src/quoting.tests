@@ -19,3 +19,6 @@ test "just the listed characters count as hidden" {
     if Char.of(code) is some(char) { expect is_hidden(char) == must_escape(code) }
   }
 }
+
+// Inside the quotes, what isn't hidden is left as it is.
+expect quote("données\u{a0}de ディスク") == `"données\u{a0}de ディスク"`
