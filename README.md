@@ -167,7 +167,7 @@ These hold for every graph, whenever a call returns. Except where it says so, it
 **The graph,** in `refinery`
 - A Graph has just the kinds and the links that its Builder was given, in whatever order they came, and `kind`, `follow` and `kind_at` read those.
 - `build` fails exactly when some name leads from an object to two others, and it reports such an object and name.
-- `add` and `link` fail exactly when the Builder is at its limit, and then change nothing.
+- `add` and `link` fail exactly when the Builder is at its limit of 2^32 - 1, and then change nothing.
 
 **The classes and the paths,** in `refinery`
 - If two objects share a class, every sequence of link names leads them to matching kinds, or is missing from both.
@@ -179,7 +179,7 @@ These hold for every graph, whenever a call returns. Except where it says so, it
 **The graph and its lists of classes,** in `refinery/grouped`
 - A Graph has just the kinds, the links and the members that its Builder was given. `members` lists a group's members once each, in rising order, and `follow` reads only links.
 - `build` fails exactly when a name leads two ways or is used for both a link and a group of one object, and it reports such an object and name.
-- `add`, `link` and `put` fail exactly when the Builder is at its limit, which counts each `put` as a link, and then change nothing. How high that limit is isn't proved for this module, though its tests put in millions.
+- `add`, `link` and `put` fail exactly when the Builder is at its limit, which counts each `put` as a link, and then change nothing. The limit is 2^32 - 1, as it is in `refinery`.
 - Each object is listed once, in the class that `class_of` gives.
 - `are_interchangeable` is true exactly when `difference` returns none.
 

@@ -34,9 +34,11 @@ pub type Builder {
 }
   claim are_within(@memberships, @plain.object_count(), @group_names.count())
   claim @group_names.count() <= @memberships.size == @plain.memberships
+  claim every pub method { @plain.capacity == old @plain.capacity }
 
 pub fn Builder.new() -> Builder {
   claim result.kinds().is_empty() and result.links().is_empty() and result.puts().is_empty()
+  claim result.plain.capacity == 0xffff_ffff
 
   Builder {}
 }

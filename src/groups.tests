@@ -66,6 +66,8 @@ test "the lowest object at fault is reported, in one block, one wave or two" {
   }
 }
 
+expect Builder().plain.capacity == 4_294_967_295
+
 test "each put counts toward the limit as a link does, and what's refused leaves no trace" {
   var builder = Builder { plain: objects.builder_with_capacity(5) }
   pool = builder.add("pool")

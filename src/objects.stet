@@ -53,7 +53,7 @@ pub type Builder {
   },
   unlinked: List<Layout> = [],  // For each kind, the layout of an object that has no links.
   links_and_kinds: u32 = 0,
-  capacity: u32 = u32.max_value(),  // Only tests lower this.
+  internal readonly capacity: u32 = u32.max_value(),  // Only tests lower this.
   waiting: List<List<Link>> = [],
   spare_lists: List<List<Link>> = [],
   packed_blocks: Size = 0,
@@ -83,6 +83,7 @@ pub type Builder {
   claim @links_and_kinds == @given.size + @memberships + @unlinked.size
   // So the layouts' numbers can't run out before the Builder is Full.
   claim @graph.layouts.count() + @waiting.sum(links => links.size) <= @links_and_kinds
+  claim every pub method { @capacity == old @capacity }
 
 pub fn Builder.new() -> Builder {
   claim result.kinds().is_empty() and result.links().is_empty() and result.capacity == 0xffff_ffff

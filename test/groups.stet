@@ -91,6 +91,16 @@ fn check_shared_pools(classes: Classes) {
   ensure(back.text() == "disks (#2000002 vs none): ssd vs (missing)", "the left's own disk")
 }
 
+// Each of these calls counts toward the Builder's limit, though they all give one member.
+fn repeats() -> Builder {
+  var builder = Builder()
+  (pool, ssd) = (builder.add("pool"), builder.add("ssd"))
+  for _ in 0..40_000_000 { builder.put(pool, "disks", ssd) }
+  builder
+}
+
+fn check_repeats(classes: Classes) { ensure(classes.graph.members(0, "disks") == [1], "one disk") }
+
 const chain_size = 1_000_000
 
 // It takes a round for each object.
@@ -191,6 +201,7 @@ fn main() {
   run("sites", sites, check_sites)
   run("pools", pools, check_pools)
   run("shared pools", shared_pools, check_shared_pools)
+  run("repeats", repeats, check_repeats)
   run("chain", chain, check_chain)
   run("hubs", hubs, check_hubs)
   run("stairs", stairs, check_stairs)
