@@ -20,6 +20,7 @@ Two objects are *alike to depth 0* if their kinds match. They're *alike to depth
 12. A step never names a member that both of its groups hold, wherever it comes in a path. That means the very same object, in the two groups that the step compares. Being in some other group doesn't count.
 13. No printed difference or failure holds a raw *hidden character*: a control character, one that Unicode calls default ignorable, white space other than the ordinary space, or a separate accent from U+0300 to U+036F.
 14. A Builder's limit is 2^32 - 1, with groups or without.
+15. A graph says that it has groups exactly when some group has a member.
 
 ## Other rules
 - Giving the very same link or member twice is the same as giving it once, except that both count toward `Full`.

@@ -178,6 +178,7 @@ These hold for every graph, whenever a call returns. Except where it says so, it
 
 **The graph and its lists of classes,** in `refinery/grouped`
 - A Graph has just the kinds, the links and the members that its Builder was given. `members` lists a group's members once each, in rising order, and `follow` reads only links.
+- `has_groups` is true exactly when some group has a member.
 - `build` fails exactly when a name leads two ways or is used for both a link and a group of one object, and it reports such an object and name.
 - `add`, `link` and `put` fail exactly when the Builder is at its limit, which counts each `put` as a link, and then change nothing. The limit is 2^32 - 1, as it is in `refinery`.
 - Each object is listed once, in the class that `class_of` gives.
@@ -185,7 +186,7 @@ These hold for every graph, whenever a call returns. Except where it says so, it
 
 **Which objects are alike, and the paths,** in `refinery/grouped`
 
-These are proved for a graph whose `has_groups()` is true. That call itself is only tested, and so are this module's classes and paths for a graph without groups.
+These are proved for a graph in which some group has a member. For any other graph, this module's classes and paths are only tested.
 - Two objects share a class exactly when they're alike to every depth. The proof takes "can be paired off" to mean that, for any object, the two groups have equally many members alike to it.
 - Two objects that first differ at depth k get a path of k steps. Each step leads one depth lower, and the path ends at the two different kinds that it reports.
 - A step only names a member that's left over, and never one that both of its groups hold. It names the lowest that the rules under [Groups](#groups) allow.
@@ -212,7 +213,7 @@ Proving it all takes about three minutes on four shared cores, and groups accoun
 - That `add`, `link`, `build` and `refine` do return. Their indexes and arithmetic are checked at run time where they aren't proved safe, so a bug there would be a panic.
 - That a path from `refinery` is a shortest one. This, and all that's proved of the classes, is compared with a plain model for every pair of objects, in generated worlds and in every world of up to three objects, two kinds and two link names. Worlds of up to 80,000 objects, some with 40 links, are compared with a plain refinement. test/sites.stet and test/scale.stet check their classes and some of their paths.
 - That `put`, and the other calls of `refinery/grouped`, do return. That includes its `difference`, which relies on the history to name the right link or group. Its classes and every step of its paths are compared with a plain model, for every pair of objects in generated worlds and in every world of up to three objects, two kinds, a link name and a group name, and for sampled pairs in worlds of thousands. The model is compared with pairing members off one by one.
-- That `refinery/grouped` tells whether a graph has groups, and gives one without any the same classes and paths as `refinery`. It passes such a graph to the same code.
+- That `refinery/grouped` gives a graph without groups the same classes and paths as `refinery`. It passes such a graph to the same code.
 - Running times. The proved bound on a split counts the items that it moves, and not its steps. A test checks that an object is only followed up again once its class has halved, and test/growth.stet fails if the time for each object grows with their number. test/groups.stet runs millions of memberships, and asks for paths through groups that share two million members, and beside huge groups that they don't enter.
 - That memory is in proportion to the objects, links and memberships. test/memory.stet allows 200 bytes for each, in graphs that range from one link for each object to nearly all the links on two.
 - That a Partition's `split` calls its closure once for each cut, with the right two classes.

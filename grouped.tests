@@ -28,6 +28,15 @@ test "the order of a group's members doesn't matter" {
   expect classes.listed() == [[0, 1], [2, 5], [3, 4]]
 }
 
+test "one membership is enough to have groups" {
+  classes = classes_of(["pool", "pool", "ssd"], [(0, "disks", [2])])
+  expect classes.graph.has_groups() and classes.count() == 3
+  expect classes.printed(0, 1) == "disks (#2 vs none): ssd vs (missing)"
+
+  without = classes_of(["pool", "pool", "ssd"], [])
+  expect not without.graph.has_groups() and without.are_interchangeable(0, 1)
+}
+
 test "two disks aren't three" {
   classes = classes_of(
     ["pool", "pool", "pool", "ssd", "ssd", "ssd"],

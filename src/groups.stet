@@ -99,6 +99,8 @@ pub fn Builder.build(take self) -> Graph fails AmbiguousLink | NameClash {
     }
   }
 
+  claim if succeeds { result.has_groups() == not @puts().is_empty() }
+
   // It's refused if a link and a group clash, and only for a fault that the object really has.
   claim if succeeds {
     every link in @links() {
@@ -235,7 +237,12 @@ fn Graph.members_by_number(self, owner: Object, name: GroupName) -> List<Object>
   @memberships[start..end].map(each => each.member)
 }
 
-pub fn Graph.has_groups(self) -> Bool { not @memberships.is_empty() }
+// Whether some group has a member.
+pub fn Graph.has_groups(self) -> Bool {
+  claim result == any put: NamedLink { @has_member(put) }
+
+  not @memberships.is_empty()
+}
 
 internal fn Graph.label_count(self) -> Size { @plain.link_name_count() + @group_names.count() }
 
