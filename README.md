@@ -102,7 +102,7 @@ Groups have their own module so that programs which use `refinery` need no edits
 
 ## Printed names
 Names are compared byte for byte, and a difference's fields hold them just as they were given. When it's printed, a kind, a link name or a group name is put in quotes if it could be misread, as it could with a stray space or a *hidden character*. These are hidden:
-- control characters
+- control characters, and U+10FE80 to U+10FEFF, which Stet uses for a file name's stray bytes
 - those that Unicode calls default ignorable, such as a byte-order mark, a zero-width space or a soft hyphen
 - all white space except the ordinary space
 - the separate accents, U+0300 to U+036F
@@ -124,6 +124,7 @@ Other characters are printed as they are, so two different names can still look 
 - src/groups.stet keeps the memberships in one sorted list, beside a graph of the links.
   - src/counter.stet refines a graph that has any. It follows links and memberships back from each new class, and parts objects by how many members they have there. It runs on one core.
   - src/steps.stet finds a path. The history says which link or group to enter, and which class each member had at each depth.
+- src/quoting.stet escapes a name, for a difference or a failure.
 
 `link`, `build` and `refine` use several cores on a large graph, except inside a server's request or a `tasks.isolated` call, where Stet gives them one. The answers are the same on any number of them.
 
@@ -154,6 +155,7 @@ These are the times of test/groups.stet, on a day when that server took about tw
 | 10,000 shuffled copies of a site | 9 million | 10 million | 1.0 s | 2.0 s |
 | Two pools of disks | 4 million | 4 million | 0.4 s | 0.3 s |
 | Two pools that share their disks | 2 million | 4 million | 0.4 s | 0.2 s |
+| One member, put in 40 million times | 2 | 40 million | 0.5 s | 0 s |
 | One chain of groups | 1 million | 1 million | 0.03 s | 0.15 s |
 | Twins with random members | 3 million | 12 million | 0.9 s | 4.3 s |
 
@@ -194,13 +196,16 @@ These are proved for a graph in which some group has a member. For any other gra
 
 That each step has a member or a link to name isn't proved. It's checked on every call, and `difference` would panic rather than give a wrong path.
 
+**What's printed,** in both modules
+- The text of a Difference, a Step or a failure never holds a raw [hidden character](#printed-names), whatever the names are. That just the listed characters count as hidden is only tested, on every Unicode character.
+
 **Every Partition,** whether it's yours or the one inside `refine`
 - The array holds each item exactly once, and a class's stretch holds all of its members and nothing else.
 - Marking an item marks no other, and changes nobody's class.
 - After a split, two items share a class exactly when they did before and both or neither were marked. No marks are left, and no item has left the stretch that its class had.
 - A split's new class is never the larger half, and a split moves no more items to new classes than were marked.
 
-The claims that say this are on the `pub` functions and types of refinery.stet, grouped.stet, src/objects.stet, src/groups.stet and partition.stet. The other claims are about the [inner workings](#how-it-works), and src/proofs/ has their terms and lemmas. They include these three, which don't amount to a bound on the time or the memory of `refine`:
+The claims that say this are on the `pub` functions and types of refinery.stet, grouped.stet, src/objects.stet, src/groups.stet and partition.stet, and on each type's `text`. The other claims are about the [inner workings](#how-it-works), and src/proofs/ has their terms and lemmas. They include these three, which don't amount to a bound on the time or the memory of `refine`:
 - The follower's rounds come to an end, and each takes up just the classes that the round before it made.
 - No part of a scan holds more marks than the budget that it was given. The size of that budget isn't proved.
 - A Builder can't run out of numbers for its layouts before it's `Full`.
@@ -218,6 +223,6 @@ Proving it all takes about three minutes on four shared cores, and groups accoun
 - That memory is in proportion to the objects, links and memberships. test/memory.stet allows 200 bytes for each, in graphs that range from one link for each object to nearly all the links on two.
 - That a Partition's `split` calls its closure once for each cut, with the right two classes.
 - That the same calls give the same class numbers, order and paths on any number of cores, by test/cores.sh.
-- That `build` reports the lowest object at fault, and how a Difference and the failures are printed, including that no two Differences are printed as the same text.
+- That `build` reports the lowest object at fault, and the wording, quotes and escapes of a Difference and the failures, including that no two Differences are printed as the same text.
 
 No test builds a graph of 2^32 objects, links or memberships. They reach `Full` by lowering the limit.
