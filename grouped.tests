@@ -203,3 +203,61 @@ test "the right side's lowest is passed over if it doesn't go with the left's" {
   expect classes.printed(0, 1) == "servers (#3 vs #6) -> disk: ssd vs tape"
   expect classes.printed(1, 0) == "servers (#5 vs #4) -> disk: ssd vs tape"
 }
+
+test "a group may hold its owner" {
+  classes = classes_of(["node"; 4], [
+    (0, "peers", [0]),
+    (1, "peers", [2]),
+    (2, "peers", [1]),
+    (3, "peers", [0, 3]),
+  ])
+
+  expect classes.listed() == [[0, 1, 2], [3]]
+  expect classes.printed(0, 3) == "peers (none vs #3): (missing) vs node"
+  expect classes.printed(1, 3) == "peers (none vs #0): (missing) vs node"
+}
+
+test "a link may be missing behind a group" {
+  classes = classes_of(
+    ["site", "site", "server", "server", "ssd"],
+    [(0, "servers", [2]), (1, "servers", [3])],
+    [(2, "disk", 4)],
+  )
+
+  expect classes.count() == 5
+  expect classes.printed(0, 1) == "servers (#2 vs #3) -> disk: ssd vs (missing)"
+  expect classes.printed(1, 0) == "servers (#3 vs #2) -> disk: (missing) vs ssd"
+}
+
+test "one member in two groups is the same as two alike" {
+  classes = classes_of(
+    ["pool", "pool", "ssd", "ssd", "ssd"],
+    [(0, "disks", [2]), (0, "spares", [2]), (1, "disks", [3]), (1, "spares", [4])],
+  )
+
+  expect classes.listed() == [[0, 1], [2, 3, 4]]
+}
+
+test "a difference of kinds isn't taken for one behind the first link name" {
+  classes = classes_of(
+    ["server", "server", "server", "rack", "ssd"],
+    [(0, "peers", [1]), (1, "peers", [0]), (2, "peers", [2]), (3, "disks", [4])],
+    [(0, "boot", 4), (1, "boot", 4), (2, "boot", 3)],
+  )
+
+  expect classes.listed() == [[0, 1], [2], [3], [4]]
+  expect classes.printed(3, 4) == "rack vs ssd" and classes.difference(3, 4)?.path.size == 0
+  expect classes.printed(0, 2) == "boot: ssd vs rack" and classes.difference(0, 2)?.path.size == 1
+}
+
+test "a graph without groups gets a path of link steps" {
+  classes = classes_of(
+    ["server", "server", "db", "db", "tape"],
+    [],
+    [(0, "db", 2), (1, "db", 3), (3, "backup", 4)],
+  )
+
+  expect classes.difference(0, 1)
+    == Difference { path: [:link("db"), :link("backup")], left_kind: none, right_kind: "tape" }
+  expect classes.printed(0, 1) == "db -> backup: (missing) vs tape"
+}

@@ -28,6 +28,20 @@ test "a class that's wholly marked stays whole, and loses its marks" {
   expect partition.members(1) == [0]
 }
 
+test "one split may cut two classes, and a split with no marks cuts none" {
+  var partition = Partition(6)
+  expect partition.split_off([0, 1]) == [(0, 1)]
+  expect partition.members(0).sorted() == [2, 3, 4, 5] and partition.members(1).sorted() == [0, 1]
+
+  cuts = partition.split_off([0, 2, 3, 4])
+  expect cuts.map(((kept, made)) => (kept, partition.members(made).sorted())).sorted()
+    == [(0, [5]), (1, [0])]
+  expect partition.class_count() == 4
+
+  before = copy partition
+  expect partition.split_off([]).is_empty() and partition == before
+}
+
 const item_count = 9
 
 type SmallItem = u32 where it < item_count

@@ -53,6 +53,18 @@ test "the names of links and groups are escaped too" {
   expect classes.difference(1, 2)?.text() == `"my\u{3000}disks" (#3 vs none): ssd vs (missing)`
 }
 
+test "a group's name and a kind may be empty, or look like a member" {
+  (name, kind, line) = each(
+    ("", "", `"" (#2 vs none): "" vs (missing)`),
+    ("none", "#3", "none (#2 vs none): #3 vs (missing)"),
+  )
+
+  var builder = grouped.Builder()
+  (pool, _) = (builder.add("pool"), builder.add("pool"))
+  builder.put(pool, name, builder.add(kind))
+  expect grouped.refine(builder.build()).difference(0, 1)?.text() == line
+}
+
 test "an ambiguous link's name is escaped in the message, and kept as it was in the failure" {
   (name, quoted) =
     each(("disk\r", `"disk\u{d}"`), (`19" \ rack`, `"19\" \\ rack"`), ("disk", `"disk"`))
