@@ -7,10 +7,11 @@
 pub module
 
 import ./partition
-import ./src/counter { Refinement }
+import ./src/counter
 import ./src/groups
 import ./src/objects
 import ./src/proofs/likeness
+import ./src/refining { Refined }
 import ./src/steps
 
 pub type AmbiguousLink = objects.AmbiguousLink
@@ -30,26 +31,26 @@ pub type Step = steps.Step
 // They're alike to depth 0 if their kinds match. They're alike to depth k + 1 if their kinds match,
 // each link name is missing from both or leads to objects alike to depth k, and for each group name
 // their members can be paired off one to one, each pair alike to depth k.
-pub type Classes { pub readonly graph: Graph, refinement: Refinement }
-  claim @refinement.is_of(@graph)
+pub type Classes { pub readonly graph: Graph, refined: Refined }
+  claim @refined.is_of(@graph)
 
 // Takes O(n + m log n) time and O(n + m) memory for n objects, and m links and memberships. A graph
 // without groups gets just the answers of refinery.stet, in the same time.
 pub fn refine(take graph: Graph) -> Classes {
   claim identical(result.graph, graph)
 
-  refinement = counter.refine(graph)
-  Classes { graph, refinement }
+  refined = refining.refine(graph)
+  Classes { graph, refined }
 }
 
-pub fn Classes.count(self) -> Size { @refinement.partition.class_count() }
+pub fn Classes.count(self) -> Size { @refined.partition().class_count() }
 
 pub fn Classes.class_of(self, object: Object) -> Class {
   require object < @graph.object_count()
 
   claim result < @count()
 
-  @refinement.partition.class_of(object)
+  @refined.partition().class_of(object)
 }
 
 // A class's objects, in no particular order. There's always at least one.
@@ -66,7 +67,7 @@ pub fn Classes.members(self, class: Size) -> [Object] {
     if @class_of(object) == class { result.has(object) }
   }
 
-  @refinement.partition.members(class)
+  @refined.partition().members(class)
 }
 
 pub fn Classes.are_interchangeable(self, left: Object, right: Object) -> Bool {
@@ -75,7 +76,7 @@ pub fn Classes.are_interchangeable(self, left: Object, right: Object) -> Bool {
   claim if @graph.has_groups() {
     result == every depth: Size { likeness.are_alike(@graph, depth, left, right) }
   } by {
-    counter.ends_exact(@graph, @refinement)
+    if @refined is :by_counts(refinement) { counter.ends_exact(@graph, refinement) }
   }
 
   @class_of(left) == @class_of(right)
@@ -90,5 +91,5 @@ pub fn Classes.difference(self, left: Object, right: Object) -> Difference? {
   claim if @graph.has_groups() and result is some(found) { found.shows(@graph, left, right) }
 
   if @are_interchangeable(left, right) { return none }
-  steps.find(@graph, @refinement, left, right)
+  @refined.difference(@graph, left, right)
 }

@@ -4,10 +4,9 @@
 
 pub module
 
-import ./partition { Finished }
+import ./partition
 import ./src/difference
-import ./src/history { History }
-import ./src/hopcroft
+import ./src/hopcroft { Refinement }
 import ./src/objects
 import ./src/proofs/stability
 
@@ -22,30 +21,26 @@ pub type Object = objects.Object
 
 // A graph's objects, in classes that are numbered from 0. Two objects share a class exactly when
 // every sequence of link names leads to matching kinds or is missing from both.
-pub type Classes {
-  pub readonly graph: Graph,
-  partition: Finished,  // Each object's note is the parent of its class.
-  history: History,
-}
-  claim difference.are_true_of(@graph, @partition, @history)
-  claim stability.is_final(@history.account.latest(), @history.account.world)
+pub type Classes { pub readonly graph: Graph, refinement: Refinement }
+  claim @refinement.is_of(@graph)
+  claim stability.is_final(@refinement.history.account.latest(), @refinement.history.account.world)
 
 // Takes O(n + m log n) time and O(n + m) memory for n objects and m links.
 pub fn refine(take graph: Graph) -> Classes {
   claim identical(result.graph, graph)
 
-  (partition, history) = hopcroft.refine(graph, hopcroft.usual_tuning(graph.object_count()))
-  Classes { graph, partition: partition.finish(class => history.parent(class)), history }
+  refinement = hopcroft.refine(graph)
+  Classes { graph, refinement }
 }
 
-pub fn Classes.count(self) -> Size { @partition.class_count() }
+pub fn Classes.count(self) -> Size { @refinement.partition.class_count() }
 
 pub fn Classes.class_of(self, object: Object) -> Class {
   require object < @graph.object_count()
 
   claim result < @count()
 
-  @partition.class_of(object)
+  @refinement.partition.class_of(object)
 }
 
 // A class's objects, in no particular order. There's always at least one.
@@ -62,7 +57,7 @@ pub fn Classes.members(self, class: Size) -> [Object] {
     if @class_of(object) == class { result.has(object) }
   }
 
-  @partition.members(class)
+  @refinement.partition.members(class)
 }
 
 pub fn Classes.are_interchangeable(self, left: Object, right: Object) -> Bool {
@@ -75,7 +70,7 @@ pub fn Classes.are_interchangeable(self, left: Object, right: Object) -> Bool {
       @graph.kind_reached(left, path) == @graph.kind_reached(right, path)
     }
   } by {
-    difference.there_is_none(@graph, @history.account.latest(), left, right, path)
+    difference.there_is_none(@graph, @refinement.history.account.latest(), left, right, path)
   }
 
   @class_of(left) == @class_of(right)
@@ -93,5 +88,5 @@ pub fn Classes.difference(self, left: Object, right: Object) -> Difference? {
   claim terminates
 
   if @are_interchangeable(left, right) { return none }
-  difference.find(@graph, @partition, @history, left, right)
+  difference.find(@graph, @refinement, left, right)
 }

@@ -12,10 +12,8 @@ part proofs/rounds
 
 import ../partition { Class, Finished, Partition, are_all_alone, has_few_classes }
 import ./batch { Arrival, Batch, are_by_splitter, are_in_runs }
-import ./difference
 import ./groups { Graph, Label }
 import ./history { History }
-import ./hopcroft
 import ./objects { LinkEnd, Object }
 import ./packing { Link }
 import ./proofs/counting
@@ -43,7 +41,7 @@ type Counter {
 pub data Refinement {
   partition: Finished,  // Each object's note is the parent of its class.
   history: History,
-  class_counts: List<Class>,  // How many there were at each depth, if the graph has groups.
+  class_counts: List<Class>,  // How many there were at each depth.
 }
 
 // Two objects have the same class at a depth exactly when they're alike to that depth.
@@ -54,25 +52,6 @@ pub fn Refinement.class_at(self, depth: Size, object: Object) -> Class {
 }
 
 pub fn refine(graph: Graph) -> Refinement {
-  claim result.is_of(graph)
-
-  if graph.has_groups() { return run_rounds(graph) }
-  (partition, history) = hopcroft.refine(graph.plain, hopcroft.usual_tuning(graph.object_count()))
-  finish(partition, history, [])
-}
-
-fn finish(
-  take partition: Partition,
-  take history: History,
-  take class_counts: List<Class>,
-) -> Refinement {
-  claim identical(result.partition.original, partition) and identical(result.history, history)
-  claim result.class_counts == class_counts and result.notes_parents()
-
-  Refinement { partition: partition.finish(class => history.parent(class)), history, class_counts }
-}
-
-fn run_rounds(graph: Graph) -> Refinement {
   proved require graph.has_groups()
   claim result.is_of(graph)
 
@@ -107,6 +86,17 @@ fn run_rounds(graph: Graph) -> Refinement {
     proof keeps_depths(graph, before, counter, class_counts)
     first = end
   }
+}
+
+fn finish(
+  take partition: Partition,
+  take history: History,
+  take class_counts: List<Class>,
+) -> Refinement {
+  claim identical(result.partition.original, partition) and identical(result.history, history)
+  claim result.class_counts == class_counts and result.notes_parents()
+
+  Refinement { partition: partition.finish(class => history.parent(class)), history, class_counts }
 }
 
 // A row for each object, of the other ends of the edges that lead to it.
@@ -339,14 +329,10 @@ fn Counter.split_marked(edit self, label: Label) {
 pub spec fn Refinement.is_of(self, graph: Graph) -> Bool {
   classes = @partition.original
   classes.items.size == graph.object_count()
-    and if graph.has_groups() {
-      @notes_parents()
-        and are_depths(graph, classes, @history, @class_counts)
-        and @class_counts.last() == classes.class_count()
-        and is_final(graph, classes)
-    } else {
-      difference.are_true_of(graph.plain, @partition, @history)
-    }
+    and @notes_parents()
+    and are_depths(graph, classes, @history, @class_counts)
+    and @class_counts.last() == classes.class_count()
+    and is_final(graph, classes)
 }
 
 pub spec fn Refinement.classes_at(self, depth: Int) -> [Class] {
@@ -392,7 +378,7 @@ pub spec fn is_final(graph: Graph, partition: Partition) -> Bool {
 pub proof fn ends_exact(graph: Graph, refinement: Refinement) {
   spec classes = refinement.partition.original
 
-  require graph.has_groups(), refinement.is_of(graph)
+  require refinement.is_of(graph)
 
   claim refinement.classes_at(refinement.class_counts.size - 1) == classes.item_classes()
   claim likeness.is_exact(graph, refinement.class_counts.size - 1, classes.item_classes())

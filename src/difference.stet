@@ -1,7 +1,7 @@
 // Turns the history of the splits into a path of link names that tells two objects apart.
 import ../partition { Finished }
-import ./follower
 import ./history { Contrast, End, History, Origin, Pair, empty_path, missing }
+import ./hopcroft { Refinement }
 import ./objects { Graph, LinkName, Object }
 import ./proofs/rewinding
 import ./proofs/stability
@@ -65,16 +65,11 @@ pub spec fn Difference.shows(self, graph: Graph, left: Object, right: Object) ->
 //
 // The history usually has the whole path. Where it only has a link, this follows that to two
 // objects that were parted a round earlier. So the walk ends, and no other path is shorter.
-pub fn find(
-  graph: Graph,
-  partition: Finished,
-  history: History,
-  left: Object,
-  right: Object,
-) -> Difference {
-  proved require are_true_of(graph, partition, history) and are_apart(left, right, history)
+pub fn find(graph: Graph, refinement: Refinement, left: Object, right: Object) -> Difference {
+  proved require refinement.is_of(graph) and are_apart(left, right, refinement.history)
   claim result.shows(graph, left, right)
 
+  Refinement { partition, history } = refinement
   spec line = history.account.timeline
   var walked = List<Text>(), a = left, b = right
   spec var time = rewinding.time_together(line, a, b)
@@ -163,16 +158,6 @@ fn kind_name(graph: Graph, end: End) -> Str? {
 }
 
 // The claims above are written in these terms.
-
-// Whether the history is a true one of this partition, and each object's note is its class's
-// parent.
-pub spec fn are_true_of(graph: Graph, partition: Finished, history: History) -> Bool {
-  follower.is_current(partition.original, history)
-    and history.account.world == graph.world()
-    and every object, note in partition.notes() {
-      history.all_parents().get(partition.original.class_at(object)) == note
-    }
-}
 
 spec fn are_apart(a: Object, b: Object, history: History) -> Bool {
   line = history.account.timeline

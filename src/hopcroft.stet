@@ -7,7 +7,7 @@
 //
 // A round's splitters are the classes that the last round made. That way, round k parts just the
 // objects whose nearest difference is k links away, which is what makes the paths shortest.
-import ../partition { Partition, are_all_alone }
+import ../partition { Finished, Partition, are_all_alone }
 import ./follower { Follower, RoundStart, is_current }
 import ./history { History }
 import ./incoming { Incoming }
@@ -22,7 +22,7 @@ import ./start
 // How the rounds are run. This changes the speed, but no class and no path's length.
 pub data Tuning { max_scans: Size, scan_budget: Size, batch_size: Size }
 
-pub fn usual_tuning(object_count: Size) -> Tuning {
+fn usual_tuning(object_count: Size) -> Tuning {
   Tuning {
     // A scan reads the whole graph, and making the Follower's index takes about as long as a dozen
     // of them. Most graphs are finished sooner, and never need it. A small graph gains nothing.
@@ -34,7 +34,21 @@ pub fn usual_tuning(object_count: Size) -> Tuning {
   }
 }
 
-pub fn refine(graph: Graph, tuning: Tuning) -> (Partition, History) {
+// The classes of a graph without groups, and how they came about.
+pub data Refinement {
+  partition: Finished,  // Each object's note is the parent of its class.
+  history: History,
+}
+
+pub fn refine(graph: Graph, tuning: Tuning? = none) -> Refinement {
+  claim result.is_of(graph)
+  claim stability.is_final(result.history.account.latest(), graph.world())
+
+  (partition, history) = run_rounds(graph, tuning else usual_tuning(graph.object_count()))
+  Refinement { partition: partition.finish(class => history.parent(class)), history }
+}
+
+fn run_rounds(graph: Graph, tuning: Tuning) -> (Partition, History) {
   claim is_current(result.0, result.1) and result.1.account.world == graph.world()
   claim stability.is_final(result.1.account.latest(), graph.world())
 
@@ -121,6 +135,18 @@ fn follow_to_the_end(
 // Whether there are no splitters left, or nothing for them to split.
 fn is_finished(partition: Partition, first_splitter: Size) -> Bool {
   partition.class_count() <= first_splitter or partition.class_count() == partition.items.size
+}
+
+// The claims above are written in these terms.
+
+// Whether the history is a true one of this partition, and each object's note is its class's
+// parent.
+pub spec fn Refinement.is_of(self, graph: Graph) -> Bool {
+  is_current(@partition.original, @history)
+    and @history.account.world == graph.world()
+    and every object, note in @partition.notes() {
+      @history.all_parents().get(@partition.original.class_at(object)) == note
+    }
 }
 
 proof fn nothing_is_left(

@@ -5,19 +5,15 @@ import ./difference
 
 fn check(world: [PlainObject], tunings: [Tuning]) {
   graph = model.to_graph(world)
-  results = tunings.map(tuning => {
-    (partition, history) = refine(graph, tuning)
-    (partition.finish(class => history.parent(class)), history)
-  })
-
+  results = tunings.map(tuning => refine(graph, tuning))
   for left in 0..u32(world.size) {
     for right in 0..left {
       distance = model.distance_to_difference(world, left, right)
-      for (partition, history) in results {
-        if partition.class_of(left) == partition.class_of(right) {
+      for refinement in results {
+        if refinement.partition.class_of(left) == refinement.partition.class_of(right) {
           expect distance is none
         } else {
-          found = difference.find(graph, partition, history, left, right)
+          found = difference.find(graph, refinement, left, right)
           expect found.path.size == distance
           expect found.left_kind == model.kind_at(world, left, found.path)
           expect found.right_kind == model.kind_at(world, right, found.path)

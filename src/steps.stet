@@ -49,6 +49,15 @@ Difference is Shown {
   }
 }
 
+// The same difference, with a step for each of its links.
+pub fn of_links(take found: difference.Difference) -> Difference {
+  difference.Difference { path: names, left_kind, right_kind } = take found
+  var path = List<Step>()
+  path.reserve_exact(names.size)
+  for name in take names { path.push(:link(name)) }
+  Difference { path, left_kind, right_kind }
+}
+
 // Whether the path has a step for each depth to which the objects are alike, leads to a pair that
 // first differs one depth lower each time, names the lowest members that it may, and ends at the
 // two kinds.
@@ -64,9 +73,7 @@ pub spec fn Difference.shows(self, graph: Graph, left: Object, right: Object) ->
 // lower, so no other path is shorter.
 pub fn find(graph: Graph, refinement: Refinement, left: Object, right: Object) -> Difference {
   proved require refinement.is_of(graph) and are_apart(refinement, left, right)
-  claim if graph.has_groups() { result.shows(graph, left, right) }
-
-  if not graph.has_groups() { return find_by_links(graph, refinement, left, right) }
+  claim result.shows(graph, left, right)
 
   length = first_difference(graph, refinement, left, right)
   var path = List<Step>(), ends: (Object?, Object?) = (left, right)
@@ -95,19 +102,6 @@ fn name_step(graph: Graph, label: Label, ends: (Object?, Object?)) -> Step {
   :group(graph.group_name(name), ends.0, ends.1)
 }
 
-fn find_by_links(graph: Graph, refinement: Refinement, left: Object, right: Object) -> Difference {
-  proved require refinement.is_of(graph)
-    and not graph.has_groups()
-    and are_apart(refinement, left, right)
-
-  found = difference.find(graph.plain, refinement.partition, refinement.history, left, right)
-  difference.Difference { path: names, left_kind, right_kind } = take found
-  var path = List<Step>()
-  path.reserve_exact(names.size)
-  for name in take names { path.push(:link(name)) }
-  Difference { path, left_kind, right_kind }
-}
-
 fn kind_of(graph: Graph, object: Object?) -> Str? {
   claim result == kind_text(graph, object)
 
@@ -116,9 +110,7 @@ fn kind_of(graph: Graph, object: Object?) -> Str? {
 
 // The least depth to which two objects aren't alike.
 fn first_difference(graph: Graph, refinement: Refinement, left: Object, right: Object) -> Size {
-  proved require graph.has_groups()
-    and refinement.is_of(graph)
-    and max(left, right) < graph.object_count()
+  proved require refinement.is_of(graph) and max(left, right) < graph.object_count()
   claim result < refinement.class_counts.size and differ_at(graph, result, (left, right))
 
   var depth: Size = 0
@@ -157,9 +149,7 @@ fn left_over(
   left: Object,
   right: Object,
 ) -> (Object?, Object?) {
-  proved require graph.has_groups()
-    and refinement.is_of(graph)
-    and depth < refinement.class_counts.size
+  proved require refinement.is_of(graph) and depth < refinement.class_counts.size
   claim may_name(graph, depth, label, result.0, left, right)
   claim may_name(graph, depth, label, result.1, right, left)
   claim differ_at(graph, depth, result)
