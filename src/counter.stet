@@ -11,9 +11,9 @@
 part proofs/rounds
 
 import ../partition { Class, Finished, Partition, are_all_alone, has_few_classes }
+import ./ancestry { Ancestry, origin_of }
 import ./batch { Arrival, Batch, are_by_splitter, are_in_runs }
 import ./groups { Graph, Label }
-import ./history { History }
 import ./objects { LinkEnd, Object }
 import ./packing { Link }
 import ./proofs/counting
@@ -28,27 +28,40 @@ const lookahead = 12
 // The lists are only kept so that a round of one splitter allocates nothing.
 type Counter {
   partition: Partition,
-  history: History = History(),
+  ancestry: Ancestry = Ancestry(),
+  labels: List<Label> = [],
   counts: List<u32>,           // How many members each object has in the splitter, under one label.
   counted: List<Object> = [],  // The objects whose count isn't 0.
 }
-  claim @history.class_count() == @partition.class_count() and @counts.size == @partition.items.size
+  claim @ancestry.class_count() == @partition.class_count()
+    and @counts.size == @partition.items.size
   claim @counted.all_distinct(object => object)
     and every object in @counted { object < @counts.size }
   claim every object in 0..u32(@counts.size) { (@counts[object] > 0) == @counted.has(object) }
 
-// The classes, and how they came about.
+// The classes of a graph with groups, and how they came about.
 pub data Refinement {
-  partition: Finished,  // Each object's note is the parent of its class.
-  history: History,
+  partition: Finished,
+  ancestry: Ancestry,
   class_counts: List<Class>,  // How many there were at each depth.
+
+  // The label that cut each class from its parent, leaving out those of depth 0, which their kinds
+  // did.
+  labels: List<Label>,
 }
 
 // Two objects have the same class at a depth exactly when they're alike to that depth.
 pub fn Refinement.class_at(self, depth: Size, object: Object) -> Class {
   claim if @class_counts[depth] > 0 { @classes_at(depth).get(object) == result }
 
-  @history.ancestor_before(@partition.class_of(object), @class_counts[depth])
+  @ancestry.ancestor_before(@partition.class_of(object), @class_counts[depth])
+}
+
+// The label that parted two objects of one kind. Having it means that a path never reads their
+// other links and groups.
+pub fn Refinement.parting_label(self, left: Object, right: Object) -> Label {
+  cut = @ancestry.parting_cut(origin_of(@partition, left), origin_of(@partition, right))
+  @labels[cut - @class_counts[0]]
 }
 
 pub fn refine(graph: Graph) -> Refinement {
@@ -65,17 +78,18 @@ pub fn refine(graph: Graph) -> Refinement {
   loop {
     invariant counter.is_idle() and batch.arrivals.is_empty() and counter.counts.size == size
     invariant first == (class_counts.last() else 0)
-    invariant are_depths(graph, counter.partition, counter.history, class_counts)
+    invariant are_depths(graph, counter.partition, counter.ancestry, class_counts)
     invariant likeness.is_exact(graph, class_counts.size, counter.partition.item_classes())
 
     spec depth = class_counts.size
     spec before = counter
     end = counter.partition.class_count()
-    proof adds_depth(graph, counter.partition, counter.history, class_counts)
+    proof adds_depth(graph, counter.partition, counter.ancestry, class_counts)
     class_counts.push(u32(end))
     if end == first or end == size {
-      proof nothing_is_left(graph, counter.partition, counter.history, class_counts)
-      return finish(counter.partition, counter.history, class_counts)
+      proof nothing_is_left(graph, counter.partition, counter.ancestry, class_counts)
+      Counter { partition, ancestry, labels, .. } = take counter
+      return Refinement { partition: ancestry.finish(partition), ancestry, class_counts, labels }
     }
 
     collect(edit batch, incoming, counter.partition, first, proof_only(graph))
@@ -86,17 +100,6 @@ pub fn refine(graph: Graph) -> Refinement {
     proof keeps_depths(graph, before, counter, class_counts)
     first = end
   }
-}
-
-fn finish(
-  take partition: Partition,
-  take history: History,
-  take class_counts: List<Class>,
-) -> Refinement {
-  claim identical(result.partition.original, partition) and identical(result.history, history)
-  claim result.class_counts == class_counts and result.notes_parents()
-
-  Refinement { partition: partition.finish(class => history.parent(class)), history, class_counts }
 }
 
 // A row for each object, of the other ends of the edges that lead to it.
@@ -207,7 +210,6 @@ inline fn collect_splitter(
   }
 }
 
-// A path needs no label to tell two kinds apart, so these cuts are all recorded under the first.
 fn Counter.split_by_kind(edit self, graph: Graph) {
   proved require @is_idle() and @counts.size == graph.object_count()
   proved require every object in 0..@counts.size { @partition.class_at(object) == 0 }
@@ -225,7 +227,7 @@ fn Counter.split_by_kind(edit self, graph: Graph) {
     }
 
     @partition.mark_each(by_kind.row(kind))
-    @split_marked(0)
+    @split_marked()
   }
 
   prove every a in 0..u32(kinds.size) {
@@ -280,11 +282,12 @@ fn Counter.split_by_count(edit self, label: Label) {
   proved require @partition.has_no_marks()
   claim @is_idle() and @continues(old self) and @splits_like(old self)
 
+  earlier_count = @ancestry.class_count()
   while not @counted.is_empty() {
     invariant @partition.has_no_marks() and @continues(old self) and @splits_like(old self)
 
     @partition.mark_each(@counted)
-    @split_marked(label)
+    @split_marked()
     spec before = @counts
     for at, object in @counted {
       invariant @counts.size == before.size and every each in 0..u32(before.size) {
@@ -296,9 +299,11 @@ fn Counter.split_by_count(edit self, label: Label) {
 
     @counted.retain(object => @counts[object] > 0)
   }
+
+  @labels.grow_by(@ancestry.class_count() - earlier_count, label)
 }
 
-fn Counter.split_marked(edit self, label: Label) {
+fn Counter.split_marked(edit self) {
   claim @partition.has_no_marks() and @continues(old self)
   claim @counts == old @counts and @counted == old @counted
   claim every a in 0..@counts.size {
@@ -317,49 +322,43 @@ fn Counter.split_marked(edit self, label: Label) {
 
     split = @partition.split_next() else break
     if split.is_cut {
-      proof timeline.keeps_ancestors(@history.all_parents(), split.kept)
-      @history.add_class_by_link(split.kept, label)
+      proof timeline.keeps_ancestors(@ancestry.parents, split.kept)
+      @ancestry.add_class(split.kept)
     }
   }
 }
 
 // The claims above are written in these terms.
 
-// Whether these are the classes of this graph, and their history is true.
+// Whether these are the classes of this graph, and their ancestry is true.
 pub spec fn Refinement.is_of(self, graph: Graph) -> Bool {
   classes = @partition.original
   classes.items.size == graph.object_count()
-    and @notes_parents()
-    and are_depths(graph, classes, @history, @class_counts)
+    and @ancestry.is_noted_in(@partition)
+    and are_depths(graph, classes, @ancestry, @class_counts)
     and @class_counts.last() == classes.class_count()
     and is_final(graph, classes)
 }
 
 pub spec fn Refinement.classes_at(self, depth: Int) -> [Class] {
-  classes_before(@partition.original, @history, @class_counts.get(depth) else 0)
-}
-
-pub spec fn Refinement.notes_parents(self) -> Bool {
-  every object, note in @partition.notes() {
-    @history.all_parents().get(@partition.original.class_at(object)) == note
-  }
+  classes_before(@partition.original, @ancestry, @class_counts.get(depth) else 0)
 }
 
 // Each object's class, when there were only this many.
-pub spec fn classes_before(partition: Partition, history: History, count: Int) -> [Class] {
-  partition.item_classes().map(class => timeline.ancestor(history.all_parents(), class, count))
+pub spec fn classes_before(partition: Partition, ancestry: Ancestry, count: Int) -> [Class] {
+  partition.item_classes().map(class => timeline.ancestor(ancestry.parents, class, count))
 }
 
 // Whether the classes were exact for each depth, when there were as many as `class_counts` gives.
 pub spec fn are_depths(
   graph: Graph,
   partition: Partition,
-  history: History,
+  ancestry: Ancestry,
   class_counts: [Class],
 ) -> Bool {
   every depth, count in class_counts {
     0 < count <= partition.class_count()
-      and likeness.is_exact(graph, depth, classes_before(partition, history, count))
+      and likeness.is_exact(graph, depth, classes_before(partition, ancestry, count))
   }
 }
 

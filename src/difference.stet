@@ -1,6 +1,6 @@
 // Turns the history of the splits into a path of link names that tells two objects apart.
-import ../partition { Finished }
-import ./history { Contrast, End, History, Origin, Pair, empty_path, missing }
+import ./ancestry { origin_of }
+import ./history { Contrast, End, History, Pair, empty_path, missing }
 import ./hopcroft { Refinement }
 import ./objects { Graph, LinkName, Object }
 import ./proofs/rewinding
@@ -81,8 +81,8 @@ pub fn find(graph: Graph, refinement: Refinement, left: Object, right: Object) -
       and graph.reached(right, walked) == b
 
     pair = Pair {
-      left: origin(partition, a),
-      right: origin(partition, b),
+      left: origin_of(partition, a),
+      right: origin_of(partition, b),
       members: proof_only((a, b)),
     }
 
@@ -107,10 +107,6 @@ fn target(graph: Graph, from: Object, name: LinkName) -> Object {
   claim never panics
 
   graph.layouts.target(from, name) else never
-}
-
-pub fn origin(partition: Finished, object: Object) -> Origin {
-  Origin { class: partition.class_of(object), parent: partition.note_of(object) }
 }
 
 // Adds a contrast's path to the start of one, and names its kinds.

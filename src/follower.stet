@@ -159,7 +159,7 @@ inline fn find_stretches(
   // A scan that gave up halfway through this round may have cut pieces from the splitters.
   spec line = history.account.timeline
   prove every object, class in round.stage.classes {
-    class == timeline.ancestor(history.all_parents(), partition.class_at(object), end)
+    class == timeline.ancestor(history.ancestry.parents, partition.class_at(object), end)
   } by {
     timeline.was_in_ancestor(line, round.times.began, line.now(), object)
   }
@@ -167,7 +167,7 @@ inline fn find_stretches(
   for class in end..partition.class_count() {
     invariant round.have_found(stretches, first, partition, class)
 
-    splitter = history.ancestor_before(u32(class), u32(end))
+    splitter = history.ancestry.ancestor_before(u32(class), u32(end))
     prove round.partition.class_at(partition.first_member(class)) == splitter
     if splitter < first { continue }
     piece = partition.stretch(class)

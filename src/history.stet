@@ -1,14 +1,15 @@
-// Remembers how each class came about, which is enough to explain any two objects' difference.
+// Remembers how each class of a graph without groups came about, which is enough to explain any two
+// objects' difference.
 //
 // Each time a class is cut, one path of link names leads all the members of a piece to one kind,
 // and each piece to a different one. The history keeps that path and those kinds, so an explanation
 // needn't read the graph. Cuts share them, and a class only takes about four bytes of its own.
 // The Follower's cuts, which come last, only have the first link of their path.
 import ../partition { Class }
+import ./ancestry { Ancestry, Origin }
 import ./objects { Kind, LinkName, Object }
 import ./proofs/account { Account }
 import ./proofs/rewinding { Rewound }
-import ./proofs/timeline
 import ./proofs/world { World }
 
 // What a path leads to, which is a Kind or `missing`. No kind has that number, as no object does.
@@ -33,9 +34,6 @@ pub const no_contrast = Contrast { path: empty_path, end: missing, other_end: mi
 pub fn Contrast.flipped(self) -> Contrast {
   Contrast { path: @path, end: @other_end, other_end: @end }
 }
-
-// A class, and the one that it was cut from.
-pub data Origin { class: Class, parent: Class }
 
 // Numbers the contrasts of 64 classes in a row. A class's bit is set if its contrast isn't that of
 // the class before it.
@@ -74,17 +72,14 @@ pub type History {
   steps: List<Step> = [Step { name: 0, rest: empty_path }],
   contrasts: List<Contrast> = [no_contrast],
   numberings: List<Numbering> = [Numbering { before: 0, changes: 0 }],
-  parents: List<Class> = [u32.max_value()],
+  pub readonly ancestry: Ancestry = Ancestry(),
   link_names: List<LinkName> = [],  // One for each of the last classes, which have no contrast.
 
   pub readonly paths: ProofOnly<List<List<LinkName>>> = proof_only([[]]),
   pub readonly class_contrasts: ProofOnly<List<Contrast>> = proof_only([no_contrast]),
   pub account: ProofOnly<Account> = proof_only(Account(World([], []))),
 }
-  claim 0 < @class_contrasts.size == @parents.size - @link_names.size
-  claim every class, parent in @parents {
-    if class == 0 { parent == u32.max_value() } else { parent < class }
-  }
+  claim 0 < @class_contrasts.size == @ancestry.parents.size - @link_names.size
   // The steps spell the paths.
   claim @steps.size == @paths.size > 0 and @paths[0].is_empty() and every path in 1..@steps.size {
     @steps[path].rest < path and @paths[path] == [@steps[path].name] + @paths[@steps[path].rest]
@@ -120,16 +115,16 @@ pub fn History.add_class(edit self, parent: Class, contrast: Contrast) {
 
   if @contrasts.last() != contrast {
     @contrasts.push(contrast)
-    spec was = @numberings[@parents.size / 64]
-    @numberings[@parents.size / 64].changes |= u64(1) << bit
+    spec was = @numberings[@class_count() / 64]
+    @numberings[@class_count() / 64].changes |= u64(1) << bit
     prove every other in 0..64 {
-      @numberings[@parents.size / 64].number(other) == was.number(other) + Int(other >= bit)
+      @numberings[@class_count() / 64].number(other) == was.number(other) + Int(other >= bit)
     } by {
       counts_change(was, bit, other)
     }
   }
 
-  @parents.push(parent)
+  @ancestry.add_class(parent)
   @class_contrasts = proof_only(@class_contrasts + [contrast])
 }
 
@@ -138,21 +133,16 @@ pub fn History.add_class(edit self, parent: Class, contrast: Contrast) {
 pub fn History.add_class_by_link(edit self, parent: Class, name: LinkName) {
   require parent < @class_count()
 
-  @parents.push(parent)
+  @ancestry.add_class(parent)
   @link_names.push(name)
 }
 
 pub fn History.path_count(self) -> Size { @steps.size }
 
 // How many of the first classes have a contrast.
-pub fn History.contrasted_count(self) -> Int { @parents.size - @link_names.size }
+pub fn History.contrasted_count(self) -> Int { @class_count() - @link_names.size }
 
-// This counts class 0 even if there are no objects.
-pub fn History.class_count(self) -> Size { @parents.size }
-
-pub fn History.parent(self, class: Size) -> Class { @parents[class] }
-
-pub fn History.origin(self, class: Class) -> Origin { Origin { class, parent: @parents[class] } }
+pub fn History.class_count(self) -> Size { @ancestry.class_count() }
 
 // The contrast between a class and its parent.
 inline fn History.contrast_of(self, class: Size) -> Contrast {
@@ -177,22 +167,6 @@ pub inline fn History.length(self, path: PathNumber) -> Size {
   }
 
   length
-}
-
-// The class that a class's members were in when there were only `limit` classes.
-pub inline fn History.ancestor_before(self, class: Class, limit: Class) -> Class {
-  claim if limit > 0 { result == timeline.ancestor(@all_parents(), class, limit) }
-
-  var ancestor = class
-  while ancestor >= limit {
-    invariant if limit > 0 {
-      timeline.ancestor(@parents, ancestor, limit) == timeline.ancestor(@parents, class, limit)
-    }
-
-    ancestor = @parents[ancestor]
-  }
-
-  ancestor
 }
 
 // A `link` leads from two objects to two others, which were parted a round earlier.
@@ -233,9 +207,9 @@ pub inline fn History.parting(self, classes: Pair) -> Parting {
     }
 
     if left.class > right.class {
-      pair.left = @origin(left.parent)
+      pair.left = @ancestry.origin(left.parent)
     } else {
-      pair.right = @origin(right.parent)
+      pair.right = @ancestry.origin(right.parent)
     }
   }
 
@@ -268,10 +242,10 @@ pub inline fn History.undo_cut(self, edit pair: Pair) -> Contrast? {
     pair.right = left
     Contrast { ..@contrast_of(left.class), other_end: @contrast_of(right.class).end }
   } else if left.class > right.class {
-    pair.left = @origin(left.parent)
+    pair.left = @ancestry.origin(left.parent)
     @contrast_of(left.class)
   } else {
-    pair.right = @origin(right.parent)
+    pair.right = @ancestry.origin(right.parent)
     if pair.is_joined() { @contrast_of(right.class).flipped() } else { none }
   }
 }
@@ -280,7 +254,7 @@ pub inline fn History.undo_cut(self, edit pair: Pair) -> Contrast? {
 
 // Whether it records just what its account says.
 pub spec fn History.is_true(self) -> Bool {
-  @parents == @account.timeline.parents
+  @ancestry.parents == @account.timeline.parents
     and @class_contrasts == @account.contrasts
     and @link_names == @account.link_names
     and if @account.paths.is_empty() { @paths.size == 1 } else { @paths == @account.paths }
@@ -288,18 +262,16 @@ pub spec fn History.is_true(self) -> Bool {
 
 // Whether it's `earlier`, with more classes that have contrasts and these parents.
 pub spec fn History.only_adds_contrasts_to(self, earlier: History, parents: [Class]) -> Bool {
-  @parents == earlier.parents + parents
+  @ancestry.parents == earlier.ancestry.parents + parents
     and earlier.class_contrasts.is_prefix_of(@class_contrasts)
     and @link_names == earlier.link_names
     and @paths == earlier.paths
     and @account == earlier.account
 }
 
-pub spec fn History.all_parents(self) -> [Class] { @parents }
-
 pub spec fn History.has(self, pair: Pair) -> Bool {
-  @parents.get(pair.left.class) == pair.left.parent
-    and @parents.get(pair.right.class) == pair.right.parent
+  @ancestry.parents.get(pair.left.class) == pair.left.parent
+    and @ancestry.parents.get(pair.right.class) == pair.right.parent
 }
 
 pub spec fn Pair.rewound(self) -> Rewound {

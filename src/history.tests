@@ -1,5 +1,5 @@
 fn History.parting_of(self, left: Int, right: Int) -> Parting {
-  @parting(Pair { left: @origin(u32(left)), right: @origin(u32(right)) })
+  @parting(Pair { left: @ancestry.origin(u32(left)), right: @ancestry.origin(u32(right)) })
 }
 
 test "two classes were parted by the first cut between their ancestors" {

@@ -35,17 +35,14 @@ fn usual_tuning(object_count: Size) -> Tuning {
 }
 
 // The classes of a graph without groups, and how they came about.
-pub data Refinement {
-  partition: Finished,  // Each object's note is the parent of its class.
-  history: History,
-}
+pub data Refinement { partition: Finished, history: History }
 
 pub fn refine(graph: Graph, tuning: Tuning? = none) -> Refinement {
   claim result.is_of(graph)
   claim stability.is_final(result.history.account.latest(), graph.world())
 
   (partition, history) = run_rounds(graph, tuning else usual_tuning(graph.object_count()))
-  Refinement { partition: partition.finish(class => history.parent(class)), history }
+  Refinement { partition: history.ancestry.finish(partition), history }
 }
 
 fn run_rounds(graph: Graph, tuning: Tuning) -> (Partition, History) {
@@ -139,14 +136,11 @@ fn is_finished(partition: Partition, first_splitter: Size) -> Bool {
 
 // The claims above are written in these terms.
 
-// Whether the history is a true one of this partition, and each object's note is its class's
-// parent.
+// Whether the history is a true one of this graph's partition.
 pub spec fn Refinement.is_of(self, graph: Graph) -> Bool {
   is_current(@partition.original, @history)
     and @history.account.world == graph.world()
-    and every object, note in @partition.notes() {
-      @history.all_parents().get(@partition.original.class_at(object)) == note
-    }
+    and @history.ancestry.is_noted_in(@partition)
 }
 
 proof fn nothing_is_left(

@@ -94,7 +94,7 @@ pub inline fn Round.reached(self, from: Object, link: LiveLink) -> Class {
     timeline.was_in_ancestor(line, @times.began, line.now(), link.leads_to(from))
   }
 
-  @history.ancestor_before(@partition.class_of(link.leads_to(from)), @end)
+  @history.ancestry.ancestor_before(@partition.class_of(link.leads_to(from)), @end)
 }
 
 // The round needs too many marks. Any cuts that it has made are sound, but there may be more.
@@ -346,7 +346,7 @@ fn Round.examine(
         @times.began,
         link.leads_to(object),
       )
-      @history.ancestor_before(reached, @first)
+      @history.ancestry.ancestor_before(reached, @first)
     }
 
     prove usual == scan.usual(object, at)
@@ -399,8 +399,8 @@ inline fn Round.mark_cuts(
   spec members = (scan.link(object, at).object, u32.wrap(scan.usual_target(object, at)))
   prove usual < @end and members.1 == scan.usual_target(object, at)
   var pair = Pair {
-    left: @history.origin(reached),
-    right: @history.origin(usual),
+    left: @history.ancestry.origin(reached),
+    right: @history.ancestry.origin(usual),
     members: proof_only(members),
   }
 

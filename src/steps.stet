@@ -5,7 +5,6 @@ import ../partition { Class }
 import ./counter { Refinement }
 import ./difference
 import ./groups { Graph, Label }
-import ./history { Pair }
 import ./objects { Object }
 import ./proofs/likeness
 import ./quoting { is_visible }
@@ -83,7 +82,7 @@ pub fn find(graph: Graph, refinement: Refinement, left: Object, right: Object) -
 
     (some(a), some(b)) =
       ends else panic("objects that are alike to depth 1 have groups of one size")
-    label = parting_label(refinement, a, b)
+    label = refinement.parting_label(a, b)
     ends = left_over(graph, refinement, depth, label, a, b)
     step = name_step(graph, label, ends)
     proof takes_step(graph, left, right, path, length, step, label, ends)
@@ -123,20 +122,6 @@ fn first_difference(graph: Graph, refinement: Refinement, left: Object, right: O
 
   prove likeness.is_exact(graph, depth, refinement.classes_at(depth))
   depth
-}
-
-// The label of the cut that parted two objects. Having it means that a path never reads their other
-// links and groups.
-fn parting_label(refinement: Refinement, left: Object, right: Object) -> Label {
-  proved require refinement.notes_parents()
-
-  pair = Pair {
-    left: difference.origin(refinement.partition, left),
-    right: difference.origin(refinement.partition, right),
-  }
-
-  :link(label) = refinement.history.parting(pair) else panic("the counter records no contrasts")
-  label
 }
 
 // Picks a member of each object's group that's left over at this depth and isn't in the other's, or

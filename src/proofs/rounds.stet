@@ -3,18 +3,14 @@ part of counter
 
 spec fn Counter.is_idle(self) -> Bool { @partition.has_no_marks() and @counted.is_empty() }
 
-// Whether it has only cut the earlier classes further, and its history says so.
+// Whether it has only cut the earlier classes further, and its ancestry says so.
 spec fn Counter.continues(self, earlier: Counter) -> Bool {
   @counts.size == earlier.counts.size
-    and @history.class_count() >= earlier.history.class_count()
-    and every count in 1..earlier.history.class_count() + 1 {
+    and @ancestry.class_count() >= earlier.ancestry.class_count()
+    and every count in 1..earlier.ancestry.class_count() + 1 {
       every object in 0..@counts.size {
-        timeline.ancestor(@history.all_parents(), @partition.class_at(object), count)
-          == timeline.ancestor(
-            earlier.history.all_parents(),
-            earlier.partition.class_at(object),
-            count,
-          )
+        timeline.ancestor(@ancestry.parents, @partition.class_at(object), count)
+          == timeline.ancestor(earlier.ancestry.parents, earlier.partition.class_at(object), count)
       }
     }
 }
@@ -179,23 +175,24 @@ proof fn adds_run(arrivals: [Arrival], first: Int, end: Int, a: Object, b: Objec
   unfold arrive_alike(done, a, b)
 }
 
-proof fn adds_depth(graph: Graph, partition: Partition, history: History, class_counts: [Class]) {
-  require partition.class_count() > 0, are_depths(graph, partition, history, class_counts)
+proof fn adds_depth(graph: Graph, partition: Partition, ancestry: Ancestry, class_counts: [Class]) {
+  require partition.class_count() > 0, are_depths(graph, partition, ancestry, class_counts)
   require likeness.is_exact(graph, class_counts.size, partition.item_classes())
   claim partition.class_count() <= u32.max_value()
-    and are_depths(graph, partition, history, class_counts + [u32(partition.class_count())])
+    and are_depths(graph, partition, ancestry, class_counts + [u32(partition.class_count())])
 
   has_few_classes(partition)
-  prove classes_before(partition, history, partition.class_count()) == partition.item_classes()
+  prove classes_before(partition, ancestry, partition.class_count()) == partition.item_classes()
 }
 
 proof fn keeps_depths(graph: Graph, before: Counter, after: Counter, class_counts: [Class]) {
-  require after.continues(before), are_depths(graph, before.partition, before.history, class_counts)
-  claim are_depths(graph, after.partition, after.history, class_counts)
+  require after.continues(before),
+    are_depths(graph, before.partition, before.ancestry, class_counts)
+  claim are_depths(graph, after.partition, after.ancestry, class_counts)
 
   prove every count in class_counts {
-    classes_before(after.partition, after.history, count)
-      == classes_before(before.partition, before.history, count)
+    classes_before(after.partition, after.ancestry, count)
+      == classes_before(before.partition, before.ancestry, count)
   }
 }
 
@@ -211,17 +208,17 @@ proof fn round_deepens(
   spec end = before.partition.class_count()
 
   require first == (class_counts.last() else 0),
-    are_depths(graph, before.partition, before.history, class_counts)
+    are_depths(graph, before.partition, before.ancestry, class_counts)
   require likeness.is_exact(graph, class_counts.size, classes)
   require are_counted(arrivals, graph, classes, first, end), after.is_split_by(arrivals, before)
 
   claim likeness.is_exact(graph, class_counts.size + 1, after.partition.item_classes())
 
   has_few_classes(before.partition)
-  earlier = classes_before(before.partition, before.history, first)
+  earlier = classes_before(before.partition, before.ancestry, first)
   if first > 0 {
     prove every a, class in classes { earlier[a] < first } by {
-      timeline.ancestor_is_earlier(before.history.all_parents(), class, first)
+      timeline.ancestor_is_earlier(before.ancestry.parents, class, first)
     }
 
     prove likeness.descends(classes, earlier, first)
@@ -264,12 +261,12 @@ proof fn arrivals_agree(
 proof fn nothing_is_left(
   graph: Graph,
   partition: Partition,
-  history: History,
+  ancestry: Ancestry,
   class_counts: [Class],
 ) {
   spec last = class_counts.size - 1
 
-  require are_depths(graph, partition, history, class_counts),
+  require are_depths(graph, partition, ancestry, class_counts),
     class_counts.last() == partition.class_count()
   require partition.class_count() == partition.items.size
     or class_counts.get(last - 1) == partition.class_count()
@@ -277,7 +274,7 @@ proof fn nothing_is_left(
   claim is_final(graph, partition)
 
   classes = partition.item_classes()
-  prove classes_before(partition, history, partition.class_count()) == classes
+  prove classes_before(partition, ancestry, partition.class_count()) == classes
   prove every depth: Size {
     every a in 0..classes.size {
       every b in 0..classes.size {
@@ -286,7 +283,7 @@ proof fn nothing_is_left(
     }
   } by {
     if depth <= last {
-      earlier = classes_before(partition, history, class_counts[depth])
+      earlier = classes_before(partition, ancestry, class_counts[depth])
       prove likeness.is_exact(graph, depth, earlier) and earlier[a] == earlier[b]
     } else if partition.class_count() == classes.size {
       are_all_alone(partition)
