@@ -13,9 +13,9 @@ part proofs/rounds
 import ../partition { Class, Finished, Partition, are_all_alone, has_few_classes }
 import ./ancestry { Ancestry, origin_of }
 import ./batch { Arrival, Batch, are_by_splitter, are_in_runs }
-import ./groups { Graph, Label }
-import ./objects { LinkEnd, Object }
-import ./packing { Link }
+import ./edges { Edge, Label, Source }
+import ./groups { Graph }
+import ./objects { Object }
 import ./proofs/counting
 import ./proofs/likeness
 import ./proofs/timeline
@@ -93,7 +93,7 @@ pub fn refine(graph: Graph) -> Refinement {
     }
 
     collect(edit batch, incoming, counter.partition, first, proof_only(graph))
-    batch.drain_by_name(edit arrivals)
+    batch.drain_by_label(edit arrivals)
     prove are_counted(arrivals, graph, before.partition.item_classes(), first, end)
     counter.split_by(arrivals)
     proof round_deepens(graph, before, counter, arrivals, class_counts[..depth], first)
@@ -102,8 +102,8 @@ pub fn refine(graph: Graph) -> Refinement {
   }
 }
 
-// A row for each object, of the other ends of the edges that lead to it.
-fn index(graph: Graph) -> Rows<LinkEnd> {
+// A row for each object, of the edges that lead to it.
+fn index(graph: Graph) -> Rows<Source> {
   claim is_index(result, graph)
 
   edges = graph.edges()
@@ -112,7 +112,7 @@ fn index(graph: Graph) -> Rows<LinkEnd> {
     edges,
     graph.object_count(),
     edge => edge.to,
-    (_, edge) => LinkEnd { name: edge.name, object: edge.from },
+    (_, edge) => Source { label: edge.label, from: edge.from },
     proof_only(keys),
   )
 
@@ -128,7 +128,7 @@ fn index(graph: Graph) -> Rows<LinkEnd> {
 // Adds the edges that lead into the classes from `first` on.
 fn collect(
   edit batch: Batch,
-  incoming: Rows<LinkEnd>,
+  incoming: Rows<Source>,
   partition: Partition,
   first: Size,
   graph: ProofOnly<Graph>,
@@ -160,7 +160,7 @@ fn collect(
 
 inline fn collect_splitter(
   edit batch: Batch,
-  incoming: Rows<LinkEnd>,
+  incoming: Rows<Source>,
   members: [Object],
   splitter: Class,
   graph: ProofOnly<Graph>,
@@ -174,7 +174,7 @@ inline fn collect_splitter(
     batch.arrivals.count_of(each)
       == before.count_of(each)
         + if each.splitter == splitter {
-          members.count(to => graph.leads(each.from, each.name, to))
+          members.count(to => graph.leads(each.from, each.label, to))
         } else {
           0
         }
@@ -186,26 +186,26 @@ inline fn collect_splitter(
       batch.arrivals.count_of(each)
         == before.count_of(each)
           + if each.splitter == splitter {
-            members[..at].count(to => graph.leads(each.from, each.name, to))
+            members[..at].count(to => graph.leads(each.from, each.label, to))
           } else {
             0
           }
     }
 
     spec so_far = batch.arrivals
-    ends = incoming.row(member)
-    prove leads_to(ends, graph, member)
-    for done, end in ends {
+    sources = incoming.row(member)
+    prove leads_to(sources, graph, member)
+    for done, source in sources {
       invariant only_adds(batch.arrivals, before, splitter)
       invariant every each: Arrival {
         batch.arrivals.count_of(each)
           == so_far.count_of(each) + Int(
             each.splitter == splitter
-              and ends[..done].has(LinkEnd { name: each.name, object: each.from })
+              and sources[..done].has(Source { label: each.label, from: each.from })
           )
       }
 
-      batch.add(Arrival { from: end.object, name: end.name, splitter })
+      batch.add(Arrival { from: source.from, label: source.label, splitter })
     }
   }
 }
@@ -271,7 +271,7 @@ fn Counter.split_by(edit self, arrivals: [Arrival]) {
       adds_run(arrivals, first, at + 1, a, b)
     }
 
-    @split_by_count(arrival.name)
+    @split_by_count(arrival.label)
     spec first = at + 1
   }
 }

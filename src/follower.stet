@@ -1,7 +1,8 @@
 // Runs a round by following links backward from its splitters, in time proportional to those links.
 //
-// This suits any graph. Its splits only record a link's name, since knowing their whole paths would
-// mean following a link once for each cut that its target has been through.
+// This suits any graph without groups, where every label is a link name. Its splits only record a
+// link's name, since knowing their whole paths would mean following a link once for each cut that
+// its target has been through.
 import ../partition { Class, Partition, Split, Stretch, holds_earlier_class }
 import ./batch { Arrival, Batch }
 import ./history { History }
@@ -68,7 +69,7 @@ pub fn Follower.run_round(
     is_last = at + 1 == @members.size
     if is_last or (@batch.count() >= @batch_size and @members[at + 1].splitter != splitter) {
       proof has_whole_splitters(round, @batch.arrivals, @members, first, end, start, at + 1, low)
-      @batch.drain_by_name(edit @grouped)
+      @batch.drain_by_label(edit @grouped)
       split_by(@grouped, edit partition, edit history, round, proof_only((low, splitter + 1)))
       spec start = at + 1
       spec low = splitter + 1
@@ -100,9 +101,9 @@ inline fn collect(
   links = incoming.links(object)
   for at, link in links {
     invariant batch.arrivals
-      == before + links[..at].map(end => Arrival { from: end.object, name: end.name, splitter })
+      == before + links[..at].map(end => Arrival { from: end.object, label: end.name, splitter })
 
-    batch.add(Arrival { from: link.object, name: link.name, splitter })
+    batch.add(Arrival { from: link.object, label: link.name, splitter })
   }
 }
 
@@ -243,9 +244,9 @@ inline fn split_marked(
     split = partition.split_next() else break
     if split.is_cut {
       proof link_explains_cut(round, history, before, partition, split, arrival)
-      history.add_class_by_link(split.kept, arrival.name)
+      history.add_class_by_link(split.kept, arrival.label)
       history.account =
-        proof_only(history.account.with_link(arrival.name, Stage.of(partition), split.kept))
+        proof_only(history.account.with_link(arrival.label, Stage.of(partition), split.kept))
     }
   }
 }
@@ -308,7 +309,7 @@ pub spec fn RoundStart.has_led_to(
 spec fn RoundStart.has(self, arrival: Arrival) -> Bool {
   opaque
   @live.links.get(arrival.from) is some(links) and any link in links {
-    link.name == arrival.name and @stage.classes.get(link.object) == arrival.splitter
+    link.name == arrival.label and @stage.classes.get(link.object) == arrival.splitter
   }
 }
 
@@ -344,7 +345,7 @@ spec fn RoundStart.has_arrivals_at(self, arrivals: [Arrival], member: Member) ->
   every from, links in @live.links {
     every link in links {
       if link.object == member.object {
-        arrivals.has(Arrival { from: u32(from), name: link.name, splitter: member.splitter })
+        arrivals.has(Arrival { from: u32(from), label: link.name, splitter: member.splitter })
       }
     }
   }
@@ -432,7 +433,7 @@ proof fn link_explains_cut(
     round.live.world,
     history.account.latest(),
     Stage.of(after),
-    arrival.name,
+    arrival.label,
   )
 
   prove every a in 0..u32(before.items.size) {
@@ -440,8 +441,8 @@ proof fn link_explains_cut(
       if before.are_together(a, b)
           and round.has(Arrival { ..arrival, from: a })
           and not round.has(Arrival { ..arrival, from: b }) {
-        round.live.world.next(a, arrival.name) is some(left)
-          and round.live.world.next(b, arrival.name) is some(right)
+        round.live.world.next(a, arrival.label) is some(left)
+          and round.live.world.next(b, arrival.label) is some(right)
           and not before.are_together(left, right)
       }
     }
@@ -452,7 +453,7 @@ proof fn link_explains_cut(
     unfold live.lead_alike(a, b, line.stages[round.times.previous])
     unfold round.has(Arrival { ..arrival, from: a })
     unfold round.has(Arrival { ..arrival, from: b })
-    at = live.links[a].find_where(link => link.name == arrival.name) else 0
+    at = live.links[a].find_where(link => link.name == arrival.label) else 0
     timeline.were_together(
       line,
       round.times.began,
@@ -482,8 +483,13 @@ proof fn is_complete(round: RoundStart, now: Account, first: Int, end: Int) {
     prove every at, link in live.links[a] {
       classes[link.object] == classes[live.links[b][at].object]
     } by {
-      left = Arrival { from: u32(a), name: link.name, splitter: classes[link.object] }
-      right = Arrival { from: u32(b), name: link.name, splitter: classes[live.links[b][at].object] }
+      left = Arrival { from: u32(a), label: link.name, splitter: classes[link.object] }
+      right = Arrival {
+        from: u32(b),
+        label: link.name,
+        splitter: classes[live.links[b][at].object],
+      }
+
       prove round.has(left) and round.has(right)
       prove not round.has(Arrival { ..left, from: u32(b) })
         and not round.has(Arrival { ..right, from: u32(a) })

@@ -1,15 +1,11 @@
 // Objects that have named groups as well as links, and a builder that collects them.
+import ./edges { Edge, Label }
 import ./names { Names }
 import ./objects { AmbiguousLink, Full, LinkEnd, NamedLink, Object }
-import ./packing { Link }
 import ./quoting { is_visible, quote }
 
 // A group's name is stored as its number in a Names.
 pub type GroupName = u32
-
-// Numbers the link names, and then the group names. Each was used by a link or a membership, so the
-// Builder's limit keeps them within 32 bits.
-pub type Label = u32
 
 pub data Membership { owner: Object, name: GroupName, member: Object }
 
@@ -262,40 +258,42 @@ internal fn Graph.targets(self, from: Object, label: Label) -> List<Object> {
   if @plain.layouts.target(from, label) is some(to) { [to] } else { [] }
 }
 
-// Every link and every membership. A membership is a link from its owner, and a Label is its name.
-internal fn Graph.edges(self) -> List<Link> {
+// Every link, and then every membership.
+internal fn Graph.edges(self) -> List<Edge> {
   claim @has_edges(result)
 
-  var edges = List<Link>(), ends = List<LinkEnd>()
+  var edges = List<Edge>(), ends = List<LinkEnd>()
   for from in 0..u32(@object_count()) {
-    invariant edges.all_distinct(edge => edge) and every edge: Link {
-      edges.has(edge) == (edge.from < from and @plain.layouts.links_of(edge.from).has(edge.end()))
+    invariant edges.all_distinct(edge => edge) and every edge: Edge {
+      edges.has(edge)
+        == (edge.from < from and @plain.layouts.links_of(edge.from).has(link_end(edge)))
     }
 
     ends.clear()
     @plain.layouts.append_links(from, edit ends)
     spec before = edges
     for at, end in ends {
-      invariant edges.all_distinct(edge => edge) and every edge: Link {
-        edges.has(edge) == (before.has(edge) or (edge.from == from and ends[..at].has(edge.end())))
+      invariant edges.all_distinct(edge => edge) and every edge: Edge {
+        edges.has(edge)
+          == (before.has(edge) or (edge.from == from and ends[..at].has(link_end(edge))))
       }
 
-      edges.push(Link { from, name: end.name, to: end.object })
+      edges.push(Edge { from, label: end.name, to: end.object })
     }
   }
 
   spec links = edges
   for at, Membership { owner, name, member } in @memberships {
-    invariant edges.all_distinct(edge => edge) and every edge: Link {
+    invariant edges.all_distinct(edge => edge) and every edge: Edge {
       edges.has(edge)
-        == if @group_of(edge.name) is some(group) {
+        == if @group_of(edge.label) is some(group) {
           @memberships[..at].has(Membership { owner: edge.from, name: group, member: edge.to })
         } else {
           links.has(edge)
         }
     }
 
-    edges.push(Link { from: owner, name: u32(@plain.link_name_count() + name), to: member })
+    edges.push(Edge { from: owner, label: u32(@plain.link_name_count() + name), to: member })
   }
 
   edges
@@ -335,9 +333,9 @@ pub spec fn Graph.leads(self, from: Int, label: Label, to: Int) -> Bool {
 }
 
 // Whether these are just its links and memberships, once each.
-internal spec fn Graph.has_edges(self, edges: [Link]) -> Bool {
+internal spec fn Graph.has_edges(self, edges: [Edge]) -> Bool {
   edges.all_distinct(edge => edge)
-    and every edge: Link { edges.has(edge) == @leads(edge.from, edge.name, edge.to) }
+    and every edge: Edge { edges.has(edge) == @leads(edge.from, edge.label, edge.to) }
 }
 
 // Whether these are just the objects that a label leads to, once each.
@@ -346,6 +344,8 @@ internal spec fn Graph.are_targets(self, targets: [Object], from: Object, label:
     and every to in targets { to < @object_count() }
     and every to in 0..u32(@object_count()) { targets.has(to) == @leads(from, label, to) }
 }
+
+spec fn link_end(edge: Edge) -> LinkEnd { LinkEnd { name: edge.label, object: edge.to } }
 
 spec fn named(memberships: [Membership], names: [Text]) -> [NamedLink] {
   memberships.map(each => NamedLink {

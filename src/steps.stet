@@ -4,7 +4,8 @@ part proofs/paths
 import ../partition { Class }
 import ./counter { Refinement }
 import ./difference
-import ./groups { Graph, Label }
+import ./edges { Label }
+import ./groups { Graph }
 import ./objects { Object }
 import ./proofs/likeness
 import ./quoting { is_visible }

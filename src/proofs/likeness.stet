@@ -1,6 +1,7 @@
 // What it means for two objects to be alike to a depth, and why a round of counting adds one to it.
 import ../../partition { Class }
-import ../groups { Graph, Label }
+import ../edges { Label }
+import ../groups { Graph }
 
 // Two groups can be paired off exactly when they have the same number of members like any object.
 // A link counts as a group of one, under a label of its own.

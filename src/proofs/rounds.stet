@@ -43,10 +43,10 @@ spec fn arrive_alike(arrivals: [Arrival], a: Object, b: Object) -> Bool {
 
   claim if arrivals.is_empty() { result }
 
-  every name: Label {
+  every label: Label {
     every splitter: Class {
-      arrivals.count_of(Arrival { from: a, name, splitter })
-        == arrivals.count_of(Arrival { from: b, name, splitter })
+      arrivals.count_of(Arrival { from: a, label, splitter })
+        == arrivals.count_of(Arrival { from: b, label, splitter })
     }
   }
 }
@@ -62,7 +62,7 @@ spec fn are_counted(
   every each: Arrival {
     arrivals.count_of(each)
       == if first <= each.splitter < end {
-        likeness.count_in(graph, classes, each.from, each.name, each.splitter)
+        likeness.count_in(graph, classes, each.from, each.label, each.splitter)
       } else {
         0
       }
@@ -78,17 +78,18 @@ spec fn is_run_start(arrivals: [Arrival], at: Int) -> Bool {
   not (0 < at < arrivals.size and arrivals[at - 1].is_like(arrivals[at]))
 }
 
-spec fn is_index(incoming: Rows<LinkEnd>, graph: Graph) -> Bool {
+spec fn is_index(incoming: Rows<Source>, graph: Graph) -> Bool {
   every to in 0..u32(graph.object_count()) { leads_to(incoming.row_or_empty(to), graph, to) }
 }
 
-// Whether these are the other ends of just the edges that lead to an object, once each.
-spec fn leads_to(ends: [LinkEnd], graph: Graph, to: Object) -> Bool {
-  ends.all_distinct(end => end)
-    and every end: LinkEnd { ends.has(end) == graph.leads(end.object, end.name, to) }
+// Whether these are just the edges that lead to an object, once each.
+spec fn leads_to(sources: [Source], graph: Graph, to: Object) -> Bool {
+  sources.all_distinct(source => source) and every source: Source {
+    sources.has(source) == graph.leads(source.from, source.label, to)
+  }
 }
 
-proof fn row_leads_to(incoming: Rows<LinkEnd>, edges: [Link], graph: Graph, to: Object) {
+proof fn row_leads_to(incoming: Rows<Source>, edges: [Edge], graph: Graph, to: Object) {
   spec keys = edges.map(edge => edge.to)
 
   require graph.has_edges(edges),
@@ -96,30 +97,30 @@ proof fn row_leads_to(incoming: Rows<LinkEnd>, edges: [Link], graph: Graph, to: 
     incoming.is_laid_out_for(keys, graph.object_count())
   require every at, edge in edges {
     incoming.values.get(counting.position(keys, at))
-      == LinkEnd { name: edge.name, object: edge.from }
+      == Source { label: edge.label, from: edge.from }
   }
 
   claim leads_to(incoming.row_or_empty(to), graph, to)
 
   (row, first) = (incoming.row_or_empty(to), counting.start(keys, to))
   counting.starts_rise(keys, to, to + 1)
-  prove every at, end in row {
+  prove every at, source in row {
     input = counting.source(keys, first + at)
-    edges.get(input) == Link { from: end.object, name: end.name, to }
+    edges.get(input) == Edge { from: source.from, label: source.label, to }
       and counting.position(keys, input) == first + at
   } by {
     counting.fills_with_key(keys, to, first + at)
   }
 
   prove every at, edge in edges {
-    if edge.to == to { row.has(LinkEnd { name: edge.name, object: edge.from }) }
+    if edge.to == to { row.has(Source { label: edge.label, from: edge.from }) }
   } by {
     counting.place(keys, at)
   }
 
-  prove row.all_distinct(end => end)
-  prove every end: LinkEnd {
-    row.has(end) == edges.has(Link { from: end.object, name: end.name, to })
+  prove row.all_distinct(source => source)
+  prove every source: Source {
+    row.has(source) == edges.has(Edge { from: source.from, label: source.label, to })
   }
 }
 
@@ -247,12 +248,12 @@ proof fn arrivals_agree(
   claim arrive_alike(arrivals, a, b) == likeness.agree(graph, classes, a, b, first, end)
 
   unfold arrive_alike(arrivals, a, b)
-  prove every name: Label {
+  prove every label: Label {
     every class in first..end {
-      likeness.count_in(graph, classes, a, name, class)
-          == arrivals.count_of(Arrival { from: a, name, splitter: u32(class) })
-        and likeness.count_in(graph, classes, b, name, class)
-          == arrivals.count_of(Arrival { from: b, name, splitter: u32(class) })
+      likeness.count_in(graph, classes, a, label, class)
+          == arrivals.count_of(Arrival { from: a, label, splitter: u32(class) })
+        and likeness.count_in(graph, classes, b, label, class)
+          == arrivals.count_of(Arrival { from: b, label, splitter: u32(class) })
     }
   }
 }
