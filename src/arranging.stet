@@ -79,6 +79,9 @@ pub fn arrange(
 }
 
 // Returns a share's members of each class. For now, their positions count from the start of a row.
+//
+// This is the sort of `rows.group`, written out. Counting an item also gives its position in its
+// row, so this fills in the places as it counts, and only asks for each item's class once.
 inline fn sort_share(
   first: Int,
   edit places: [Place],
@@ -113,18 +116,8 @@ inline fn sort_share(
     count += 1
   }
 
-  for class in 1..starts.size {
-    invariant every each, start in starts {
-      start
-        == if each < class {
-          counting.start(keys, each)
-        } else {
-          counting.tally(keys, each - 1, keys.size)
-        }
-    }
-
-    starts[class] += starts[class - 1]
-  }
+  rows.add_up(edit starts[1..], proof_only(keys))
+  prove every class, start in starts { start == counting.start(keys, class) }
 
   var values = List.filled(places.size, u32(0))
   proof counting.never_collides(keys)

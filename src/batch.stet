@@ -51,6 +51,9 @@ pub fn Batch.add(edit self, arrival: Arrival) {
 
 // Empties the batch into `grouped`, with the arrivals of each label together, in the order in which
 // they were added. It takes time in proportion to the arrivals, however many labels there are.
+//
+// That's why this counting sort isn't `rows.group`, which would allocate and add up a count for
+// every label. A long chain drains a batch for each of its objects.
 pub fn Batch.drain_by_label(edit self, edit grouped: List<Arrival>) {
   claim every arrival in grouped { (old @arrivals).has(arrival) }
   claim every arrival in old @arrivals { grouped.has(arrival) }

@@ -13,10 +13,9 @@ part proofs/rounds
 import ../partition { Class, Finished, Partition, are_all_alone, has_few_classes }
 import ./ancestry { Ancestry, origin_of }
 import ./batch { Arrival, Batch, are_by_splitter, are_in_runs }
-import ./edges { Edge, Label, Source }
+import ./edges { Label, Source }
 import ./groups { Graph }
 import ./objects { Object }
-import ./proofs/counting
 import ./proofs/likeness
 import ./proofs/timeline
 import ./rows { Rows }
@@ -69,7 +68,8 @@ pub fn refine(graph: Graph) -> Refinement {
   claim result.is_of(graph)
 
   size = graph.object_count()
-  incoming = index(graph)
+  incoming = edges.index(graph.edges(), u32(size))
+  prove is_index(incoming, graph)
   var counter = Counter { partition: Partition(u32(size)), counts: List.filled(size, u32(0)) }
   counter.split_by_kind(graph)
 
@@ -100,29 +100,6 @@ pub fn refine(graph: Graph) -> Refinement {
     proof keeps_depths(graph, before, counter, class_counts)
     first = end
   }
-}
-
-// A row for each object, of the edges that lead to it.
-fn index(graph: Graph) -> Rows<Source> {
-  claim is_index(result, graph)
-
-  edges = graph.edges()
-  spec keys = edges.map(edge => edge.to)
-  incoming = rows.group(
-    edges,
-    graph.object_count(),
-    edge => edge.to,
-    (_, edge) => Source { label: edge.label, from: edge.from },
-    proof_only(keys),
-  )
-
-  prove every to in 0..u32(graph.object_count()) {
-    leads_to(incoming.row_or_empty(to), graph, to)
-  } by {
-    row_leads_to(incoming, edges, graph, to)
-  }
-
-  incoming
 }
 
 // Adds the edges that lead into the classes from `first` on.

@@ -101,9 +101,9 @@ inline fn collect(
   links = incoming.links(object)
   for at, link in links {
     invariant batch.arrivals
-      == before + links[..at].map(end => Arrival { from: end.object, label: end.name, splitter })
+      == before + links[..at].map(link => Arrival { from: link.from, label: link.label, splitter })
 
-    batch.add(Arrival { from: link.object, label: link.name, splitter })
+    batch.add(Arrival { from: link.from, label: link.label, splitter })
   }
 }
 

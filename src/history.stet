@@ -115,10 +115,11 @@ pub fn History.add_class(edit self, parent: Class, contrast: Contrast) {
 
   if @contrasts.last() != contrast {
     @contrasts.push(contrast)
-    spec was = @numberings[@class_count() / 64]
-    @numberings[@class_count() / 64].changes |= u64(1) << bit
+    spec was = @numberings[@ancestry.class_count() / 64]
+    @numberings[@ancestry.class_count() / 64].changes |= u64(1) << bit
     prove every other in 0..64 {
-      @numberings[@class_count() / 64].number(other) == was.number(other) + Int(other >= bit)
+      @numberings[@ancestry.class_count() / 64].number(other)
+        == was.number(other) + Int(other >= bit)
     } by {
       counts_change(was, bit, other)
     }

@@ -5,6 +5,9 @@ import ./proofs/counting
 pub data Rows<T: Plain> { starts: List<u32>, values: List<T> }
 
 // Puts a value for each input into the row that row_of gives, by a stable counting sort.
+//
+// `Incoming.new`, `Batch.drain_by_label` and `arranging.sort_share` write this sort out, and each
+// says what it would cost to call this instead.
 pub fn group<Input: Plain, T: Plain>(
   inputs: [Input],
   row_count: Size,

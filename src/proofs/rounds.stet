@@ -89,41 +89,6 @@ spec fn leads_to(sources: [Source], graph: Graph, to: Object) -> Bool {
   }
 }
 
-proof fn row_leads_to(incoming: Rows<Source>, edges: [Edge], graph: Graph, to: Object) {
-  spec keys = edges.map(edge => edge.to)
-
-  require graph.has_edges(edges),
-    to < graph.object_count(),
-    incoming.is_laid_out_for(keys, graph.object_count())
-  require every at, edge in edges {
-    incoming.values.get(counting.position(keys, at))
-      == Source { label: edge.label, from: edge.from }
-  }
-
-  claim leads_to(incoming.row_or_empty(to), graph, to)
-
-  (row, first) = (incoming.row_or_empty(to), counting.start(keys, to))
-  counting.starts_rise(keys, to, to + 1)
-  prove every at, source in row {
-    input = counting.source(keys, first + at)
-    edges.get(input) == Edge { from: source.from, label: source.label, to }
-      and counting.position(keys, input) == first + at
-  } by {
-    counting.fills_with_key(keys, to, first + at)
-  }
-
-  prove every at, edge in edges {
-    if edge.to == to { row.has(Source { label: edge.label, from: edge.from }) }
-  } by {
-    counting.place(keys, at)
-  }
-
-  prove row.all_distinct(source => source)
-  prove every source: Source {
-    row.has(source) == edges.has(Edge { from: source.from, label: source.label, to })
-  }
-}
-
 proof fn counts_members(
   graph: Graph,
   classes: [Class],
