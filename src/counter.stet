@@ -8,7 +8,7 @@
 //
 // A round's splitters are the classes that the last round made, as they were when it ended. So
 // after round k, two objects share a class exactly when they're alike to depth k.
-part proofs/rounds
+part proofs/depths
 
 import ../partition { Class, Finished, Partition, are_all_alone, has_few_classes }
 import ./ancestry { Ancestry, origin_of }

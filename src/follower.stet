@@ -9,8 +9,9 @@ import ./history { History }
 import ./incoming { Incoming }
 import ./objects { LinkName, Object }
 import ./proofs/account { Account }
-import ./proofs/stability { Live, RoundTimes }
+import ./proofs/stability { Live }
 import ./proofs/timeline { Stage }
+import ./round { RoundStart, is_current }
 
 // How many steps ahead of its use something is prefetched.
 const lookahead = 12
@@ -56,14 +57,14 @@ pub fn Follower.run_round(
     invariant 0 <= start <= at
       and first <= low
       and every each, member in @members { (member.splitter < low) == (each < start) }
-    invariant round.has_split(history.account.latest(), first, low)
+    invariant has_split(round, history.account.latest(), first, low)
     invariant at < @members.size or start == at
-    invariant round.are_arrivals_at(@batch.arrivals, @members[start..at])
+    invariant are_arrivals_at(round, @batch.arrivals, @members[start..at])
 
     if @members.get(at + 2 * lookahead) is some(later) { @incoming.prefetch_start(later.object) }
     if @members.get(at + lookahead) is some(soon) { @incoming.prefetch_links(soon.object) }
     collect(edit @batch, @incoming, object, splitter, round)
-    prove round.are_arrivals_at(@batch.arrivals, @members[start..at + 1])
+    prove are_arrivals_at(round, @batch.arrivals, @members[start..at + 1])
 
     // A batch can't end inside a splitter, since half of one would part interchangeable objects.
     is_last = at + 1 == @members.size
@@ -93,10 +94,10 @@ inline fn collect(
     and round.stage.classes.get(object) == splitter
   claim before.is_prefix_of(batch.arrivals)
   claim every at in before.size..batch.arrivals.size {
-    batch.arrivals[at].splitter == splitter and round.has(batch.arrivals[at])
+    batch.arrivals[at].splitter == splitter and is_arrival(round, batch.arrivals[at])
   }
 
-  claim round.has_arrivals_at(batch.arrivals, Member { object, splitter })
+  claim has_arrivals_at(round, batch.arrivals, Member { object, splitter })
 
   links = incoming.links(object)
   for at, link in links {
@@ -116,12 +117,12 @@ fn Follower.list_members(
   round: ProofOnly<RoundStart>,
 ) {
   proved require round.has_led_to(partition, history, first, end)
-  claim round.are_members(@members, first, end)
+  claim are_members(round, @members, first, end)
 
   find_stretches(edit @stretches, partition, history, first, end, round)
   @members.clear()
   for at, stretch in @stretches {
-    invariant round.are_members(@members, first, first + at)
+    invariant are_members(round, @members, first, first + at)
 
     spec before = @members
     splitter = u32(first + at)
@@ -146,12 +147,12 @@ inline fn find_stretches(
 ) {
   proved require round.has_led_to(partition, history, first, end)
   claim stretches.size == end - first
-    and round.have_found(stretches, first, partition, partition.class_count())
+    and have_found(round, stretches, first, partition, partition.class_count())
 
   stretches.clear()
   for splitter in first..end {
     invariant stretches.size == splitter - first
-      and round.have_found(stretches, first, partition, end)
+      and have_found(round, stretches, first, partition, end)
 
     stretches.push(partition.stretch(splitter))
     prove round.partition.class_at(partition.first_member(splitter)) == splitter
@@ -166,7 +167,7 @@ inline fn find_stretches(
   }
 
   for class in end..partition.class_count() {
-    invariant round.have_found(stretches, first, partition, class)
+    invariant have_found(round, stretches, first, partition, class)
 
     splitter = history.ancestry.ancestor_before(u32(class), u32(end))
     prove round.partition.class_at(partition.first_member(class)) == splitter
@@ -187,11 +188,11 @@ fn split_by(
 ) {
   proved require round.is_behind(partition, history) and partition.has_no_marks()
   proved require batch.are_in_runs(arrivals)
-    and round.are_arrivals(arrivals, splitters.0, splitters.1)
+    and are_arrivals(round, arrivals, splitters.0, splitters.1)
   claim round.is_behind(partition, history)
     and partition.has_no_marks()
     and history.account.refines(old history.account)
-  claim round.has_split(history.account.latest(), splitters.0, splitters.1)
+  claim has_split(round, history.account.latest(), splitters.0, splitters.1)
 
   spec var start = 0  // Where the current run starts.
   for at, arrival in arrivals {
@@ -206,7 +207,7 @@ fn split_by(
       partition.is_marked(object) == any each in start..at { arrivals[each].from == object }
     }
 
-    invariant every done in 0..start { round.is_shared(arrivals[done], history.account.latest()) }
+    invariant every done in 0..start { is_shared(round, arrivals[done], history.account.latest()) }
 
     if arrivals.get(at + 2 * lookahead) is some(later) { partition.prefetch_item(later.from) }
     if arrivals.get(at + lookahead) is some(soon) { partition.prefetch_class_of(soon.from) }
@@ -227,18 +228,18 @@ inline fn split_marked(
 ) {
   proved require round.is_behind(partition, history)
   proved require every from in 0..u32(partition.items.size) {
-    partition.is_marked(from) == round.has(Arrival { ..arrival, from })
+    partition.is_marked(from) == is_arrival(round, Arrival { ..arrival, from })
   }
 
   claim round.is_behind(partition, history)
     and partition.has_no_marks()
     and history.account.refines(old history.account)
-  claim round.marks_part(partition, arrival)
+  claim marks_part(round, partition, arrival)
 
   loop {
     decreases partition.marked_count()
     invariant round.is_behind(partition, history) and history.account.refines(old history.account)
-    invariant round.marks_part(partition, arrival)
+    invariant marks_part(round, partition, arrival)
 
     spec before = partition
     split = partition.split_next() else break
@@ -253,74 +254,26 @@ inline fn split_marked(
 
 // The claims above are written in these terms.
 
-// How things stood when the round began.
-pub spec data RoundStart { live: Live, times: RoundTimes, stage: Stage, partition: Partition }
-
-// The round that begins now, where the last one began at the stage `previous`.
-pub spec fn RoundStart.after(
-  previous: Int,
-  live: Live,
-  partition: Partition,
-  now: Account,
-) -> RoundStart {
-  RoundStart {
-    live,
-    times: RoundTimes { previous, began: now.timeline.now() },
-    stage: now.latest(),
-    partition,
-  }
-}
-
-// Whether the history is true, and has all of the partition's cuts.
-pub spec fn is_current(partition: Partition, history: History) -> Bool {
-  history.is_true() and history.account.latest().is_of(partition)
-}
-
 pub spec fn Follower.is_idle(self, live: Live) -> Bool {
   @incoming.live == live and @batch.arrivals.is_empty()
 }
 
-spec fn RoundStart.is_behind(self, partition: Partition, history: History) -> Bool {
-  is_current(partition, history)
-    and history.account.timeline.stages.get(@times.began) == @stage
-    and @times.fit(
-      @live,
-      history.account,
-      history.account.timeline.count_at(@times.previous),
-      @stage.count,
-    )
-}
-
-pub spec fn RoundStart.has_led_to(
-  self,
-  partition: Partition,
-  history: History,
-  first: Int,
-  end: Int,
-) -> Bool {
-  @is_behind(partition, history)
-    and partition.has_no_marks()
-    and @times.fit(@live, history.account, first, end)
-    and @stage.is_of(@partition)
-    and partition.lies_within(@partition)
-}
-
 // Whether there's really such a link into that splitter.
-spec fn RoundStart.has(self, arrival: Arrival) -> Bool {
+spec fn is_arrival(round: RoundStart, arrival: Arrival) -> Bool {
   opaque
-  @live.links.get(arrival.from) is some(links) and any link in links {
-    link.name == arrival.label and @stage.classes.get(link.object) == arrival.splitter
+  round.live.links.get(arrival.from) is some(links) and any link in links {
+    link.name == arrival.label and round.stage.classes.get(link.object) == arrival.splitter
   }
 }
 
 // Whether these are just the members of the splitters first..end, in the order of those.
-spec fn RoundStart.are_members(self, members: [Member], first: Int, end: Int) -> Bool {
+spec fn are_members(round: RoundStart, members: [Member], first: Int, end: Int) -> Bool {
   every later, member in members {
     first <= member.splitter < end
-      and @stage.classes.get(member.object) == member.splitter
+      and round.stage.classes.get(member.object) == member.splitter
       and every earlier in 0..later { members[earlier].splitter <= member.splitter }
   }
-    and every object, class in @stage.classes {
+    and every object, class in round.stage.classes {
       if first <= class < end {
         any member in members { member.object == object }
       }
@@ -329,20 +282,20 @@ spec fn RoundStart.are_members(self, members: [Member], first: Int, end: Int) ->
 
 // Whether each stretch is inside its splitter's, and has its pieces among the first `count`
 // classes.
-spec fn RoundStart.have_found(
-  self,
+spec fn have_found(
+  round: RoundStart,
   stretches: [Stretch],
   first: Size,
   partition: Partition,
   count: Int,
 ) -> Bool {
   every at, stretch in stretches {
-    partition.has_pieces_in(stretch, @partition, first + at, count)
+    partition.has_pieces_in(stretch, round.partition, first + at, count)
   }
 }
 
-spec fn RoundStart.has_arrivals_at(self, arrivals: [Arrival], member: Member) -> Bool {
-  every from, links in @live.links {
+spec fn has_arrivals_at(round: RoundStart, arrivals: [Arrival], member: Member) -> Bool {
+  every from, links in round.live.links {
     every link in links {
       if link.object == member.object {
         arrivals.has(Arrival { from: u32(from), label: link.name, splitter: member.splitter })
@@ -352,48 +305,53 @@ spec fn RoundStart.has_arrivals_at(self, arrivals: [Arrival], member: Member) ->
 }
 
 // Whether these are the arrivals at these members.
-spec fn RoundStart.are_arrivals_at(self, arrivals: [Arrival], members: [Member]) -> Bool {
+spec fn are_arrivals_at(round: RoundStart, arrivals: [Arrival], members: [Member]) -> Bool {
   batch.are_by_splitter(arrivals)
-    and every member in members { @has_arrivals_at(arrivals, member) }
+    and every member in members { has_arrivals_at(round, arrivals, member) }
     and every arrival in arrivals {
-      @has(arrival)
+      is_arrival(round, arrival)
         and members.size > 0
         and members[0].splitter <= arrival.splitter <= members[members.size - 1].splitter
     }
 }
 
 // Whether these are just the arrivals in the splitters first..end.
-spec fn RoundStart.are_arrivals(self, arrivals: [Arrival], first: Int, end: Int) -> Bool {
-  every arrival in arrivals { @has(arrival) and first <= arrival.splitter < end }
+spec fn are_arrivals(round: RoundStart, arrivals: [Arrival], first: Int, end: Int) -> Bool {
+  every arrival in arrivals {
+    is_arrival(round, arrival) and first <= arrival.splitter < end
+  }
     and every arrival: Arrival {
-      if @has(arrival) and first <= arrival.splitter < end { arrivals.has(arrival) }
+      if is_arrival(round, arrival) and first <= arrival.splitter < end { arrivals.has(arrival) }
     }
 }
 
 // Whether every member of the arrival's class has one like it.
-spec fn RoundStart.is_shared(self, arrival: Arrival, stage: Stage) -> Bool {
+spec fn is_shared(round: RoundStart, arrival: Arrival, stage: Stage) -> Bool {
   every from: Object {
     if from < stage.classes.size and stage.classes.get(arrival.from) == stage.classes[from] {
-      @has(Arrival { ..arrival, from })
+      is_arrival(round, Arrival { ..arrival, from })
     }
   }
 }
 
 // Whether the splitters first..end have nothing left to split.
-spec fn RoundStart.has_split(self, stage: Stage, first: Int, end: Int) -> Bool {
+spec fn has_split(round: RoundStart, stage: Stage, first: Int, end: Int) -> Bool {
   every arrival: Arrival {
-    if @has(arrival) and first <= arrival.splitter < end { @is_shared(arrival, stage) }
+    if is_arrival(round, arrival) and first <= arrival.splitter < end {
+      is_shared(round, arrival, stage)
+    }
   }
 }
 
 // Whether the marks will part those that have an arrival like this one from the rest of their
 // class.
-spec fn RoundStart.marks_part(self, partition: Partition, arrival: Arrival) -> Bool {
+spec fn marks_part(round: RoundStart, partition: Partition, arrival: Arrival) -> Bool {
   every a in 0..u32(partition.items.size) {
     every b in 0..u32(partition.items.size) {
       if partition.are_together(a, b) {
         partition.stay_together(a, b)
-          == (@has(Arrival { ..arrival, from: a }) == @has(Arrival { ..arrival, from: b }))
+          == (is_arrival(round, Arrival { ..arrival, from: a })
+            == is_arrival(round, Arrival { ..arrival, from: b }))
       }
     }
   }
@@ -409,11 +367,11 @@ proof fn has_whole_splitters(
   stop: Int,
   low: Int,
 ) {
-  require round.are_members(members, first, end), 0 <= start < stop <= members.size, first <= low
+  require are_members(round, members, first, end), 0 <= start < stop <= members.size, first <= low
   require every at, member in members { (member.splitter < low) == (at < start) }
   require stop == members.size or members[stop].splitter != members[stop - 1].splitter
-  require round.are_arrivals_at(arrivals, members[start..stop])
-  claim round.are_arrivals(arrivals, low, members[stop - 1].splitter + 1)
+  require are_arrivals_at(round, arrivals, members[start..stop])
+  claim are_arrivals(round, arrivals, low, members[stop - 1].splitter + 1)
 }
 
 proof fn link_explains_cut(
@@ -425,7 +383,7 @@ proof fn link_explains_cut(
   arrival: Arrival,
 ) {
   require round.is_behind(before, history),
-    round.marks_part(before, arrival),
+    marks_part(round, before, arrival),
     after.follows(before, split),
     split.is_cut
   claim history.account.timeline.can_add(Stage.of(after), [split.kept])
@@ -439,8 +397,8 @@ proof fn link_explains_cut(
   prove every a in 0..u32(before.items.size) {
     every b in 0..u32(before.items.size) {
       if before.are_together(a, b)
-          and round.has(Arrival { ..arrival, from: a })
-          and not round.has(Arrival { ..arrival, from: b }) {
+          and is_arrival(round, Arrival { ..arrival, from: a })
+          and not is_arrival(round, Arrival { ..arrival, from: b }) {
         round.live.world.next(a, arrival.label) is some(left)
           and round.live.world.next(b, arrival.label) is some(right)
           and not before.are_together(left, right)
@@ -451,8 +409,8 @@ proof fn link_explains_cut(
     timeline.were_together(line, round.times.began, line.now(), a, b)
     prove live.lead_alike(a, b, line.stages[round.times.previous])
     unfold live.lead_alike(a, b, line.stages[round.times.previous])
-    unfold round.has(Arrival { ..arrival, from: a })
-    unfold round.has(Arrival { ..arrival, from: b })
+    unfold is_arrival(round, Arrival { ..arrival, from: a })
+    unfold is_arrival(round, Arrival { ..arrival, from: b })
     at = live.links[a].find_where(link => link.name == arrival.label) else 0
     timeline.were_together(
       line,
@@ -468,7 +426,7 @@ proof fn link_explains_cut(
 proof fn is_complete(round: RoundStart, now: Account, first: Int, end: Int) {
   require round.times.fit(round.live, now, first, end),
     now.timeline.stages[round.times.began] == round.stage
-  require round.has_split(now.latest(), first, end)
+  require has_split(round, now.latest(), first, end)
   claim round.live.is_stable(now.latest(), round.stage)
 
   (line, live, classes) = (now.timeline, round.live, round.stage.classes)
@@ -490,9 +448,9 @@ proof fn is_complete(round: RoundStart, now: Account, first: Int, end: Int) {
         splitter: classes[live.links[b][at].object],
       }
 
-      prove round.has(left) and round.has(right)
-      prove not round.has(Arrival { ..left, from: u32(b) })
-        and not round.has(Arrival { ..right, from: u32(a) })
+      prove is_arrival(round, left) and is_arrival(round, right)
+      prove not is_arrival(round, Arrival { ..left, from: u32(b) })
+        and not is_arrival(round, Arrival { ..right, from: u32(a) })
       prove left.splitter < first and right.splitter < first
     }
   }

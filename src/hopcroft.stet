@@ -8,7 +8,7 @@
 // A round's splitters are the classes that the last round made. That way, round k parts just the
 // objects whose nearest difference is k links away, which is what makes the paths shortest.
 import ../partition { Finished, Partition, are_all_alone }
-import ./follower { Follower, RoundStart, is_current }
+import ./follower { Follower }
 import ./history { History }
 import ./incoming { Incoming }
 import ./live { LiveLinks }
@@ -16,6 +16,7 @@ import ./objects { Graph }
 import ./proofs/account { Account }
 import ./proofs/stability
 import ./proofs/timeline
+import ./round { RoundStart, is_current }
 import ./scanner { OverBudget }
 import ./start
 

@@ -5,7 +5,7 @@
 import parallel
 import ../partition { Class }
 import ./objects { Object }
-import ./scanner { Round }
+import ./round { Round }
 
 const min_class_size = 4
 const classes_per_share = 2_048

@@ -10,8 +10,8 @@
 import parallel
 import ../partition { Class, Partition }
 import ./cutter { Cutter, Plan }
-import ./history { Contrast, History, Pair, Step }
-import ./live { LiveLink, LiveLinks }
+import ./history { Contrast, Pair, Step }
+import ./live { LiveLinks }
 import ./norms { Norms }
 import ./objects { LinkName, Object }
 import ./proofs/markings { Marking }
@@ -19,6 +19,7 @@ import ./proofs/rewinding
 import ./proofs/scanning { Part, Scan }
 import ./proofs/stability { RoundTimes }
 import ./proofs/timeline
+import ./round { Round }
 import ./shares
 
 // The objects are divided into this many shares, unless that would make them tiny.
@@ -55,48 +56,6 @@ type Findings {
     objects.size > 0 and every object in objects { @all.has(Marking { object, reason }) }
   }
 
-// What a scan reads. The splitters are the classes first..end, as they were when the round began.
-pub data Round {
-  links: read LiveLinks,
-  partition: read Partition,
-  history: read History,
-  first: Class,
-  end: Class,
-  budget: Size,
-  times: ProofOnly<RoundTimes>,
-}
-
-fn Round.new(
-  links: LiveLinks,
-  cutter: Cutter,
-  first: Size,
-  end: Size,
-  budget: Size,
-  times: ProofOnly<RoundTimes>,
-) -> Round {
-  Round {
-    links,
-    partition: cutter.partition,
-    history: cutter.history,
-    first: u32(first),
-    end: u32(end),
-    budget,
-    times,
-  }
-}
-
-// The class that a link led to when the round began.
-pub inline fn Round.reached(self, from: Object, link: LiveLink) -> Class {
-  spec line = @history.account.timeline
-
-  proved require @is_valid()
-  claim result < @end and result == line.class_at(@times.began, link.leads_to(from)) by {
-    timeline.was_in_ancestor(line, @times.began, line.now(), link.leads_to(from))
-  }
-
-  @history.ancestry.ancestor_before(@partition.class_of(link.leads_to(from)), @end)
-}
-
 // The round needs too many marks. Any cuts that it has made are sound, but there may be more.
 pub data OverBudget {}
 
@@ -124,7 +83,7 @@ pub fn run_round(
   spec objects = scanned(none, links)
   prove every object in 0..u32(objects.size) { objects.has(object) }
 
-  findings = Round(links, cutter, first, end, budget, times).scan(none, :first_link)
+  findings = find_marks(Round(links, cutter, first, end, budget, times), none, :first_link)
   split_by(findings, edit cutter)
   spec halfway = cutter.history.account
   proof scanning.has_settled(part_of(findings, objects), links.live, before, halfway, began)
@@ -146,7 +105,7 @@ pub fn run_round(
     }
   }
 
-  rest = Round(links, cutter, first, end, budget, times).scan(marked[..], :every_link)
+  rest = find_marks(Round(links, cutter, first, end, budget, times), marked[..], :every_link)
   split_by(rest, edit cutter)
   proof scanning.has_settled(
     part_of(rest, marked),
@@ -161,11 +120,11 @@ pub fn run_round(
 pub type Extent = first_link | every_link
 
 // Reads the links of these objects, or else of all.
-fn Round.scan(self, only: [Object]?, extent: Extent) -> List<Findings> {
-  spec account = @history.account
-  spec objects = scanned(only, @links)
+fn find_marks(round: Round, only: [Object]?, extent: Extent) -> List<Findings> {
+  spec account = round.history.account
+  spec objects = scanned(only, round.links)
 
-  proved require @is_valid() and scanning.has_whole_classes(objects, account)
+  proved require round.is_valid() and scanning.has_whole_classes(objects, account)
   claim if succeeds {
     Part { all, is_whole, .. } = part_of(result, objects)
     markings.are_true(all, account)
@@ -174,27 +133,27 @@ fn Round.scan(self, only: [Object]?, extent: Extent) -> List<Findings> {
         all,
         objects,
         is_whole,
-        @links.live,
+        round.links.live,
         account.latest(),
-        account.timeline.stages[@times.began],
+        account.timeline.stages[round.times.began],
       )
   }
 
-  all_norms = norms.find(self)
-  spec scan = @as_scan(all_norms, extent)
-  prove @is_for(scan)
-  count = only?.size else @links.object_count()
+  all_norms = norms.find(round)
+  spec scan = scan_of(round, all_norms, extent)
+  prove is_scan_of(round, scan)
+  count = only?.size else round.links.object_count()
   bounds = shares.bounds(count, max(count.ceil_div(max_shares), min_share_size))
   share_count = bounds.size - 1
-  budget = max_imbalance * @budget / max(share_count, 1)
+  budget = max_imbalance * round.budget / max(share_count, 1)
   outcomes = parallel.filled_by(share_count, share => {
-    @scan_share(bounds[share], bounds[share + 1], only, all_norms, extent, budget)
+    scan_share(round, bounds[share], bounds[share + 1], only, all_norms, extent, budget)
   })
 
   var findings = List<Findings>()
   for outcome in take outcomes { findings.push(outcome else fail OverBudget {}) }
 
-  if findings.sum(share => share.cost()) > @budget { fail OverBudget {} }
+  if findings.sum(share => share.cost()) > round.budget { fail OverBudget {} }
   proof shares_join(scan, findings, objects, bounds, share_count)
   proof scanning.is_enough(
     scan,
@@ -206,8 +165,8 @@ fn Round.scan(self, only: [Object]?, extent: Extent) -> List<Findings> {
 }
 
 // Returns none if the share is over its budget.
-inline fn Round.scan_share(
-  self,
+inline fn scan_share(
+  round: Round,
   start: Int,
   end: Int,
   only: [Object]?,
@@ -215,10 +174,10 @@ inline fn Round.scan_share(
   extent: Extent,
   budget: Size,
 ) -> Findings? {
-  spec scan = @as_scan(all_norms, extent)
-  spec objects = scanned(only, @links)
+  spec scan = scan_of(round, all_norms, extent)
+  spec objects = scanned(only, round.links)
 
-  proved require @is_for(scan) and 0 <= start <= end <= objects.size
+  proved require is_scan_of(round, scan) and 0 <= start <= end <= objects.size
   claim if result is some(found) { scan.has_part(found.part(objects[start..end])) }
 
   var findings = Findings { budget }
@@ -229,9 +188,10 @@ inline fn Round.scan_share(
       invariant scan.has_part(findings.part(objects[start..at]))
 
       object = object_at(only, at)
-      @visit(
+      visit(
+        round,
         object,
-        known.of(@partition.class_of(object)),
+        known.of(round.partition.class_of(object)),
         extent,
         edit findings,
         proof_only(scan),
@@ -246,7 +206,8 @@ inline fn Round.scan_share(
       invariant scan.has_part(findings.part(objects[start..at]))
 
       object = object_at(only, at)
-      @visit(
+      visit(
+        round,
         object,
         none,
         extent,
@@ -267,8 +228,8 @@ inline fn object_at(only: [Object]?, at: Int) -> Object {
 }
 
 // Adds one more object's marks to those of the `earlier` ones.
-inline fn Round.visit(
-  self,
+inline fn visit(
+  round: Round,
   object: Object,
   norm: [Class]?,
   extent: Extent,
@@ -276,26 +237,29 @@ inline fn Round.visit(
   scan: ProofOnly<Scan>,
   earlier: ProofOnly<List<Object>>,
 ) {
-  proved require @is_for(scan) and scan.extent == extent and scan.norm(object) == norm
+  proved require is_scan_of(round, scan) and scan.extent == extent and scan.norm(object) == norm
   proved require scan.has_part(findings.part(earlier))
   claim if succeeds { scan.has_part(findings.part(earlier + [object])) }
 
-  if @may_be_odd(object, norm, scan) { @examine(object, norm, extent, edit findings, scan) }
+  if may_be_odd(round, object, norm, scan) {
+    examine(round, object, norm, extent, edit findings, scan)
+  }
+
   spec own = Part { ..findings.part([object]), all: findings.all[old findings.all.size..] }
   proof scanning.joins(scan, (old findings).part(earlier), own)
 }
 
 // A quick test that clears most objects.
-inline fn Round.may_be_odd(self, object: Object, norm: [Class]?, scan: ProofOnly<Scan>) -> Bool {
-  proved require @is_for(scan) and scan.norm(object) == norm
+inline fn may_be_odd(round: Round, object: Object, norm: [Class]?, scan: ProofOnly<Scan>) -> Bool {
+  proved require is_scan_of(round, scan) and scan.norm(object) == norm
   claim result or scan.is_alone(object) or scan.covers([], object, true)
 
-  for at, link in @links.from(object) {
+  for at, link in round.links.from(object) {
     invariant scan.covers_first(at, [], object, true)
 
-    class = @partition.class_of(link.leads_to(object))
-    is_unusual = if norm is some(usual) { class != usual[at] } else { class >= @first }
-    if is_unusual { return not @partition.is_alone(object) }
+    class = round.partition.class_of(link.leads_to(object))
+    is_unusual = if norm is some(usual) { class != usual[at] } else { class >= round.first }
+    if is_unusual { return not round.partition.is_alone(object) }
     proof scanning.is_not_odd(scan, object, at)
   }
 
@@ -303,8 +267,8 @@ inline fn Round.may_be_odd(self, object: Object, norm: [Class]?, scan: ProofOnly
 }
 
 // A link is odd if it leads to another class than is usual for the object's class.
-fn Round.examine(
-  self,
+fn examine(
+  round: Round,
   object: Object,
   norm: [Class]?,
   extent: Extent,
@@ -313,7 +277,7 @@ fn Round.examine(
 ) {
   spec start = old findings.all.size
 
-  proved require @is_for(scan) and scan.extent == extent and scan.norm(object) == norm
+  proved require is_scan_of(round, scan) and scan.extent == extent and scan.norm(object) == norm
   claim findings.only_adds(old findings, object, scan)
   claim findings.has_unlisted == old findings.has_unlisted
     or (findings.has_unlisted and extent is :first_link)
@@ -324,7 +288,7 @@ fn Round.examine(
   claim terminates
 
   var is_marked = false
-  for at, link in @links.from(object) {
+  for at, link in round.links.from(object) {
     invariant findings.only_adds(old findings, object, scan)
       and findings.has_unlisted == old findings.has_unlisted
     invariant scan.covers_first(at, findings.all[start..], object, true)
@@ -336,17 +300,17 @@ fn Round.examine(
       findings.all.size == start and every earlier in 0..at { not scan.is_odd(object, earlier) }
     }
 
-    reached = @reached(object, link)
+    reached = round.reached(object, link)
     usual = if norm is some(classes) {
       classes[at]
     } else {
       proof timeline.was_in_ancestor(
         scan.account.timeline,
-        @times.previous,
-        @times.began,
+        round.times.previous,
+        round.times.began,
         link.leads_to(object),
       )
-      @history.ancestry.ancestor_before(reached, @first)
+      round.history.ancestry.ancestor_before(reached, round.first)
     }
 
     prove usual == scan.usual(object, at)
@@ -363,14 +327,14 @@ fn Round.examine(
 
     is_marked = true
     spec before = findings.all
-    @mark_cuts(object, link.name, reached, usual, edit findings, scan, proof_only(at))
+    mark_cuts(round, object, link.name, reached, usual, edit findings, scan, proof_only(at))
     prove findings.all[start..] == before[start..] + findings.all[before.size..]
   }
 }
 
 // Marks an object for each cut that has moved its link's target since that left the usual class.
-inline fn Round.mark_cuts(
-  self,
+inline fn mark_cuts(
+  round: Round,
   object: Object,
   name: LinkName,
   reached: Class,
@@ -382,10 +346,10 @@ inline fn Round.mark_cuts(
   spec start = old findings.all.size
   spec line = scan.account.timeline
 
-  proved require @is_for(scan)
+  proved require is_scan_of(round, scan)
     and 0 <= at < scan.links(object).size
     and name == scan.link(object, at).name
-  proved require reached == line.class_at(@times.began, scan.link(object, at).object)
+  proved require reached == line.class_at(round.times.began, scan.link(object, at).object)
   proved require usual == scan.usual(object, at) and reached != usual
   proved require scan.extent is :every_link
     or every earlier in 0..at { not scan.is_odd(object, earlier) }
@@ -397,25 +361,30 @@ inline fn Round.mark_cuts(
   }
 
   spec members = (scan.link(object, at).object, u32.wrap(scan.usual_target(object, at)))
-  prove usual < @end and members.1 == scan.usual_target(object, at)
+  prove usual < round.end and members.1 == scan.usual_target(object, at)
   var pair = Pair {
-    left: @history.ancestry.origin(reached),
-    right: @history.ancestry.origin(usual),
+    left: round.history.ancestry.origin(reached),
+    right: round.history.ancestry.origin(usual),
     members: proof_only(members),
   }
 
-  proof rewinding.is_quiet(scan.account, pair.rewound(), @times.began)
+  proof rewinding.is_quiet(scan.account, pair.rewound(), round.times.began)
   while not pair.is_joined() {
     decreases if pair.is_joined() { 0 } else { Int(pair.later()) }
-    invariant @history.has(pair) and pair.later() < @end and pair.members == members
-    invariant if pair.is_joined() { findings.all.size > start } else { @history.had_members(pair) }
+    invariant round.history.has(pair) and pair.later() < round.end and pair.members == members
+    invariant if pair.is_joined() {
+      findings.all.size > start
+    } else {
+      round.history.had_members(pair)
+    }
+
     invariant findings.only_adds(old findings, object, scan)
       and findings.has_unlisted == old findings.has_unlisted
     invariant findings.all.size == start or findings.all[start].reason.name == name
-    invariant pair.rewound().first_undone(line) <= @times.began
+    invariant pair.rewound().first_undone(line) <= round.times.began
     invariant scan.has_marks(findings.all[start..], object, at, pair.rewound().first_undone(line))
 
-    if @history.undo_cut(edit pair) is some(contrast) {
+    if round.history.undo_cut(edit pair) is some(contrast) {
       reason = Reason { name, contrast }
       proof scanning.is_due_if_due_at(scan, Marking { object, reason }, at)
       findings.add(reason, object)
@@ -649,29 +618,21 @@ spec fn carry_out(runs: [Run], plan: Plan, step: Step) -> Bool {
     }
 }
 
-pub spec fn Round.is_valid(self) -> Bool {
-  account = @history.account
-  @history.is_true()
-    and account.link_names.is_empty()
-    and @times.fit(@links.live, account, @first, @end)
-    and account.latest().is_of(@partition)
-}
-
-spec fn Round.as_scan(self, all_norms: Norms?, extent: Extent) -> Scan {
+spec fn scan_of(round: Round, all_norms: Norms?, extent: Extent) -> Scan {
   opaque
 
-  claim result.account == @history.account
-    and result.live == @links.live
-    and result.times == @times
+  claim result.account == round.history.account
+    and result.live == round.links.live
+    and result.times == round.times
     and result.extent == extent
-  claim result.norms.size == @history.account.latest().count
+  claim result.norms.size == round.history.account.latest().count
     and every class, norm in result.norms { norm == norm_of(all_norms, class) }
 
-  count = @history.account.latest().count
+  count = round.history.account.latest().count
   Scan {
-    account: @history.account,
-    live: @links.live,
-    times: @times,
+    account: round.history.account,
+    live: round.links.live,
+    times: round.times,
     extent,
     norms: range_list(0, count).map(class => norm_of(all_norms, class)),
   }
@@ -691,12 +652,12 @@ spec fn scanned(only: [Object]?, links: LiveLinks) -> [Object] {
 
 spec fn norm_of(all_norms: Norms?, class: Int) -> List<Class>? { (try all_norms).usual(class) }
 
-spec fn Round.is_for(self, scan: Scan) -> Bool {
-  @is_valid()
+spec fn is_scan_of(round: Round, scan: Scan) -> Bool {
+  round.is_valid()
     and scan.is_valid()
-    and scan.account == @history.account
-    and scan.live == @links.live
-    and scan.times == @times
+    and scan.account == round.history.account
+    and scan.live == round.links.live
+    and scan.times == round.times
 }
 
 spec fn Findings.part(self, objects: [Object]) -> Part {
