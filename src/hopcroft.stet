@@ -8,6 +8,7 @@
 // A round's splitters are the classes that the last round made. That way, round k parts just the
 // objects whose nearest difference is k links away, which is what makes the paths shortest.
 import ../partition { Finished, Partition, are_all_alone }
+import ./findings { OverBudget }
 import ./follower { Follower }
 import ./history { History }
 import ./incoming { Incoming }
@@ -17,7 +18,7 @@ import ./proofs/account { Account }
 import ./proofs/stability
 import ./proofs/timeline
 import ./round { RoundStart, is_current }
-import ./scanner { OverBudget }
+import ./scanner
 import ./start
 
 // How the rounds are run. This changes the speed, but no class and no path's length.

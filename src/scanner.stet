@@ -3,14 +3,16 @@
 //
 // A link is marked once for each cut that its target went through in the last round, and the splits
 // follow the order of those cuts. So the link's name, and then that cut's path, tell apart the
-// objects that a split parts.
+// objects that a split parts. src/findings.stet holds the marks, and src/splitting.stet makes the
+// splits.
 //
 // A splitter often has links from nearly all of a class. It's then the class's other members that
 // are marked, which gives the same split.
 import parallel
-import ../partition { Class, Partition }
-import ./cutter { Cutter, Plan }
-import ./history { Contrast, Pair, Step }
+import ../partition { Class }
+import ./cutter { Cutter }
+import ./findings { Extent, Findings, OverBudget, Reason, all_marked, markings_of, part_of }
+import ./history { Pair }
 import ./live { LiveLinks }
 import ./norms { Norms }
 import ./objects { LinkName, Object }
@@ -21,6 +23,7 @@ import ./proofs/stability { RoundTimes }
 import ./proofs/timeline
 import ./round { Round }
 import ./shares
+import ./splitting { split_by }
 
 // The objects are divided into this many shares, unless that would make them tiny.
 const max_shares = 32
@@ -28,36 +31,6 @@ const min_share_size = 4_096
 
 // A share gives up once it has used this many times its part of the budget.
 const max_imbalance = 4
-
-// Keeping and sorting a list for one more reason costs about as much as this many marks.
-const marks_per_reason = 16
-
-// How many steps ahead of its use something is prefetched.
-const lookahead = 16
-
-// The link of this name, and then the contrast's path, lead the marked objects to its `end`.
-pub data Reason { name: LinkName, contrast: Contrast }
-
-// What one share of a scan has found.
-type Findings {
-  budget: Size,
-  mark_count: Size = 0,
-  marks: Map<Reason, List<Object>> = Map(),
-  latest: Size = 0,            // The position in `marks` of the reason that was last used.
-  has_unlisted: Bool = false,  // Whether an object has odd links besides the one that's listed.
-  all: ProofOnly<List<Marking>> = proof_only([]),
-}
-  // However many links one object has, a share never holds more than it was allowed.
-  claim @cost() <= @budget
-  claim every each in @all {
-    @marks.get(each.reason) is some(objects) and objects.has(each.object)
-  }
-  claim every reason, objects in @marks {
-    objects.size > 0 and every object in objects { @all.has(Marking { object, reason }) }
-  }
-
-// The round needs too many marks. Any cuts that it has made are sound, but there may be more.
-pub data OverBudget {}
 
 // The splitters are the classes first..end. The budget is how many marks each scan may hold.
 //
@@ -115,9 +88,6 @@ pub fn run_round(
     began,
   )
 }
-
-// Which of an object's odd links it's marked for.
-pub type Extent = first_link | every_link
 
 // Reads the links of these objects, or else of all.
 fn find_marks(round: Round, only: [Object]?, extent: Extent) -> List<Findings> {
@@ -180,7 +150,7 @@ inline fn scan_share(
   proved require is_scan_of(round, scan) and 0 <= start <= end <= objects.size
   claim if result is some(found) { scan.has_part(found.part(objects[start..end])) }
 
-  var findings = Findings { budget }
+  var findings = Findings(budget)
 
   // Most rounds have no norms, and a loop of their own makes those much quicker.
   if all_norms is some(known) {
@@ -266,7 +236,7 @@ inline fn may_be_odd(round: Round, object: Object, norm: [Class]?, scan: ProofOn
   false
 }
 
-// A link is odd if it leads to another class than is usual for the object's class.
+// Marks an object for its odd links.
 fn examine(
   round: Round,
   object: Object,
@@ -321,7 +291,7 @@ fn examine(
 
     if is_marked and extent is :first_link {
       prove findings.all[start..][0].object == object
-      findings.has_unlisted = true
+      findings.note_unlisted()
       return
     }
 
@@ -392,231 +362,7 @@ inline fn mark_cuts(
   }
 }
 
-// Fails unless the budget has room for a mark with a new reason.
-fn Findings.add(edit self, reason: Reason, object: Object) fails OverBudget {
-  claim @all == if succeeds { old @all + [Marking { object, reason }] } else { old @all }
-  claim @has_unlisted == old @has_unlisted
-
-  if @cost() + 1 + marks_per_reason > @budget { fail OverBudget {} }
-  if @marks.is_empty() or @marks.key_at(@latest) != reason {
-    @latest = @marks.position_or_insert(reason, [])
-  }
-
-  @marks.value_at(@latest).push(object)
-  @mark_count += 1
-  @all = proof_only(@all + [Marking { object, reason }])
-}
-
-fn Findings.cost(self) -> Int { @mark_count + marks_per_reason * @marks.size }
-
-// Leaves out those that can't be split any further.
-fn all_marked(findings: [Findings], partition: Partition) -> List<Object> {
-  claim lists_marked(result, markings_of(findings), partition)
-
-  lists = parallel.map(findings, share => share.marked_objects(partition))
-  prove every at, share in findings { lists_marked(lists[at], share.all, partition) }
-  lists.flatten()
-}
-
-// Lists each once.
-fn Findings.marked_objects(self, partition: Partition) -> List<Object> {
-  claim lists_marked(result, @all, partition)
-
-  var marked = List<Object>()
-  for _, objects in @marks {
-    invariant every object in marked {
-      scanning.is_marked(object, @all) and can_split(object, partition)
-    }
-
-    invariant every each in @all {
-      if can_split(each.object, partition) { _rest.has(each.reason) or marked.has(each.object) }
-    }
-
-    spec before = marked
-    for at, object in objects {
-      invariant marked == before + objects[..at].filter(each => can_split(each, partition))
-
-      if not partition.is_alone(object) { marked.push(object) }
-    }
-  }
-
-  marked.sort_by_int(object => object)
-  marked.dedup()
-  marked
-}
-
-// The objects that one share has marked for one reason.
-data Run { reason: Reason, objects: [Object] }
-
-// Splits once for each reason. The names go in order, so an object that's only marked for its first
-// odd link has left its class before the later names cut that.
-fn split_by(findings: [Findings], edit cutter: Cutter) {
-  spec all = markings_of(findings)
-  spec before = (old cutter).history.account
-
-  proved require cutter.is_ready_on_objects() and markings.are_true(all, before)
-  claim cutter.is_ready_on_objects() and cutter.continues(old cutter)
-  claim markings.have_split(all, markings.beyond_every_rank(), before, cutter.history.account)
-  claim terminates
-
-  runs = sorted_runs(findings)
-  var at: Size = 0
-  while at < runs.size {
-    decreases runs.size - at
-    invariant cutter.is_ready_on_objects() and cutter.continues(old cutter)
-    invariant at <= runs.size and (at == 0 or rank_at(runs, at - 1) < rank_at(runs, at))
-    invariant markings.have_split(all, rank_at(runs, at), before, cutter.history.account)
-
-    spec step = runs[at].reason.step()
-    spec plan = markings.plan_for(all, step, before)
-    prove all.has(Marking { object: runs[at].objects[0], reason: runs[at].reason })
-    proof markings.plan_is_true(all, step, before, cutter.history.account)
-    at = split_by_step(runs, at, edit cutter, proof_only(plan))
-    prove every a in 0..u32(plan.marks.size) {
-      every b in 0..u32(plan.marks.size) {
-        if cutter.class_at(a) == cutter.class_at(b) { markings.agree(all, a, b, rank_at(runs, at)) }
-      }
-    } by {
-      markings.plan_advances(all, plan, step, rank_at(runs, at), a, b)
-    }
-  }
-}
-
-// Splits by the runs that have one step, from `first` on, and returns where they end.
-inline fn split_by_step(
-  runs: [Run],
-  first: Size,
-  edit cutter: Cutter,
-  plan: ProofOnly<Plan>,
-) -> Size {
-  require first < runs.size
-
-  spec own = runs[first].reason.step()
-
-  proved require cutter.is_ready_on_objects()
-    and plan.is_true(cutter.history.account)
-    and plan.is_for(own, cutter.history.account)
-  proved require are_sorted(runs)
-    and (first == 0 or rank_at(runs, first - 1) < rank_at(runs, first))
-  proved require carry_out(runs, plan, own)
-  claim first < result <= runs.size
-    and every at, run in runs { (run.reason.step() == own) == (first <= at < result) }
-  claim cutter.is_ready_on_objects() and cutter.continues(old cutter)
-  claim every a, mark in plan.marks {
-    every b, other in plan.marks {
-      if cutter.class_at(a) == cutter.class_at(b) {
-        (old cutter).class_at(a) == (old cutter).class_at(b) and mark == other
-      }
-    }
-  }
-
-  step = runs[first].reason.step()
-  var at = first
-  spec var start = first  // Where the current reason's runs start.
-  while runs.get(at) is some(run) and run.reason.step() == step {
-    decreases runs.size - at
-    invariant cutter.follows(plan)
-      and identical(cutter.history, old cutter.history)
-      and cutter.continues(old cutter)
-    invariant first <= start <= at <= runs.size
-      and every done in first..at { runs[done].reason.step() == step }
-    invariant start == at or (at < runs.size and runs[start].reason == runs[at].reason)
-    invariant start == 0 or start == runs.size or runs[start - 1].reason != runs[start].reason
-    invariant every object in 0..u32(plan.marks.size) {
-      cutter.partition.is_marked(object) == any each in start..at { runs[each].objects.has(object) }
-    }
-
-    invariant every mark in cutter.done {
-      any done in first..start { markings.mark_for(runs[done].reason) == mark }
-    }
-
-    invariant every done in first..start { cutter.done.has(markings.mark_for(runs[done].reason)) }
-
-    if runs.get(at + 2) is some(later) { later.objects.prefetch(0) }
-    if runs.get(at + 1) is some(soon) { prefetch_run(cutter.partition, soon.objects) }
-    cutter.partition.mark_each(run.objects)
-    at += 1
-    if runs.get(at)?.reason != run.reason {
-      cutter.split(run.reason.contrast.end, run.reason.contrast.other_end, plan)
-      spec start = at
-    }
-  }
-
-  cutter.finish_path(step, plan)
-  at
-}
-
-fn sorted_runs(findings: [Findings]) -> List<Run> {
-  claim are_sorted(result) and have_just(result, markings_of(findings))
-
-  var runs = List<Run>()
-  for at, share in findings {
-    invariant have_just(runs, markings_of(findings[..at]))
-
-    own = share.marks.map((reason, objects) => Run { reason, objects })
-    prove have_just(own, share.all)
-    runs.append(own)
-  }
-
-  runs.sort_by(run => run.reason.sort_key())
-  runs
-}
-
-fn Reason.sort_key(self) -> (u32, u32, u32, u32) {
-  (@name, @contrast.path, @contrast.end, @contrast.other_end)
-}
-
-pub fn Reason.step(self) -> Step { Step { name: @name, rest: @contrast.path } }
-
-fn prefetch_run(partition: Partition, objects: [Object]) {
-  for object in objects.first_items(2 * lookahead) { partition.prefetch_item(object) }
-}
-
 // The claims above are written in these terms.
-
-spec fn markings_of(findings: [Findings]) -> [Marking] { findings.flat_map(share => share.all[..]) }
-
-spec fn have_just(runs: [Run], all: [Marking]) -> Bool {
-  every each in all {
-    any run in runs { run.reason == each.reason and run.objects.has(each.object) }
-  }
-    and every run in runs {
-      run.objects.size > 0
-        and every object in run.objects { all.has(Marking { object, reason: run.reason }) }
-    }
-}
-
-spec fn are_sorted(runs: [Run]) -> Bool {
-  every later, run in runs {
-    every earlier in 0..later { runs[earlier].reason.sort_key() <= run.reason.sort_key() }
-  }
-}
-
-spec fn rank_at(runs: [Run], at: Int) -> Int {
-  if runs.get(at) is some(run) {
-    markings.rank(run.reason.step())
-  } else {
-    markings.beyond_every_rank()
-  }
-}
-
-// Whether the runs of this step have just the plan's marks.
-spec fn carry_out(runs: [Run], plan: Plan, step: Step) -> Bool {
-  every run in runs {
-    if run.reason.step() == step {
-      every object in run.objects {
-        object < plan.marks.size and plan.marks[object] == markings.mark_for(run.reason)
-      }
-    }
-  }
-    and every object, planned in plan.marks {
-      if planned is not none {
-        any run in runs {
-          run.reason.step() == step and any each in run.objects { each == object }
-        }
-      }
-    }
-}
 
 spec fn scan_of(round: Round, all_norms: Norms?, extent: Extent) -> Scan {
   opaque
@@ -658,38 +404,6 @@ spec fn is_scan_of(round: Round, scan: Scan) -> Bool {
     and scan.account == round.history.account
     and scan.live == round.links.live
     and scan.times == round.times
-}
-
-spec fn Findings.part(self, objects: [Object]) -> Part {
-  Part { objects, all: @all, is_whole: not @has_unlisted }
-}
-
-spec fn part_of(findings: [Findings], objects: [Object]) -> Part {
-  Part {
-    objects,
-    all: markings_of(findings),
-    is_whole: every share in findings { not share.has_unlisted },
-  }
-}
-
-// Whether it has only added marks that are due to this object.
-spec fn Findings.only_adds(self, earlier: Findings, object: Object, scan: Scan) -> Bool {
-  earlier.all.is_prefix_of(@all) and every at in earlier.all.size..@all.size {
-    @all[at].object == object and scan.is_due(@all[at])
-  }
-}
-
-spec fn can_split(object: Object, partition: Partition) -> Bool {
-  object < partition.items.size and partition.class_size(object) != 1
-}
-
-spec fn lists_marked(objects: [Object], all: [Marking], partition: Partition) -> Bool {
-  every object in objects {
-    scanning.is_marked(object, all) and can_split(object, partition)
-  }
-    and every each in all {
-      if can_split(each.object, partition) { objects.has(each.object) }
-    }
 }
 
 proof fn shares_join(

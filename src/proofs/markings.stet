@@ -1,8 +1,8 @@
 // What the splits need to know about the marks that a scan has found.
 import ../cutter { Mark, Plan }
+import ../findings { Reason }
 import ../history { End, Step, missing }
 import ../objects { Object }
-import ../scanner { Reason }
 import ./account { Account }
 
 pub spec data Marking { object: Object, reason: Reason }

@@ -1,8 +1,8 @@
 // Which marks a scan should find, and why those are true and leave the round complete.
 import ../../partition { Class }
+import ../findings { Extent, Reason }
 import ../history { Contrast, Step }
 import ../objects { LinkEnd, Object }
-import ../scanner { Extent, Reason }
 import ./account { Account }
 import ./markings { Marking }
 import ./rewinding { cut }
