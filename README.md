@@ -46,11 +46,11 @@ The partition can also be used alone, for a refinement of your own:
 import acme/refinery/partition { Partition }
 
 fn main() {
-  var groups = Partition(5)
-  groups.mark(1)
-  groups.mark(3)
-  groups.split((kept, made) => Console.print("{made} was cut from {kept}"))  // 1 was cut from 0
-  Console.print("{groups.members(1)}")  // [1, 3]
+  var classes = Partition(5)
+  classes.mark(1)
+  classes.mark(3)
+  classes.split((kept, made) => Console.print("{made} was cut from {kept}"))  // 1 was cut from 0
+  Console.print("{classes.members(1)}")  // [1, 3]
 }
 ```
 

@@ -85,7 +85,7 @@ pub fn Partition.new(size: u32) -> Partition {
 }
 
 // Puts each item in the class that `class_of` gives, which has to give each class at least one.
-internal fn Partition.grouped(
+internal fn Partition.with_classes(
   size: u32,
   class_count: Size,
   class_of: pure fn(Item) -> Class,

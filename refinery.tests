@@ -11,7 +11,7 @@ fn Classes.listed(self) -> List<List<Object>> {
 
 expect classes_of([], []).count() == 0
 
-test "objects without links are grouped by kind" {
+test "objects without links are parted by kind" {
   expect classes_of(["disk", "server", "disk"], []).listed() == [[0, 2], [1]]
 }
 

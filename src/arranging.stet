@@ -80,8 +80,8 @@ pub fn arrange(
 
 // Returns a share's members of each class. For now, their positions count from the start of a row.
 //
-// This is the sort of `rows.group`, written out. Counting an item also gives its position in its
-// row, so this fills in the places as it counts, and only asks for each item's class once.
+// This is the sort of `rows.sort_into`, written out. Counting an item also gives its position in
+// its row, so this fills in the places as it counts, and only asks for each item's class once.
 inline fn sort_share(
   first: Int,
   edit places: [Place],
@@ -209,23 +209,24 @@ fn join(size: u32, members: [Rows<Item>], stretches: [Stretch]) -> List<Item> {
 
   if size == 0 { return [] }
 
-  groups = shares.bounds(stretches.size, stretches.size.ceil_div(members.size))
-  bounds = groups.map(class => Int(stretches.get(class)?.start else size))
+  // Each core copies a span of the classes.
+  spans = shares.bounds(stretches.size, stretches.size.ceil_div(members.size))
+  bounds = spans.map(class => Int(stretches.get(class)?.start else size))
   var items = List.filled(size, u32(0))
-  parallel.parts(edit items, bounds, (group, edit own) => {
-    // Each group leaves the earlier classes where they are.
-    invariant every class in 0..groups[group] {
+  parallel.parts(edit items, bounds, (span, edit own) => {
+    // Each span leaves the earlier classes where they are.
+    invariant every class in 0..spans[span] {
       has_at(items, stretches[class].start, gathered(members, class, members.size))
     }
 
-    join_group(edit own, members, groups[group], groups[group + 1], stretches)
+    join_classes(edit own, members, spans[span], spans[span + 1], stretches)
   })
 
   items
 }
 
 // Lists the members of the classes first..end.
-inline fn join_group(
+inline fn join_classes(
   edit items: [Item],
   members: [Rows<Item>],
   first: Size,

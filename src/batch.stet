@@ -49,16 +49,16 @@ pub fn Batch.add(edit self, arrival: Arrival) {
   @keys = proof_only(@keys + [key])
 }
 
-// Empties the batch into `grouped`, with the arrivals of each label together, in the order in which
+// Empties the batch into `sorted`, with the arrivals of each label together, in the order in which
 // they were added. It takes time in proportion to the arrivals, however many labels there are.
 //
-// That's why this counting sort isn't `rows.group`, which would allocate and add up a count for
+// That's why this counting sort isn't `rows.sort_into`, which would allocate and add up a count for
 // every label. A long chain drains a batch for each of its objects.
-pub fn Batch.drain_by_label(edit self, edit grouped: List<Arrival>) {
-  claim every arrival in grouped { (old @arrivals).has(arrival) }
-  claim every arrival in old @arrivals { grouped.has(arrival) }
-  claim is_permutation(grouped, old @arrivals)
-  claim if are_by_splitter(old @arrivals) { are_in_runs(grouped) }
+pub fn Batch.drain_by_label(edit self, edit sorted: List<Arrival>) {
+  claim every arrival in sorted { (old @arrivals).has(arrival) }
+  claim every arrival in old @arrivals { sorted.has(arrival) }
+  claim is_permutation(sorted, old @arrivals)
+  claim if are_by_splitter(old @arrivals) { are_in_runs(sorted) }
 
   // Each label's count becomes the position of its next arrival.
   var total: u32 = 0
@@ -80,23 +80,23 @@ pub fn Batch.drain_by_label(edit self, edit grouped: List<Arrival>) {
 
   proof counting.last_start(@keys, @labels.size)
   proof counting.never_collides(@keys)
-  grouped.truncate(total)
-  grouped.grow_to(total, Arrival { from: 0, label: 0, splitter: 0 })
+  sorted.truncate(total)
+  sorted.grow_to(total, Arrival { from: 0, label: 0, splitter: 0 })
   for at, arrival in @arrivals {
     invariant are_zero_except(@counts, @labels)
     invariant every key, label in @labels {
       @counts[label] == counting.start(@keys, key) + counting.tally(@keys, key, at)
     }
 
-    invariant every done in 0..at { grouped[counting.position(@keys, done)] == @arrivals[done] }
+    invariant every done in 0..at { sorted[counting.position(@keys, done)] == @arrivals[done] }
 
     proof counting.place(@keys, at)
     edit position = @counts[arrival.label]
-    grouped[position] = arrival
+    sorted[position] = arrival
     position += 1
   }
 
-  proof sorting_groups(old self, grouped)
+  proof sorting_makes_runs(old self, sorted)
   for done, label in @labels {
     invariant are_zero_except(@counts, @labels[done..])
 
@@ -137,29 +137,27 @@ spec fn are_zero_except(counts: [u32], labels: [Label]) -> Bool {
   }
 }
 
-proof fn sorting_groups(batch: Batch, grouped: [Arrival]) {
+proof fn sorting_makes_runs(batch: Batch, sorted: [Arrival]) {
   spec keys = batch.keys
 
-  require grouped.size == keys.size
-  require every at, arrival in batch.arrivals {
-    grouped.get(counting.position(keys, at)) == arrival
+  require sorted.size == keys.size
+  require every at, arrival in batch.arrivals { sorted.get(counting.position(keys, at)) == arrival }
+
+  claim every arrival in sorted { batch.arrivals.has(arrival) }
+  claim is_permutation(sorted, batch.arrivals) by {
+    counting.permutes(keys, batch.arrivals, sorted)
   }
 
-  claim every arrival in grouped { batch.arrivals.has(arrival) }
-  claim is_permutation(grouped, batch.arrivals) by {
-    counting.permutes(keys, batch.arrivals, grouped)
-  }
+  claim if are_by_splitter(batch.arrivals) { are_in_runs(sorted) }
 
-  claim if are_by_splitter(batch.arrivals) { are_in_runs(grouped) }
-
-  prove every at, arrival in grouped {
+  prove every at, arrival in sorted {
     input = counting.source(keys, at)
     batch.arrivals.get(input) == arrival and counting.position(keys, input) == at
   } by {
     counting.fills(keys, at)
   }
 
-  prove every later in 0..grouped.size {
+  prove every later in 0..sorted.size {
     every earlier in 0..later {
       (a, b) = (counting.source(keys, earlier), counting.source(keys, later))
       keys[a] < keys[b] or (keys[a] == keys[b] and a < b)

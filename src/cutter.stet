@@ -3,7 +3,7 @@
 // For each end that the path leads to, mark the items that it leads there and call `split`. In each
 // class, the items of one end may be left unmarked. Then call `finish_path`.
 import ../partition { Class, Item, Partition, Split }
-import ./history { Contrast, End, History, PathNumber, Step, empty_path }
+import ./history { Contrast, End, History, PathNumber, StoredPath, empty_path }
 import ./objects { LinkName, Object }
 import ./proofs/account { Account }
 import ./proofs/timeline { Stage }
@@ -83,11 +83,11 @@ inline fn Cutter.note_ends(edit self, split: Split, end: End, unmarked_end: End)
   }
 }
 
-// Records the cuts since the last call. The path is `step`, or the empty one if that's none.
-pub fn Cutter.finish_path(edit self, step: Step?, plan: ProofOnly<Plan>) {
+// Records the cuts since the last call. The path is `stored`, or the empty one if that's none.
+pub fn Cutter.finish_path(edit self, stored: StoredPath?, plan: ProofOnly<Plan>) {
   spec before = old @history.account
 
-  proved require @follows(plan) and plan.is_for(step, before)
+  proved require @follows(plan) and plan.is_for(stored, before)
   proved require every planned in plan.marks {
     if planned is some(mark) { @done.has(mark) }
   }
@@ -105,9 +105,9 @@ pub fn Cutter.finish_path(edit self, step: Step?, plan: ProofOnly<Plan>) {
 
   prove @marks_done(plan) == plan.marks
   @done = proof_only([])
-  if @pieces.is_empty() and step is not none { return }
+  if @pieces.is_empty() and stored is not none { return }
 
-  path = if step is some(first) { @history.add_path(first) } else { empty_path }
+  path = if stored is some(first) { @history.add_path(first) } else { empty_path }
   prove path == before.paths.size and @history.paths[path] == plan.path
   prove @history.paths == before.paths + [plan.path]
   if @marked_parents.size > 1 { @marked_parents.sort_by_int(parent => parent.class) }
@@ -186,8 +186,8 @@ pub spec fn Plan.unmarked_end(self, object: Int, account: Account) -> End {
   }
 }
 
-pub spec fn Plan.is_for(self, step: Step?, account: Account) -> Bool {
-  first = step else return account.paths.is_empty() and @path.is_empty()
+pub spec fn Plan.is_for(self, stored: StoredPath?, account: Account) -> Bool {
+  first = stored else return account.paths.is_empty() and @path.is_empty()
   first.rest < account.paths.size and @path == [first.name] + account.paths[first.rest]
 }
 

@@ -135,11 +135,11 @@ fn complete(
     invariant end_after(graph, left, path, history.paths[rest]) == contrast.end
     invariant end_after(graph, right, path, history.paths[rest]) == contrast.other_end
 
-    step = history.step(rest)
-    proof follows_link(graph, left, path, step.name)
-    proof follows_link(graph, right, path, step.name)
-    path.push(graph.link_name(step.name))
-    rest = step.rest
+    stored = history.stored_path(rest)
+    proof follows_link(graph, left, path, stored.name)
+    proof follows_link(graph, right, path, stored.name)
+    path.push(graph.link_name(stored.name))
+    rest = stored.rest
   }
 
   Difference {

@@ -20,8 +20,13 @@ pub fn index(edges: [Edge], object_count: u32) -> Rows<Source> {
   claim every to in 0..object_count { are_sources(result.row_or_empty(to), edges, to) }
 
   spec keys = edges.map(edge => edge.to)
-  sorted =
-    rows.group(edges, object_count, edge => edge.to, (_, edge) => edge.source(), proof_only(keys))
+  sorted = rows.sort_into(
+    edges,
+    object_count,
+    edge => edge.to,
+    (_, edge) => edge.source(),
+    proof_only(keys),
+  )
   prove every to in 0..object_count { are_sources(sorted.row_or_empty(to), edges, to) } by {
     row_leads_to(sorted, edges, object_count, to)
   }

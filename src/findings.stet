@@ -1,7 +1,7 @@
 // Holds the marks that a scan finds, by their reasons, and keeps them within a budget.
 import parallel
 import ../partition { Partition }
-import ./history { Contrast, Step }
+import ./history { Contrast, StoredPath }
 import ./objects { LinkName, Object }
 import ./proofs/markings { Marking }
 import ./proofs/scanning { Part, Scan }
@@ -12,7 +12,7 @@ const marks_per_reason = 16
 // The link of this name, and then the contrast's path, lead the marked objects to its `end`.
 pub data Reason { name: LinkName, contrast: Contrast }
 
-pub fn Reason.step(self) -> Step { Step { name: @name, rest: @contrast.path } }
+pub fn Reason.stored_path(self) -> StoredPath { StoredPath { name: @name, rest: @contrast.path } }
 
 // Which of an object's odd links it's marked for. A link is *odd* if it leads to another class than
 // is usual for the object's class.

@@ -23,7 +23,7 @@ pub type Follower {
   incoming: Incoming,
   batch: Batch,
   batch_size: Size,
-  grouped: List<Arrival> = [],
+  sorted: List<Arrival> = [],
   stretches: List<Stretch> = [],
   members: List<Member> = [],  // Each splitter's are together.
 }
@@ -70,8 +70,8 @@ pub fn Follower.run_round(
     is_last = at + 1 == @members.size
     if is_last or (@batch.count() >= @batch_size and @members[at + 1].splitter != splitter) {
       proof has_whole_splitters(round, @batch.arrivals, @members, first, end, start, at + 1, low)
-      @batch.drain_by_label(edit @grouped)
-      split_by(@grouped, edit partition, edit history, round, proof_only((low, splitter + 1)))
+      @batch.drain_by_label(edit @sorted)
+      split_by(@sorted, edit partition, edit history, round, proof_only((low, splitter + 1)))
       spec start = at + 1
       spec low = splitter + 1
     }

@@ -29,7 +29,7 @@ pub type Builder {
   memberships: List<Membership> = [],
 }
   claim are_within(@memberships, @plain.object_count(), @group_names.count())
-  claim @group_names.count() <= @memberships.size == @plain.memberships
+  claim @group_names.count() <= @memberships.size == @plain.membership_count
   claim every pub method { @plain.capacity == old @plain.capacity }
 
 pub fn Builder.new() -> Builder {

@@ -22,8 +22,8 @@ pub type PathNumber = u32
 
 pub const empty_path: PathNumber = 0
 
-// A path that isn't empty.
-pub data Step { name: LinkName, rest: PathNumber }
+// A path that isn't empty, as its first link and the number of the rest.
+pub data StoredPath { name: LinkName, rest: PathNumber }
 
 // A path that leads some objects to `end`, and some others to `other_end`.
 pub data Contrast { path: PathNumber, end: End, other_end: End }
@@ -69,7 +69,7 @@ proof fn counts_one_more(word: u64, bit: Int) {
 
 // Class 0 wasn't cut from any other, so the first item of each list only holds a place.
 pub type History {
-  steps: List<Step> = [Step { name: 0, rest: empty_path }],
+  stored_paths: List<StoredPath> = [StoredPath { name: 0, rest: empty_path }],
   contrasts: List<Contrast> = [no_contrast],
   numberings: List<Numbering> = [Numbering { before: 0, changes: 0 }],
   pub readonly ancestry: Ancestry = Ancestry(),
@@ -80,10 +80,13 @@ pub type History {
   pub account: ProofOnly<Account> = proof_only(Account(World([], []))),
 }
   claim 0 < @class_contrasts.size == @ancestry.parents.size - @link_names.size
-  // The steps spell the paths.
-  claim @steps.size == @paths.size > 0 and @paths[0].is_empty() and every path in 1..@steps.size {
-    @steps[path].rest < path and @paths[path] == [@steps[path].name] + @paths[@steps[path].rest]
-  }
+  // The stored paths spell the paths.
+  claim @stored_paths.size == @paths.size > 0
+    and @paths[0].is_empty()
+    and every path in 1..@stored_paths.size {
+      @stored_paths[path].rest < path
+        and @paths[path] == [@stored_paths[path].name] + @paths[@stored_paths[path].rest]
+    }
   // The numberings give each class its contrast.
   claim @numberings.size == (@class_contrasts.size + 63) / 64
   claim every class, contrast in @class_contrasts {
@@ -96,12 +99,12 @@ pub type History {
 
 pub fn History.new() -> History { History {} }
 
-pub fn History.add_path(edit self, step: Step) -> PathNumber {
-  require step.rest < @path_count()
+pub fn History.add_path(edit self, stored: StoredPath) -> PathNumber {
+  require stored.rest < @path_count()
 
-  @steps.push(step)
-  @paths = proof_only(@paths + [[step.name] + @paths[step.rest]])
-  u32(@steps.size - 1)
+  @stored_paths.push(stored)
+  @paths = proof_only(@paths + [[stored.name] + @paths[stored.rest]])
+  u32(@stored_paths.size - 1)
 }
 
 // Records the next class. The contrast's `end` is for it, and `other_end` for its parent.
@@ -138,7 +141,7 @@ pub fn History.add_class_by_link(edit self, parent: Class, name: LinkName) {
   @link_names.push(name)
 }
 
-pub fn History.path_count(self) -> Size { @steps.size }
+pub fn History.path_count(self) -> Size { @stored_paths.size }
 
 // How many of the first classes have a contrast.
 pub fn History.contrasted_count(self) -> Int { @class_count() - @link_names.size }
@@ -152,7 +155,7 @@ inline fn History.contrast_of(self, class: Size) -> Contrast {
   @contrasts[@numberings[class / 64].number(class % 64)]
 }
 
-pub inline fn History.step(self, path: PathNumber) -> Step { @steps[path] }
+pub inline fn History.stored_path(self, path: PathNumber) -> StoredPath { @stored_paths[path] }
 
 pub inline fn History.length(self, path: PathNumber) -> Size {
   proved require path < @paths.size
@@ -163,7 +166,7 @@ pub inline fn History.length(self, path: PathNumber) -> Size {
     decreases rest
     invariant length + rest <= path
 
-    rest = @steps[rest].rest
+    rest = @stored_paths[rest].rest
     length += 1
   }
 

@@ -4,8 +4,8 @@ fn History.parting_of(self, left: Int, right: Int) -> Parting {
 
 test "two classes were parted by the first cut between their ancestors" {
   var history = History()
-  first = history.add_path(Step { name: 7, rest: empty_path })
-  second = history.add_path(Step { name: 8, rest: first })
+  first = history.add_path(StoredPath { name: 7, rest: empty_path })
+  second = history.add_path(StoredPath { name: 8, rest: first })
   history.add_class(0, Contrast { path: first, end: 11, other_end: 10 })
   history.add_class(0, Contrast { path: first, end: 12, other_end: 10 })
   history.add_class(0, Contrast { path: second, end: 21, other_end: 20 })
@@ -22,8 +22,9 @@ test "two classes were parted by the first cut between their ancestors" {
   expect history.parting_of(left, right) == :contrast(wanted)
   expect history.parting_of(right, left) == :contrast(wanted.flipped())
 
-  step = history.step(second)
-  expect history.length(second) == 2 and [step.name, history.step(step.rest).name] == [8, 7]
+  stored = history.stored_path(second)
+  expect history.length(second) == 2
+    and [stored.name, history.stored_path(stored.rest).name] == [8, 7]
 }
 
 test "each class keeps its own contrast, however many in a row share one" (runs: List<u8>) {

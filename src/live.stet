@@ -1,4 +1,4 @@
-// The links that can still tell objects apart once they've been grouped by shape.
+// The links that can still tell objects apart once they've been split by shape.
 //
 // That leaves out each link to a kind whose objects have no links, since those are one class for
 // good. The rest are copied into one list, which is quicker to read than the layouts are.

@@ -60,7 +60,7 @@ pub type Builder {
   next_wave_at: Size = 2,  // A link from this block or a later one sets off the next wave.
   conflict: Conflict? = none,
   given: ProofOnly<List<Link>> = proof_only([]),
-  internal readonly memberships: ProofOnly<u32> = proof_only(0),  // These count as links.
+  internal readonly membership_count: ProofOnly<u32> = proof_only(0),  // They count as links.
 }
   // Each link that's packed or waiting was given, and each that was given is one or the other.
   claim packing.has_only(@graph.layouts, @given)
@@ -80,7 +80,7 @@ pub type Builder {
       and pattern.shape.kind == kind
       and pattern.targets.is_empty()
   }
-  claim @links_and_kinds == @given.size + @memberships + @unlinked.size
+  claim @links_and_kinds == @given.size + @membership_count + @unlinked.size
   // So the layouts' numbers can't run out before the Builder is Full.
   claim @graph.layouts.count() + @waiting.sum(links => links.size) <= @links_and_kinds
   claim every pub method { @capacity == old @capacity }
@@ -150,12 +150,12 @@ pub inline fn Builder.link(edit self, from: Object, name: Str, to: Object) fails
 internal fn Builder.count_membership(edit self) fails Full {
   claim fails == (old self).is_full_for_links()
   claim if fails { identical(self, old self) }
-  claim if succeeds { @memberships == old @memberships + 1 }
+  claim if succeeds { @membership_count == old @membership_count + 1 }
   claim @kinds() == (old self).kinds() and @links() == (old self).links()
 
   if @links_and_kinds >= @capacity { fail :links }
   @links_and_kinds += 1
-  @memberships = proof_only(@memberships + 1)
+  @membership_count = proof_only(@membership_count + 1)
 }
 
 // The first waves are small, since they're mostly new layouts, which only one core can add. A wave
@@ -213,7 +213,9 @@ pub fn Builder.build(take self) -> Graph fails AmbiguousLink {
 
   // These two are for src/groups.stet.
   claim if @has_conflict() { fails }
-  claim if succeeds { result.link_name_count() + @memberships <= u32.max_value() }
+  claim if succeeds {
+    result.link_name_count() + @membership_count <= u32.max_value()
+  }
 
   // It's only refused if the reported name does lead two ways.
   claim if fails AmbiguousLink { from, name } {
@@ -272,7 +274,7 @@ internal spec fn Builder.is_full_for(self, kind: Str) -> Bool {
 
 spec fn Builder.was_given_same(self, other: Builder) -> Bool {
   @given == other.given
-    and @memberships == other.memberships
+    and @membership_count == other.membership_count
     and @graph.layouts.object_kinds == other.graph.layouts.object_kinds
     and identical(@graph.kind_names, other.graph.kind_names)
     and identical(@graph.link_names, other.graph.link_names)

@@ -98,19 +98,19 @@ fn Draft.new(known: Layouts, block: Size, links: [Link], all: ProofOnly<List<Lin
   }
 
   var outgoing = by_object(links, first, before.size)
-  spec grouped = outgoing
+  spec untouched = outgoing
 
   var scratch = Scratch {}, previous: Object? = none, guess: Layout = 0
   for at in 0..before.size {
-    invariant draft.can_apply(known) and draft.surprises.size <= grouped.starts[at]
+    invariant draft.can_apply(known) and draft.surprises.size <= untouched.starts[at]
     invariant every surprise in draft.surprises { surprise.object < first + at }
     invariant if draft.conflict is some(conflict) { is_among(conflict, all) }
     invariant every done in 0..at {
       merges(draft.links[done], u32(first + done), known, links, all, draft.conflict is none)
     }
 
-    invariant every later in grouped.starts[at]..grouped.values.size {
-      outgoing.values[later] == grouped.values[later]
+    invariant every later in untouched.starts[at]..untouched.values.size {
+      outgoing.values[later] == untouched.values[later]
     }
 
     edit given = outgoing.row(at)
@@ -144,8 +144,13 @@ inline fn by_object(links: [Link], first: Object, count: Size) -> Rows<LinkEnd> 
   claim every at in 0..count { are_from(result.row_or_empty(at), first + at, links) }
 
   spec keys = links.map(link => u32(link.from - first))
-  outgoing =
-    rows.group(links, count, link => link.from - first, (_, link) => link.end(), proof_only(keys))
+  outgoing = rows.sort_into(
+    links,
+    count,
+    link => link.from - first,
+    (_, link) => link.end(),
+    proof_only(keys),
+  )
   prove every at in 0..count { are_from(outgoing.row_or_empty(at), first + at, links) } by {
     row = outgoing.row_or_empty(at)
     prove every column in 0..row.size {

@@ -8,7 +8,7 @@ pub data Rows<T: Plain> { starts: List<u32>, values: List<T> }
 //
 // `Incoming.new`, `Batch.drain_by_label` and `arranging.sort_share` write this sort out, and each
 // says what it would cost to call this instead.
-pub fn group<Input: Plain, T: Plain>(
+pub fn sort_into<Input: Plain, T: Plain>(
   inputs: [Input],
   row_count: Size,
   row_of: pure fn(Input) -> u32,

@@ -1,7 +1,7 @@
 type RowNumber = u32 where it < 4
 
 test "a row has just its own inputs, in their order" (inputs: List<(RowNumber, u8)>) {
-  rows = group(
+  rows = sort_into(
     inputs,
     4,
     input => input.0,

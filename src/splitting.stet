@@ -2,7 +2,7 @@
 import ../partition { Partition }
 import ./cutter { Cutter, Plan }
 import ./findings { Findings, Reason, markings_of }
-import ./history { Step }
+import ./history { StoredPath }
 import ./objects { Object }
 import ./proofs/markings { Marking }
 
@@ -31,23 +31,23 @@ pub fn split_by(findings: [Findings], edit cutter: Cutter) {
     invariant at <= runs.size and (at == 0 or rank_at(runs, at - 1) < rank_at(runs, at))
     invariant markings.have_split(all, rank_at(runs, at), before, cutter.history.account)
 
-    spec step = runs[at].reason.step()
-    spec plan = markings.plan_for(all, step, before)
+    spec stored = runs[at].reason.stored_path()
+    spec plan = markings.plan_for(all, stored, before)
     prove all.has(Marking { object: runs[at].objects[0], reason: runs[at].reason })
-    proof markings.plan_is_true(all, step, before, cutter.history.account)
-    at = split_by_step(runs, at, edit cutter, proof_only(plan))
+    proof markings.plan_is_true(all, stored, before, cutter.history.account)
+    at = split_by_path(runs, at, edit cutter, proof_only(plan))
     prove every a in 0..u32(plan.marks.size) {
       every b in 0..u32(plan.marks.size) {
         if cutter.class_at(a) == cutter.class_at(b) { markings.agree(all, a, b, rank_at(runs, at)) }
       }
     } by {
-      markings.plan_advances(all, plan, step, rank_at(runs, at), a, b)
+      markings.plan_advances(all, plan, stored, rank_at(runs, at), a, b)
     }
   }
 }
 
-// Splits by the runs that have one step, from `first` on, and returns where they end.
-inline fn split_by_step(
+// Splits by the runs that have one path, from `first` on, and returns where they end.
+inline fn split_by_path(
   runs: [Run],
   first: Size,
   edit cutter: Cutter,
@@ -55,7 +55,7 @@ inline fn split_by_step(
 ) -> Size {
   require first < runs.size
 
-  spec own = runs[first].reason.step()
+  spec own = runs[first].reason.stored_path()
 
   proved require cutter.is_ready_on_objects()
     and plan.is_true(cutter.history.account)
@@ -64,7 +64,7 @@ inline fn split_by_step(
     and (first == 0 or rank_at(runs, first - 1) < rank_at(runs, first))
   proved require carry_out(runs, plan, own)
   claim first < result <= runs.size
-    and every at, run in runs { (run.reason.step() == own) == (first <= at < result) }
+    and every at, run in runs { (run.reason.stored_path() == own) == (first <= at < result) }
   claim cutter.is_ready_on_objects() and cutter.continues(old cutter)
   claim every a, mark in plan.marks {
     every b, other in plan.marks {
@@ -74,16 +74,16 @@ inline fn split_by_step(
     }
   }
 
-  step = runs[first].reason.step()
+  stored = runs[first].reason.stored_path()
   var at = first
   spec var start = first  // Where the current reason's runs start.
-  while runs.get(at) is some(run) and run.reason.step() == step {
+  while runs.get(at) is some(run) and run.reason.stored_path() == stored {
     decreases runs.size - at
     invariant cutter.follows(plan)
       and identical(cutter.history, old cutter.history)
       and cutter.continues(old cutter)
     invariant first <= start <= at <= runs.size
-      and every done in first..at { runs[done].reason.step() == step }
+      and every done in first..at { runs[done].reason.stored_path() == stored }
     invariant start == at or (at < runs.size and runs[start].reason == runs[at].reason)
     invariant start == 0 or start == runs.size or runs[start - 1].reason != runs[start].reason
     invariant every object in 0..u32(plan.marks.size) {
@@ -106,7 +106,7 @@ inline fn split_by_step(
     }
   }
 
-  cutter.finish_path(step, plan)
+  cutter.finish_path(stored, plan)
   at
 }
 
@@ -154,16 +154,16 @@ spec fn are_sorted(runs: [Run]) -> Bool {
 
 spec fn rank_at(runs: [Run], at: Int) -> Int {
   if runs.get(at) is some(run) {
-    markings.rank(run.reason.step())
+    markings.rank(run.reason.stored_path())
   } else {
     markings.beyond_every_rank()
   }
 }
 
-// Whether the runs of this step have just the plan's marks.
-spec fn carry_out(runs: [Run], plan: Plan, step: Step) -> Bool {
+// Whether the runs of this path have just the plan's marks.
+spec fn carry_out(runs: [Run], plan: Plan, stored: StoredPath) -> Bool {
   every run in runs {
-    if run.reason.step() == step {
+    if run.reason.stored_path() == stored {
       every object in run.objects {
         object < plan.marks.size and plan.marks[object] == markings.mark_for(run.reason)
       }
@@ -172,7 +172,7 @@ spec fn carry_out(runs: [Run], plan: Plan, step: Step) -> Bool {
     and every object, planned in plan.marks {
       if planned is not none {
         any run in runs {
-          run.reason.step() == step and any each in run.objects { each == object }
+          run.reason.stored_path() == stored and any each in run.objects { each == object }
         }
       }
     }

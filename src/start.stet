@@ -5,7 +5,7 @@
 import parallel
 import ../partition { Item, Partition }
 import ./cutter { Cutter, Mark, Plan }
-import ./history { End, History, Step, empty_path, missing }
+import ./history { End, History, StoredPath, empty_path, missing }
 import ./layouts { Layouts, Shape, ShapeNumber, Slot }
 import ./objects { Graph, Kind, LinkName }
 import ./proofs/account { Account }
@@ -73,7 +73,7 @@ fn spread(of_shapes: Partition, layouts: Layouts, shapes: [ShapeNumber]) -> Part
     prove wanted[object] == class
   }
 
-  Partition.grouped(
+  Partition.with_classes(
     u32(layouts.of_object.size),
     of_shapes.class_count(),
     object => shape_classes[layouts.shape_of(object)],
@@ -173,7 +173,8 @@ pub fn items_by_kind(kinds: [Kind], kind_count: Size) -> Rows<Item> {
     }
   }
 
-  by_kind = rows.group(kinds, kind_count, kind => kind, (item, _) => u32(item), proof_only(kinds))
+  by_kind =
+    rows.sort_into(kinds, kind_count, kind => kind, (item, _) => u32(item), proof_only(kinds))
   prove every kind in 0..kind_count {
     every item in 0..u32(kinds.size) {
       by_kind.row_or_empty(kind).has(item) == (kinds[item] == kind)
@@ -310,7 +311,7 @@ fn cut_by_name(edit cutter: Cutter, links: [ShapeLink], first: Size) -> Size {
     }
   }
 
-  cutter.finish_path(Step { name, rest: empty_path }, proof_only(plan))
+  cutter.finish_path(StoredPath { name, rest: empty_path }, proof_only(plan))
   at
 }
 

@@ -22,13 +22,13 @@ TooSlow is Shown {
 
 // Splits one item at a time from one class.
 fn peel(size: u32) -> Size {
-  var groups = Partition(size)
+  var classes = Partition(size)
   for item in 0..size {
-    groups.mark(item)
-    groups.split((_, _) => {})
+    classes.mark(item)
+    classes.split((_, _) => {})
   }
 
-  groups.class_count()
+  classes.class_count()
 }
 
 // Each round splits one object from the rest.

@@ -141,13 +141,13 @@ fn run<E>(title: Str, fill: fn(edit Trial) fails E) {
 // nothing.
 fn peel() {
   start = Clock.monotonic()
-  var groups = Partition(size)
+  var classes = Partition(size)
   for item in 0..u32(size) {
-    groups.mark(item)
-    groups.split((_, _) => {})
+    classes.mark(item)
+    classes.split((_, _) => {})
   }
 
-  if groups.class_count() != size { fail WrongAnswer { problem: "an item wasn't split off" } }
+  if classes.class_count() != size { fail WrongAnswer { problem: "an item wasn't split off" } }
   Console.print("peel: {size} splits in {(Clock.monotonic() - start).ms()} ms")
 }
 

@@ -43,7 +43,7 @@ WrongAnswer is Shown {
   fn text(self) -> Text { @problem }
 }
 
-// Where each group of kinds starts in the Vocabulary. The kind of a site is 0.
+// Where each range of kinds starts in the Vocabulary. The kind of a site is 0.
 const server_kinds = 1
 const disk_kinds = 21
 const service_kinds = 51

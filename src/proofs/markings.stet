@@ -1,14 +1,14 @@
 // What the splits need to know about the marks that a scan has found.
 import ../cutter { Mark, Plan }
 import ../findings { Reason }
-import ../history { End, Step, missing }
+import ../history { End, StoredPath, missing }
 import ../objects { Object }
 import ./account { Account }
 
 pub spec data Marking { object: Object, reason: Reason }
 
-// The splits are made in the order of their steps' ranks.
-pub spec fn rank(step: Step) -> Int { Int(step.name) * 0x1_0000_0000 + step.rest }
+// The splits are made in the order of their paths' ranks.
+pub spec fn rank(stored: StoredPath) -> Int { Int(stored.name) * 0x1_0000_0000 + stored.rest }
 
 pub spec fn beyond_every_rank() -> Int { Int(0x1_0000_0000) * 0x1_0000_0000 }
 
@@ -16,17 +16,18 @@ pub spec fn beyond_every_rank() -> Int { Int(0x1_0000_0000) * 0x1_0000_0000 }
 pub spec fn agree(all: [Marking], a: Object, b: Object, limit: Int) -> Bool {
   opaque
   every marking in all {
-    if rank(marking.reason.step()) < limit and (marking.object == a or marking.object == b) {
+    if rank(marking.reason.stored_path()) < limit and (marking.object == a or marking.object == b) {
       all.has(Marking { ..marking, object: a }) and all.has(Marking { ..marking, object: b })
     }
   }
 }
 
-pub spec fn end_after(account: Account, object: Int, step: Step) -> End {
-  claim result == account.world.end_of(object, [step.name] + (account.paths.get(step.rest) else []))
+pub spec fn end_after(account: Account, object: Int, stored: StoredPath) -> End {
+  claim result
+    == account.world.end_of(object, [stored.name] + (account.paths.get(stored.rest) else []))
 
-  if account.world.next(object, step.name) is some(to) {
-    account.end_of(to, step.rest)
+  if account.world.next(object, stored.name) is some(to) {
+    account.end_of(to, stored.rest)
   } else {
     missing
   }
@@ -35,17 +36,19 @@ pub spec fn end_after(account: Account, object: Int, step: Step) -> End {
 // Whether a mark is true of its object, and its other end is right for another of that class.
 pub spec fn Marking.is_true(self, other: Object, all: [Marking], account: Account) -> Bool {
   contrast = @reason.contrast
-  contrast.end == end_after(account, @object, @reason.step())
+  contrast.end == end_after(account, @object, @reason.stored_path())
     and contrast.end != contrast.other_end
     and every each in all {
-      if each.is_for(other, @reason.step()) { each.reason.contrast.other_end == contrast.other_end }
+      if each.is_for(other, @reason.stored_path()) {
+        each.reason.contrast.other_end == contrast.other_end
+      }
     }
-    and (end_after(account, other, @reason.step()) == contrast.other_end
-      or any each in all { each.is_for(other, @reason.step()) })
+    and (end_after(account, other, @reason.stored_path()) == contrast.other_end
+      or any each in all { each.is_for(other, @reason.stored_path()) })
 }
 
-pub spec fn Marking.is_for(self, object: Int, step: Step) -> Bool {
-  @object == object and @reason.step() == step
+pub spec fn Marking.is_for(self, object: Int, stored: StoredPath) -> Bool {
+  @object == object and @reason.stored_path() == stored
 }
 
 // Whether each mark is true for the objects that will still share its class when its turn comes.
@@ -57,7 +60,7 @@ pub spec fn are_true(all: [Marking], account: Account) -> Bool {
       and marking.reason.contrast.path < account.paths.size
       and every other in 0..u32(classes.size) {
         if classes[other] == classes[marking.object]
-            and agree(all, marking.object, other, rank(marking.reason.step())) {
+            and agree(all, marking.object, other, rank(marking.reason.stored_path())) {
           marking.is_true(other, all, account)
         }
       }
@@ -78,78 +81,82 @@ pub spec fn mark_for(reason: Reason) -> Mark {
   Mark { end: reason.contrast.end, unmarked_end: reason.contrast.other_end }
 }
 
-spec fn first_mark(all: [Marking], object: Int, step: Step) -> Mark? {
+spec fn first_mark(all: [Marking], object: Int, stored: StoredPath) -> Mark? {
   opaque
 
   claim if result is some(mark) {
-    any each in all { each.is_for(object, step) and mark_for(each.reason) == mark }
+    any each in all {
+      each.is_for(object, stored) and mark_for(each.reason) == mark
+    }
   } else {
-    every each in all { not each.is_for(object, step) }
+    every each in all { not each.is_for(object, stored) }
   }
 
-  mark_for((try all.first_where(each => each.is_for(object, step))).reason)
+  mark_for((try all.first_where(each => each.is_for(object, stored))).reason)
 }
 
-// The marks of one step.
-pub spec fn plan_for(all: [Marking], step: Step, account: Account) -> Plan {
+// The marks of one path.
+pub spec fn plan_for(all: [Marking], stored: StoredPath, account: Account) -> Plan {
   opaque
 
-  claim result.path == [step.name] + (account.paths.get(step.rest) else [])
+  claim result.path == [stored.name] + (account.paths.get(stored.rest) else [])
     and result.marks.size == account.world.size()
-  claim every object, mark in result.marks { mark == first_mark(all, object, step) }
+  claim every object, mark in result.marks { mark == first_mark(all, object, stored) }
 
   Plan {
-    path: [step.name] + (account.paths.get(step.rest) else []),
-    marks: range_list(0, account.world.size()).map(object => first_mark(all, object, step)),
+    path: [stored.name] + (account.paths.get(stored.rest) else []),
+    marks: range_list(0, account.world.size()).map(object => first_mark(all, object, stored)),
   }
 }
 
-// Whether a plan has just the marks of this step.
-pub spec fn lists(plan: Plan, all: [Marking], step: Step) -> Bool {
+// Whether a plan has just the marks of this path.
+pub spec fn lists(plan: Plan, all: [Marking], stored: StoredPath) -> Bool {
   every each in all {
-    if each.reason.step() == step {
+    if each.reason.stored_path() == stored {
       each.object < plan.marks.size and plan.marks[each.object] == mark_for(each.reason)
     }
   }
     and every object, planned in plan.marks {
       if planned is some(mark) {
-        any each in all { each.is_for(object, step) and mark_for(each.reason) == mark }
+        any each in all {
+          each.is_for(object, stored) and mark_for(each.reason) == mark
+        }
       }
     }
 }
 
-pub proof fn plan_is_true(all: [Marking], step: Step, before: Account, now: Account) {
-  spec plan = plan_for(all, step, before)
+pub proof fn plan_is_true(all: [Marking], stored: StoredPath, before: Account, now: Account) {
+  spec plan = plan_for(all, stored, before)
 
   require are_true(all, before),
-    have_split(all, rank(step), before, now),
-    step.rest < before.paths.size
+    have_split(all, rank(stored), before, now),
+    stored.rest < before.paths.size
 
-  claim plan.is_true(now) and lists(plan, all, step)
+  claim plan.is_true(now) and lists(plan, all, stored)
 
   classes = now.latest().classes
   unfold are_true(all, before)
   prove every each in all {
-    if each.reason.step() == step {
+    if each.reason.stored_path() == stored {
       each.object < classes.size and each.is_true(each.object, all, before)
     }
   }
 
-  prove lists(plan, all, step)
+  prove lists(plan, all, stored)
 }
 
-// Splitting by a step's plan deals with all the marks before the next step.
+// Splitting by a path's plan deals with all the marks before the next path.
 pub proof fn plan_advances(
   all: [Marking],
   plan: Plan,
-  step: Step,
+  stored: StoredPath,
   limit: Int,
   a: Object,
   b: Object,
 ) {
-  require lists(plan, all, step), max(a, b) < plan.marks.size
-  require every each in all { not (rank(step) < rank(each.reason.step()) < limit) }
-  claim if agree(all, a, b, rank(step)) and plan.marks[a] == plan.marks[b] {
+  require lists(plan, all, stored), max(a, b) < plan.marks.size
+  require every each in all { not (rank(stored) < rank(each.reason.stored_path()) < limit) }
+  claim if agree(all, a, b, rank(stored)) and plan.marks[a] == plan.marks[b] {
     agree(all, a, b, limit)
   }
 }

@@ -1,7 +1,7 @@
 // Which marks a scan should find, and why those are true and leave the round complete.
 import ../../partition { Class }
 import ../findings { Extent, Reason }
-import ../history { Contrast, Step }
+import ../history { Contrast, StoredPath }
 import ../objects { LinkEnd, Object }
 import ./account { Account }
 import ./markings { Marking }
@@ -214,7 +214,7 @@ proof fn targets_were_together(
   require scan.has_marks(all, a, at, 0),
     scan.has_marks(all, b, at, 0),
     markings.agree(all, a, b, limit)
-  require markings.rank(Step { name: scan.link(a, at).name, rest: 0 }) + time <= limit
+  require markings.rank(StoredPath { name: scan.link(a, at).name, rest: 0 }) + time <= limit
   claim scan.account.timeline.are_together(time, scan.link(a, at).object, scan.link(b, at).object)
 
   links_line_up(scan, a, b, at)
@@ -243,10 +243,10 @@ proof fn is_due_at_its_link(scan: Scan, marking: Marking, at: Int) {
 
 // A mark is true for any object that will still share its class, which may be its own object.
 proof fn mark_is_true(scan: Scan, all: [Marking], marking: Marking, other: Object) {
-  spec step = marking.reason.step()
+  spec stored = marking.reason.stored_path()
 
   require scan.has_pair(all, marking.object, other, scan.extent is :every_link), all.has(marking)
-  require markings.agree(all, marking.object, other, markings.rank(step))
+  require markings.agree(all, marking.object, other, markings.rank(stored))
 
   claim marking.is_true(other, all, scan.account)
 
@@ -255,22 +255,22 @@ proof fn mark_is_true(scan: Scan, all: [Marking], marking: Marking, other: Objec
   links_line_up(scan, own, other, at)
   prove scan.has_marks(all, own, at, 0) and scan.has_marks(all, other, at, 0) by {
     if scan.extent is :first_link {
-      prove every each in all { each.object != own or each.reason.name >= step.name } by {
+      prove every each in all { each.object != own or each.reason.name >= stored.name } by {
         is_not_odd(scan, own, scan.link_of(each))
       }
     }
   }
 
-  targets_were_together(scan, all, own, other, at, step.rest, markings.rank(step))
+  targets_were_together(scan, all, own, other, at, stored.rest, markings.rank(stored))
   cut_is_true(
     scan.account,
     scan.link(own, at).object,
     scan.link(other, at).object,
     scan.usual_target(own, at),
-    step.rest,
+    stored.rest,
   )
   prove every each in all {
-    if each.is_for(other, step) { scan.due(other, at, step.rest) == each.reason.contrast }
+    if each.is_for(other, stored) { scan.due(other, at, stored.rest) == each.reason.contrast }
   } by {
     is_due_at_its_link(scan, each, at)
   }
@@ -372,7 +372,12 @@ pub proof fn is_enough(scan: Scan, all: [Marking], objects: [Object], is_whole: 
   prove every marking in all {
     every other in 0..u32(account.world.size()) {
       if scan.class_of(other) == scan.class_of(marking.object)
-          and markings.agree(all, marking.object, other, markings.rank(marking.reason.step())) {
+          and markings.agree(
+            all,
+            marking.object,
+            other,
+            markings.rank(marking.reason.stored_path()),
+          ) {
         marking.is_true(other, all, account)
       }
     }
