@@ -47,17 +47,3 @@ test "a difference says where it is, and what each side has there" {
   expect classes.difference(2, 1)?.text() == "db -> backup: (missing) vs tape"
   expect classes.difference(0, 3)?.text() == "server vs database"
 }
-
-test "a kind named (missing) isn't printed like a missing link" {
-  classes = classes_of(["server", "server", "(missing)"], [(0, "backup", 2)])
-  expect classes.difference(0, 1)?.text() == `backup: "(missing)" vs (missing)`
-}
-
-test "a link with an arrow in its name isn't printed like two links" {
-  classes = classes_of(
-    ["firewall", "firewall", "allow", "deny"],
-    [(0, "lan -> wan", 2), (1, "lan -> wan", 3)],
-  )
-
-  expect classes.difference(0, 1)?.text() == `"lan -> wan": allow vs deny`
-}

@@ -3,10 +3,10 @@ import ./ancestry { origin_of }
 import ./history { Contrast, End, History, Pair, empty_path, missing }
 import ./hopcroft { Refinement }
 import ./objects { Graph, LinkName, Object }
+import ./printing { is_visible, show_difference, show_name }
 import ./proofs/rewinding
 import ./proofs/stability
 import ./proofs/timeline { Stage }
-import ./quoting { is_hidden, is_visible, quote }
 
 // Following `path` from each of two objects leads to these kinds, which differ. A kind is none if
 // the path's last link is missing on that side. The path is empty if the objects' own kinds differ.
@@ -16,42 +16,8 @@ Difference is Shown {
   fn text(self) -> Text {
     claim is_visible(result)
 
-    show(@path.map(name => show_name(name)), @left_kind, @right_kind)
+    show_difference(@path.map(name => show_name(name)), @left_kind, @right_kind)
   }
-}
-
-// The steps have been printed already.
-pub fn show(steps: [Text], left_kind: Text?, right_kind: Text?) -> Text {
-  proved require steps.all(step => is_visible(step))
-  claim is_visible(result)
-
-  var path = ""
-  for at, step in steps {
-    invariant is_visible(path)
-
-    path.add(step)
-    path.add(if at + 1 < steps.size { " -> " } else { ": " })
-  }
-
-  "{path}{show_kind(left_kind)} vs {show_kind(right_kind)}"
-}
-
-fn show_kind(kind: Text?) -> Text {
-  if kind is some(name) { show_name(name) } else { "(missing)" }
-}
-
-// A name is put in quotes if it could otherwise be misread.
-pub fn show_name(name: Str) -> Text {
-  claim is_visible(result)
-
-  needs_escapes = name.chars.any(char => char == '"' or is_hidden(char))
-  if not needs_escapes and name.split(' ').all(word => is_plain(word)) { return name }
-  quote(name)
-}
-
-// Whether a word isn't empty, and can't be taken for the punctuation of a printed Difference.
-fn is_plain(word: Str) -> Bool {
-  word is not "" | "->" | "vs" | "(missing)" and not word.ends_with(":")
 }
 
 // Whether the path really leads from these objects to the two kinds, and they really differ.

@@ -2,7 +2,7 @@
 import ./edges { Edge, Label }
 import ./names { Names }
 import ./objects { AmbiguousLink, Full, LinkEnd, NamedLink, Object }
-import ./quoting { is_visible, quote }
+import ./printing { is_visible, quote }
 
 // A group's name is stored as its number in a Names.
 pub type GroupName = u32

@@ -1,4 +1,3 @@
-import ./difference
 import ./packing { block_size }
 
 fn builder_of(kinds: [Str]) -> Builder {
@@ -32,18 +31,6 @@ test "one object can't use a name for both a link and a group, but two can" {
   builder.link(1, "peer", 0)
   builder.link(1, "peer", 1)
   expect builder.build() fails NameClash { object: 0, name: "disk" }
-}
-
-expect NameClash { object: 7, name: "disk" }.text()
-  == `object 7 has both a link and a group named "disk"`
-
-test "both failures quote any name just as a difference does" (name: Text) {
-  // A space at its end makes a difference quote it.
-  quoted = "{difference.show_name("{name} ").trim_suffix(" \"")}\""
-  expect AmbiguousLink { from: 7, name }.text()
-    == "object 7 has links named {quoted} to different objects"
-  expect NameClash { object: 7, name }.text()
-    == "object 7 has both a link and a group named {quoted}"
 }
 
 test "the lowest object at fault is reported, in one block, one wave or two" {

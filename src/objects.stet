@@ -2,8 +2,8 @@
 import ./layouts { Layout, Layouts, Shape }
 import ./names { Names }
 import ./packing { Conflict, Link, block_size }
+import ./printing { is_visible, quote }
 import ./proofs/world { World }
-import ./quoting { is_visible, quote }
 
 // Objects are numbered from 0, in the order in which they were added.
 pub type Object = u32

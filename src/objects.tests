@@ -66,9 +66,6 @@ test "links and kinds share one limit, and what's refused leaves no trace" {
   expect graph.follow(server, "boot") == disk and graph.follow(server, "spare") is none
 }
 
-expect AmbiguousLink { from: 7, name: "boot" }.text()
-  == `object 7 has links named "boot" to different objects`
-
 type SmallObject = u32 where it < 4
 type SmallName = boot | peer | spare
 

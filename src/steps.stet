@@ -7,8 +7,8 @@ import ./difference
 import ./edges { Label }
 import ./groups { Graph }
 import ./objects { Object }
+import ./printing { is_visible, show_difference, show_group_step, show_name }
 import ./proofs/likeness
-import ./quoting { is_visible }
 
 // A step into a group has the group's name, and then a member of the left side's and of the
 // right's.
@@ -26,15 +26,10 @@ Step is Shown {
     claim is_visible(result)
 
     match self {
-      :link(name) => difference.show_name(name)
-      :group(name, left, right) =>
-        "{difference.show_name(name)} ({show_member(left)} vs {show_member(right)})"
+      :link(name) => show_name(name)
+      :group(name, left, right) => show_group_step(name, left, right)
     }
   }
-}
-
-fn show_member(member: Object?) -> Text {
-  if member is some(object) { "#{object}" } else { "none" }
 }
 
 // Following `path` from each of two objects leads to these kinds, which differ. A kind is none if
@@ -45,7 +40,7 @@ Difference is Shown {
   fn text(self) -> Text {
     claim is_visible(result)
 
-    difference.show(@path.map(step => step.text()), @left_kind, @right_kind)
+    show_difference(@path.map(step => step.text()), @left_kind, @right_kind)
   }
 }
 
