@@ -2,12 +2,7 @@
 // answers and prints the times. A method that's quadratic on any of these would take hours.
 import random
 import refinery/grouped { Builder, Classes, Difference, Object }
-
-data WrongAnswer { problem: Text }
-
-WrongAnswer is Shown {
-  fn text(self) -> Text { @problem }
-}
+import ./support/helpers { WrongAnswer }
 
 fn ensure(is_so: Bool, expected: Str) {
   if not is_so { fail WrongAnswer { problem: "expected {expected}" } }

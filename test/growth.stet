@@ -3,7 +3,7 @@
 // objects take 64 times as long as a small one's.
 import refinery { Builder }
 import refinery/grouped
-import refinery/partition { Partition }
+import ./support/helpers { peel }
 
 const small_size = 500
 const large_size = 64 * small_size
@@ -20,26 +20,9 @@ TooSlow is Shown {
   fn text(self) -> Text { "{@job}: the time for each object grows with their number" }
 }
 
-// Splits one item at a time from one class.
-fn peel(size: u32) -> Size {
-  var classes = Partition(size)
-  for item in 0..size {
-    classes.mark(item)
-    classes.split((_, _) => {})
-  }
+fn chain(size: u32) -> Size { refinery.refine(helpers.chain(size).build()).count() }
 
-  classes.class_count()
-}
-
-// Each round splits one object from the rest.
-fn chain(size: u32) -> Size {
-  var builder = Builder()
-  for _ in 0..size { _ = builder.add("node") }
-  for object in 1..size { builder.link(object - 1, "next", object) }
-  refinery.refine(builder.build()).count()
-}
-
-// The same, beside a hub with as many link names, which a round mustn't visit.
+// A chain beside a hub with as many link names, which a round mustn't visit.
 fn chain_and_hub(size: u32) -> Size {
   var builder = Builder()
   for _ in 0..size { _ = builder.add("node") }

@@ -2,7 +2,7 @@
 // prints the times. A method that's quadratic on any of these shapes would take hours.
 import random
 import refinery { Builder, Classes }
-import refinery/partition { Partition }
+import ./support/helpers { WrongAnswer }
 
 const size = 5_000_000
 const site_size = 1_000
@@ -11,12 +11,6 @@ const link_names: List<Text> = ["owner", "backup", "peer"]
 
 // Two objects should share a class exactly when they have the same entry in `expected`.
 type Trial { builder: Builder = Builder(), expected: List<u32> = [] }
-
-data WrongAnswer { problem: Text }
-
-WrongAnswer is Shown {
-  fn text(self) -> Text { @problem }
-}
 
 fn Trial.add(edit self, kind: Str, expected: Int) {
   _ = @builder.add(kind)
@@ -61,10 +55,12 @@ fn tangle(edit trial: Trial) {
   }
 }
 
-// It takes a round for each object, and its paths are millions of links long.
+// Its paths are millions of links long.
 fn chain(edit trial: Trial) {
-  for object in 0..size { trial.add("node", object) }
-  for object in 1..size { trial.link(object - 1, "next", object) }
+  trial = Trial {
+    builder: helpers.chain(size),
+    expected: List.filled_by(size, object => u32(object)),
+  }
 }
 
 // A ring whose kinds spell the Fibonacci word, which is the worst case of Hopcroft's method.
@@ -137,22 +133,14 @@ fn run<E>(title: Str, fill: fn(edit Trial) fails E) {
   Console.print("{title}: {times}, {classes.count()} classes, a path of {longest} links")
 }
 
-// Splits one item at a time from a huge class, which is only quick if its other members cost
-// nothing.
-fn peel() {
+fn time_peeling() {
   start = Clock.monotonic()
-  var classes = Partition(size)
-  for item in 0..u32(size) {
-    classes.mark(item)
-    classes.split((_, _) => {})
-  }
-
-  if classes.class_count() != size { fail WrongAnswer { problem: "an item wasn't split off" } }
+  if helpers.peel(size) != size { fail WrongAnswer { problem: "an item wasn't split off" } }
   Console.print("peel: {size} splits in {(Clock.monotonic() - start).ms()} ms")
 }
 
 fn main() {
-  peel()
+  time_peeling()
   run("sites", sites)
   run("tangle", tangle)
   run("chain", chain)

@@ -8,6 +8,7 @@
 //   small         There are 100 sites.
 import random
 import refinery { Builder, Classes, Object }
+import ./support/helpers { WrongAnswer }
 
 const template_count = 10
 const setting_count = 2_000
@@ -35,12 +36,6 @@ const usual_totals = Totals {
   members_checksum: 6_607_980_984_121_836_182,
   paths: 624_951,
   path_links: 2_602_547,
-}
-
-data WrongAnswer { problem: Text }
-
-WrongAnswer is Shown {
-  fn text(self) -> Text { @problem }
 }
 
 // Where each range of kinds starts in the Vocabulary. The kind of a site is 0.

@@ -1,5 +1,8 @@
 // Prints a hash of the class numbers, the order of the members and some paths, for graphs that are
 // large enough to be shared among the cores at every step. test/cores.sh compares its runs.
+//
+// It isn't in test/, since Stet takes every program there for a script, and this checks nothing
+// alone.
 import random
 import refinery { Builder, Classes, Graph }
 import refinery/grouped
