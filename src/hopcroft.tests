@@ -1,4 +1,5 @@
 import random
+import ../tests/checks { check_path }
 import ../tests/model { PlainObject }
 import ../tests/worlds
 import ./difference
@@ -15,9 +16,7 @@ fn check(world: [PlainObject], tunings: [Tuning]) {
         } else {
           found = difference.find(graph, refinement, left, right)
           expect found.path.size == distance
-          expect found.left_kind == model.kind_at(world, left, found.path)
-          expect found.right_kind == model.kind_at(world, right, found.path)
-          expect found.left_kind != found.right_kind
+          check_path(world, left, right, found)
         }
       }
     }

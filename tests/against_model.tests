@@ -1,41 +1,36 @@
 // Compares the package with the model, on every pair of objects in many worlds.
 import random
-import refinery { Classes, Difference, Object }
+import refinery { Classes }
+import ./checks { check_classes, check_path, first_difference, sample_pairs }
 import ./model { PlainObject }
 import ./worlds { interwoven_world, numbered_world, random_world }
 
-fn checked_difference(classes: Classes, left: Object, right: Object) -> Difference? {
-  found = try classes.difference(left, right)
-  expect found.left_kind == classes.graph.kind_at(left, found.path)
-  expect found.right_kind == classes.graph.kind_at(right, found.path)
-  found
+// The distance is the model's, and is none for objects that are interchangeable.
+fn check_pair(classes: Classes, world: [PlainObject], left: Int, right: Int, distance: Int?) {
+  (a, b) = (u32(left), u32(right))
+  expect classes.are_interchangeable(a, b) == (distance is none)
+  difference = classes.difference(a, b)
+  expect difference?.path.size == distance
+  found = difference else return
+
+  check_path(world, left, right, found)
+  expect found.left_kind == classes.graph.kind_at(a, found.path)
+  expect found.right_kind == classes.graph.kind_at(b, found.path)
+}
+
+// Refines a world, and checks that its classes are those of the model's last labels.
+fn checked_classes(world: [PlainObject], levels: [List<Int>]) -> Classes {
+  classes = refinery.refine(model.to_graph(world))
+  listed = List.filled_by(classes.count(), class => copy classes.members(class))
+  check_classes(levels[levels.size - 1], listed, object => classes.class_of(object))
+  classes
 }
 
 fn check(world: [PlainObject]) {
-  classes = refinery.refine(model.to_graph(world))
-  var listed = List<Int>()
-  for class in 0..classes.count() {
-    expect not classes.members(class).is_empty()
-    for object in classes.members(class) {
-      expect classes.class_of(object) == class
-      listed.push(object)
-    }
-  }
-
-  expect listed.sorted() == List.filled_by(world.size, object => object)
-
+  classes = checked_classes(world, model.labels_by_distance(world))
   for left in 0..world.size {
     for right in 0..world.size {
-      distance = model.distance_to_difference(world, left, right)
-      expect classes.are_interchangeable(u32(left), u32(right)) == (distance is none)
-
-      difference = checked_difference(classes, u32(left), u32(right))
-      expect difference?.path.size == distance
-      if difference is some(found) {
-        expect found.left_kind == model.kind_at(world, left, found.path)
-        expect found.right_kind == model.kind_at(world, right, found.path)
-        expect found.left_kind != found.right_kind
-      }
+      check_pair(classes, world, left, right, model.distance_to_difference(world, left, right))
     }
   }
 }
@@ -68,28 +63,10 @@ test "rings of two kinds" (pattern: u16, twice: Bool) {
 
 // This is too large to try every pair.
 fn check_large(world: [PlainObject]) {
-  classes = refinery.refine(model.to_graph(world))
   levels = model.labels_by_distance(world)
-  labels = levels[levels.size - 1]
-  all = List.filled_by(world.size, object => u32(object))
-  expect List.filled_by(classes.count(), class => classes.members(class).sorted()).sorted()
-    == all.group_by(object => labels[object]).values()
-
-  // Each pair is alike up to some distance, since most random ones would differ at once.
-  var rng = random.new(1)
-  for level in levels {
-    alike = all.group_by(object => level[object])
-    for _ in 0..300 {
-      left = all[rng.below(all.size)]
-      right = rng.choice(alike[level[left]]) else panic("an object is like itself")
-      difference = checked_difference(classes, left, right)
-      expect difference?.path.size == levels.find_where(each => each[left] != each[right])
-      if difference is some(found) {
-        expect found.left_kind == model.kind_at(world, left, found.path)
-        expect found.right_kind == model.kind_at(world, right, found.path)
-        expect found.left_kind != found.right_kind
-      }
-    }
+  classes = checked_classes(world, levels)
+  for (left, right) in sample_pairs(levels, 300, 1) {
+    check_pair(classes, world, left, right, first_difference(levels, left, right))
   }
 }
 

@@ -2,19 +2,9 @@
 import random
 import refinery
 import refinery/grouped { Classes, Object }
+import ./checks { check_classes, first_difference, sample_pairs }
 import ./model { PlainObject }
 import ./worlds
-
-fn check_classes(classes: Classes, labels: [Int]) {
-  all = List.filled_by(labels.size, object => u32(object))
-  expect List.filled_by(classes.count(), class => classes.members(class).sorted()).sorted()
-    == all.group_by(object => labels[object]).values()
-  expect all.all(object => classes.members(classes.class_of(object)).has(object))
-}
-
-fn first_difference(levels: [List<Int>], left: Int, right: Int) -> Int? {
-  levels.find_where(labels => labels[left] != labels[right])
-}
 
 // A side may only name a left-over member of its own, or else none if its group is the smaller.
 fn may_name(member: Object?, own: [Int], other: [Int], labels: [Int]) -> Bool {
@@ -71,10 +61,17 @@ fn check_pair(classes: Classes, world: [PlainObject], levels: [List<Int>], left:
   expect found.left_kind != found.right_kind
 }
 
-fn check(world: [PlainObject], order: u32 = 0) {
+// Refines a world, and checks that its classes are those of the model's last labels.
+fn checked_classes(world: [PlainObject], levels: [List<Int>], order: u32) -> Classes {
   classes = grouped.refine(model.to_grouped_graph(world, order))
+  listed = List.filled_by(classes.count(), class => copy classes.members(class))
+  check_classes(levels[levels.size - 1], listed, object => classes.class_of(object))
+  classes
+}
+
+fn check(world: [PlainObject], order: u32 = 0) {
   levels = model.labels_by_distance(world)
-  check_classes(classes, levels[levels.size - 1])
+  classes = checked_classes(world, levels, order)
   for left in 0..world.size {
     for right in 0..world.size { check_pair(classes, world, levels, left, right) }
   }
@@ -113,20 +110,12 @@ test "peers that only differ in their numbers" (seed: u32, order: u32) {
 
 test "thousands of objects in sites, with groups of their neighbors" (seed: u32) {
   set_time_limit(120s)
-  var world = worlds.world_of_sites(seed), rng = random.new(seed)
+  var world = worlds.world_of_sites(seed)
   worlds.turn_links_into_groups(edit world)
-  classes = grouped.refine(model.to_grouped_graph(world, seed))
   levels = model.labels_by_distance(world)
-  check_classes(classes, levels[levels.size - 1])
-
-  // Each pair is alike up to some depth, since most random ones would differ at once.
-  for labels in levels {
-    alike = List.filled_by(world.size, object => object).group_by(object => labels[object])
-    for _ in 0..200 {
-      left = rng.below(world.size)
-      right = rng.choice(alike[labels[left]]) else panic("an object is like itself")
-      check_pair(classes, world, levels, left, right)
-    }
+  classes = checked_classes(world, levels, seed)
+  for (left, right) in sample_pairs(levels, 200, seed) {
+    check_pair(classes, world, levels, left, right)
   }
 }
 
