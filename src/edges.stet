@@ -56,7 +56,6 @@ pub proof fn row_leads_to(sorted: Rows<Source>, edges: [Edge], object_count: Int
   claim are_sources(sorted.row_or_empty(to), edges, to)
 
   (row, first) = (sorted.row_or_empty(to), counting.start(keys, to))
-  counting.starts_rise(keys, to, to + 1)
   prove every at, source in row {
     input = counting.source(keys, first + at)
     edges.get(input) == Edge { from: source.from, label: source.label, to }
@@ -69,10 +68,5 @@ pub proof fn row_leads_to(sorted: Rows<Source>, edges: [Edge], object_count: Int
     if edge.to == to { row.has(edge.source()) }
   } by {
     counting.place(keys, at)
-  }
-
-  prove if edges.all_distinct(edge => edge) { row.all_distinct(source => source) }
-  prove every source: Source {
-    row.has(source) == edges.has(Edge { from: source.from, label: source.label, to })
   }
 }

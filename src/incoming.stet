@@ -44,7 +44,6 @@ pub fn Incoming.new(take links: LiveLinks) -> Incoming {
   var sources = List.filled(starts[count], Source { label: 0, from: 0 })
   prove sources.size == keys.size by {
     counting.last_start(keys, count)
-    counting.last_start(keys, count + 1)
     counting.next_start(keys, count)
   }
 
