@@ -7,8 +7,8 @@
 pub module
 
 import ./partition
-import ./src/counter
 import ./src/groups
+import ./src/lineage { Refinement, ends_exact }
 import ./src/objects
 import ./src/proofs/likeness
 import ./src/refining { Refined }
@@ -43,14 +43,14 @@ pub fn refine(take graph: Graph) -> Classes {
   Classes { graph, refined }
 }
 
-pub fn Classes.count(self) -> Size { @refined.partition().class_count() }
+pub fn Classes.count(self) -> Size { @refined.partition.class_count() }
 
 pub fn Classes.class_of(self, object: Object) -> Class {
   require object < @graph.object_count()
 
   claim result < @count()
 
-  @refined.partition().class_of(object)
+  @refined.partition.class_of(object)
 }
 
 // A class's objects, in no particular order. There's always at least one.
@@ -67,7 +67,7 @@ pub fn Classes.members(self, class: Size) -> [Object] {
     if @class_of(object) == class { result.has(object) }
   }
 
-  @refined.partition().members(class)
+  @refined.partition.members(class)
 }
 
 pub fn Classes.are_interchangeable(self, left: Object, right: Object) -> Bool {
@@ -76,7 +76,9 @@ pub fn Classes.are_interchangeable(self, left: Object, right: Object) -> Bool {
   claim if @graph.has_groups() {
     result == every depth: Size { likeness.are_alike(@graph, depth, left, right) }
   } by {
-    if @refined is :by_counts(refinement) { counter.ends_exact(@graph, refinement) }
+    if @refined.record is :by_counts(lineage) {
+      ends_exact(@graph, Refinement { partition: @refined.partition, lineage })
+    }
   }
 
   @class_of(left) == @class_of(right)

@@ -4,9 +4,10 @@
 
 pub module
 
-import ./partition
+import ./partition { Finished }
 import ./src/difference
-import ./src/hopcroft { Refinement }
+import ./src/history { History }
+import ./src/hopcroft
 import ./src/objects
 import ./src/proofs/stability
 
@@ -21,26 +22,26 @@ pub type Object = objects.Object
 
 // A graph's objects, in classes that are numbered from 0. Two objects share a class exactly when
 // every sequence of link names leads to matching kinds or is missing from both.
-pub type Classes { pub readonly graph: Graph, refinement: Refinement }
-  claim @refinement.is_of(@graph)
-  claim stability.is_final(@refinement.history.account.latest(), @refinement.history.account.world)
+pub type Classes { pub readonly graph: Graph, partition: Finished, history: History }
+  claim hopcroft.are_true_of(@graph, @partition, @history)
+  claim stability.is_final(@history.account.latest(), @history.account.world)
 
 // Takes O(n + m log n) time and O(n + m) memory for n objects and m links.
 pub fn refine(take graph: Graph) -> Classes {
   claim identical(result.graph, graph)
 
-  refinement = hopcroft.refine(graph)
-  Classes { graph, refinement }
+  (partition, history) = hopcroft.refine(graph)
+  Classes { graph, partition, history }
 }
 
-pub fn Classes.count(self) -> Size { @refinement.partition.class_count() }
+pub fn Classes.count(self) -> Size { @partition.class_count() }
 
 pub fn Classes.class_of(self, object: Object) -> Class {
   require object < @graph.object_count()
 
   claim result < @count()
 
-  @refinement.partition.class_of(object)
+  @partition.class_of(object)
 }
 
 // A class's objects, in no particular order. There's always at least one.
@@ -57,7 +58,7 @@ pub fn Classes.members(self, class: Size) -> [Object] {
     if @class_of(object) == class { result.has(object) }
   }
 
-  @refinement.partition.members(class)
+  @partition.members(class)
 }
 
 pub fn Classes.are_interchangeable(self, left: Object, right: Object) -> Bool {
@@ -70,7 +71,7 @@ pub fn Classes.are_interchangeable(self, left: Object, right: Object) -> Bool {
       @graph.kind_reached(left, path) == @graph.kind_reached(right, path)
     }
   } by {
-    difference.there_is_none(@graph, @refinement.history.account.latest(), left, right, path)
+    difference.there_is_none(@graph, @history.account.latest(), left, right, path)
   }
 
   @class_of(left) == @class_of(right)
@@ -88,5 +89,5 @@ pub fn Classes.difference(self, left: Object, right: Object) -> Difference? {
   claim terminates
 
   if @are_interchangeable(left, right) { return none }
-  difference.find(@graph, @refinement, left, right)
+  difference.find(@graph, @partition, @history, left, right)
 }

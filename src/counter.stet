@@ -11,10 +11,11 @@
 part proofs/depths
 
 import ../partition { Class, Finished, Partition, are_all_alone, has_few_classes }
-import ./ancestry { Ancestry, origin_of }
+import ./ancestry { Ancestry }
 import ./batch { Arrival, Batch, are_by_splitter, are_in_runs }
 import ./edges { Label, Source }
 import ./groups { Graph }
+import ./lineage { Lineage, Refinement, are_depths, classes_before, is_final }
 import ./objects { Object }
 import ./proofs/likeness
 import ./proofs/timeline
@@ -24,7 +25,7 @@ import ./start { items_by_kind }
 // How many steps ahead of its use something is prefetched.
 const lookahead = 12
 
-// The lists are only kept so that a round of one splitter allocates nothing.
+// `counts` and `counted` are only kept so that a round of one splitter allocates nothing.
 type Counter {
   partition: Partition,
   ancestry: Ancestry = Ancestry(),
@@ -38,34 +39,10 @@ type Counter {
     and every object in @counted { object < @counts.size }
   claim every object in 0..u32(@counts.size) { (@counts[object] > 0) == @counted.has(object) }
 
-// The classes of a graph with groups, and how they came about.
-pub data Refinement {
-  partition: Finished,
-  ancestry: Ancestry,
-  class_counts: List<Class>,  // How many there were at each depth.
-
-  // The label that cut each class from its parent, leaving out those of depth 0, which their kinds
-  // did.
-  labels: List<Label>,
-}
-
-// Two objects have the same class at a depth exactly when they're alike to that depth.
-pub fn Refinement.class_at(self, depth: Size, object: Object) -> Class {
-  claim if @class_counts[depth] > 0 { @classes_at(depth).get(object) == result }
-
-  @ancestry.ancestor_before(@partition.class_of(object), @class_counts[depth])
-}
-
-// The label that parted two objects of one kind. Having it means that a path never reads their
-// other links and groups.
-pub fn Refinement.parting_label(self, left: Object, right: Object) -> Label {
-  cut = @ancestry.parting_cut(origin_of(@partition, left), origin_of(@partition, right))
-  @labels[cut - @class_counts[0]]
-}
-
-pub fn refine(graph: Graph) -> Refinement {
+// Returns the classes, and how they came about.
+pub fn refine(graph: Graph) -> (Finished, Lineage) {
   proved require graph.has_groups()
-  claim result.is_of(graph)
+  claim Refinement { partition: result.0, lineage: result.1 }.is_of(graph)
 
   size = graph.object_count()
   incoming = edges.index(graph.edges(), u32(size))
@@ -89,7 +66,7 @@ pub fn refine(graph: Graph) -> Refinement {
     if end == first or end == size {
       proof nothing_is_left(graph, counter.partition, counter.ancestry, class_counts)
       Counter { partition, ancestry, labels, .. } = take counter
-      return Refinement { partition: ancestry.finish(partition), ancestry, class_counts, labels }
+      return (ancestry.finish(partition), Lineage { ancestry, class_counts, labels })
     }
 
     collect(edit batch, incoming, counter.partition, first, proof_only(graph))
@@ -303,59 +280,4 @@ fn Counter.split_marked(edit self) {
       @ancestry.add_class(split.kept)
     }
   }
-}
-
-// The claims above are written in these terms.
-
-// Whether these are the classes of this graph, and their ancestry is true.
-pub spec fn Refinement.is_of(self, graph: Graph) -> Bool {
-  classes = @partition.original
-  classes.items.size == graph.object_count()
-    and @ancestry.is_noted_in(@partition)
-    and are_depths(graph, classes, @ancestry, @class_counts)
-    and @class_counts.last() == classes.class_count()
-    and is_final(graph, classes)
-}
-
-pub spec fn Refinement.classes_at(self, depth: Int) -> [Class] {
-  classes_before(@partition.original, @ancestry, @class_counts.get(depth) else 0)
-}
-
-// Each object's class, when there were only this many.
-pub spec fn classes_before(partition: Partition, ancestry: Ancestry, count: Int) -> [Class] {
-  partition.item_classes().map(class => timeline.ancestor(ancestry.parents, class, count))
-}
-
-// Whether the classes were exact for each depth, when there were as many as `class_counts` gives.
-pub spec fn are_depths(
-  graph: Graph,
-  partition: Partition,
-  ancestry: Ancestry,
-  class_counts: [Class],
-) -> Bool {
-  every depth, count in class_counts {
-    0 < count <= partition.class_count()
-      and likeness.is_exact(graph, depth, classes_before(partition, ancestry, count))
-  }
-}
-
-// Whether the members of each class are alike to every depth.
-pub spec fn is_final(graph: Graph, partition: Partition) -> Bool {
-  every depth: Size {
-    every a in 0..partition.items.size {
-      every b in 0..partition.items.size {
-        if partition.are_together(a, b) { likeness.are_alike(graph, depth, a, b) }
-      }
-    }
-  }
-}
-
-// Two objects of different classes aren't alike to the last depth.
-pub proof fn ends_exact(graph: Graph, refinement: Refinement) {
-  spec classes = refinement.partition.original
-
-  require refinement.is_of(graph)
-
-  claim refinement.classes_at(refinement.class_counts.size - 1) == classes.item_classes()
-  claim likeness.is_exact(graph, refinement.class_counts.size - 1, classes.item_classes())
 }

@@ -1,7 +1,8 @@
 // Turns the history of the splits into a path of link names that tells two objects apart.
+import ../partition { Finished }
 import ./ancestry { origin_of }
 import ./history { Contrast, End, History, Pair, empty_path, missing }
-import ./hopcroft { Refinement }
+import ./hopcroft
 import ./objects { Graph, LinkName, Object }
 import ./printing { is_visible, show_difference, show_name }
 import ./proofs/rewinding
@@ -31,11 +32,16 @@ pub spec fn Difference.shows(self, graph: Graph, left: Object, right: Object) ->
 //
 // The history usually has the whole path. Where it only has a link, this follows that to two
 // objects that were parted a round earlier. So the walk ends, and no other path is shorter.
-pub fn find(graph: Graph, refinement: Refinement, left: Object, right: Object) -> Difference {
-  proved require refinement.is_of(graph) and are_apart(left, right, refinement.history)
+pub fn find(
+  graph: Graph,
+  partition: Finished,
+  history: History,
+  left: Object,
+  right: Object,
+) -> Difference {
+  proved require hopcroft.are_true_of(graph, partition, history) and are_apart(left, right, history)
   claim result.shows(graph, left, right)
 
-  Refinement { partition, history } = refinement
   spec line = history.account.timeline
   var walked = List<Text>(), a = left, b = right
   spec var time = rewinding.time_together(line, a, b)

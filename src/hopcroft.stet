@@ -36,15 +36,13 @@ fn usual_tuning(object_count: Size) -> Tuning {
   }
 }
 
-// The classes of a graph without groups, and how they came about.
-pub data Refinement { partition: Finished, history: History }
-
-pub fn refine(graph: Graph, tuning: Tuning? = none) -> Refinement {
-  claim result.is_of(graph)
-  claim stability.is_final(result.history.account.latest(), graph.world())
+// Returns the classes of a graph without groups, and how they came about.
+pub fn refine(graph: Graph, tuning: Tuning? = none) -> (Finished, History) {
+  claim are_true_of(graph, result.0, result.1)
+  claim stability.is_final(result.1.account.latest(), graph.world())
 
   (partition, history) = run_rounds(graph, tuning else usual_tuning(graph.object_count()))
-  Refinement { partition: history.ancestry.finish(partition), history }
+  (history.ancestry.finish(partition), history)
 }
 
 fn run_rounds(graph: Graph, tuning: Tuning) -> (Partition, History) {
@@ -139,10 +137,10 @@ fn is_finished(partition: Partition, first_splitter: Size) -> Bool {
 // The claims above are written in these terms.
 
 // Whether the history is a true one of this graph's partition.
-pub spec fn Refinement.is_of(self, graph: Graph) -> Bool {
-  is_current(@partition.original, @history)
-    and @history.account.world == graph.world()
-    and @history.ancestry.is_noted_in(@partition)
+pub spec fn are_true_of(graph: Graph, partition: Finished, history: History) -> Bool {
+  is_current(partition.original, history)
+    and history.account.world == graph.world()
+    and history.ancestry.is_noted_in(partition)
 }
 
 proof fn nothing_is_left(

@@ -10,11 +10,11 @@ fn check(world: [PlainObject], tunings: [Tuning]) {
   for left in 0..u32(world.size) {
     for right in 0..left {
       distance = model.distance_to_difference(world, left, right)
-      for refinement in results {
-        if refinement.partition.class_of(left) == refinement.partition.class_of(right) {
+      for (partition, history) in results {
+        if partition.class_of(left) == partition.class_of(right) {
           expect distance is none
         } else {
-          found = difference.find(graph, refinement, left, right)
+          found = difference.find(graph, partition, history, left, right)
           expect found.path.size == distance
           check_path(world, left, right, found)
         }

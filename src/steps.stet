@@ -2,10 +2,10 @@
 part proofs/paths
 
 import ../partition { Class }
-import ./counter { Refinement }
 import ./difference
 import ./edges { Label }
 import ./groups { Graph }
+import ./lineage { Refinement }
 import ./objects { Object }
 import ./printing { is_visible, show_difference, show_group_step, show_name }
 import ./proofs/likeness
@@ -106,7 +106,7 @@ fn kind_of(graph: Graph, object: Object?) -> Str? {
 // The least depth to which two objects aren't alike.
 fn first_difference(graph: Graph, refinement: Refinement, left: Object, right: Object) -> Size {
   proved require refinement.is_of(graph) and max(left, right) < graph.object_count()
-  claim result < refinement.class_counts.size and differ_at(graph, result, (left, right))
+  claim result < refinement.lineage.class_counts.size and differ_at(graph, result, (left, right))
 
   var depth: Size = 0
   while refinement.class_at(depth, left) == refinement.class_at(depth, right) {
@@ -130,7 +130,7 @@ fn left_over(
   left: Object,
   right: Object,
 ) -> (Object?, Object?) {
-  proved require refinement.is_of(graph) and depth < refinement.class_counts.size
+  proved require refinement.is_of(graph) and depth < refinement.lineage.class_counts.size
   claim may_name(graph, depth, label, result.0, left, right)
   claim may_name(graph, depth, label, result.1, right, left)
   claim differ_at(graph, depth, result)
@@ -204,7 +204,7 @@ fn tally(
 ) {
   spec classes = refinement.classes_at(depth)
 
-  proved require refinement.class_counts.get(depth) is some(count) and count > 0
+  proved require refinement.lineage.class_counts.get(depth) is some(count) and count > 0
   claim every class: Class {
     (totals.get(class) else 0)
       == ((old totals).get(class) else 0)
