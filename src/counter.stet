@@ -29,7 +29,7 @@ const lookahead = 12
 type Counter {
   partition: Partition,
   ancestry: Ancestry = Ancestry(),
-  labels: List<Label> = [],
+  labels: List<Label> = [],    // These are for the Lineage.
   counts: List<u32>,           // How many members each object has in the splitter, under one label.
   counted: List<Object> = [],  // The objects whose count isn't 0.
 }
