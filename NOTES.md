@@ -6,7 +6,7 @@ None.
 ## Rules that must always hold
 README.md defines *alike to a depth*, *left over* and *hidden character*.
 
-1. Two objects share a class exactly when they're alike to every depth, whatever order they were added or put in. Without groups, that means that every sequence of link names leads to matching kinds, or is missing from both.
+1. Two objects share a class exactly when they're alike to every depth, whatever order their members were added or put in. Without groups, that means that every sequence of link names leads to matching kinds, or is missing from both.
 2. Any two objects in different classes get a path, and following it really shows a difference. If they first differ at depth k, it has k steps, and each leads to a pair that first differs one depth lower.
 3. A step only names a member that's left over, and never the very same object that both of its groups hold. Being in some other group doesn't count. Only the last step may name no member, and only for the side with the smaller group.
 4. No object is lost or listed twice: each is in one class, and each class is one stretch of one array.
